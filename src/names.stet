@@ -1,0 +1,62 @@
+// The names that breeders type, and which plant each one stands for.
+import unicode
+
+// A plant's position in the register.
+pub type Id = Size
+
+// Returns what all the spellings of a name have in common, so that "IR 64" and "ir-64" are "IR64".
+// A break between two digits counts, because IR8-1-23 and IR8-12-3 are different selections.
+pub fn key(name: Str) -> Text {
+  var kept = "", is_after_digit = false, is_after_break = false
+  for char in unicode.name_key(unicode.nfkc(name)).chars {
+    if char.is_space() or char is '-' | '_' | '.' | '‐'..='―' {
+      is_after_break = true
+      continue
+    }
+
+    if is_after_digit and is_after_break and char.is_digit() { kept.push('-') }
+    kept.push_char(char)
+    is_after_digit = char.is_digit()
+    is_after_break = false
+  }
+
+  kept
+}
+
+pub type BadName = blank | unprintable | reserved(Text)
+
+// Fails unless a line may have this name. Written pedigrees use / and *, commas separate nicknames,
+// ? is an unknown parent, and # begins a cross number.
+pub fn check(name: Str) {
+  plain = key(name)
+  if plain.is_empty() { fail BadName.blank }
+  if name.chars.any(char => char.is_unsafe_to_print()) { fail BadName.unprintable }
+  if plain.starts_with("#") or plain.chars.any(char => char is '/' | '*' | ',' | '?') {
+    fail BadName.reserved(name)
+  }
+}
+
+pub type Directory { owners: Map<Text, Id> = Map() }
+
+pub fn Directory.new() -> Directory { Directory {} }
+
+pub fn Directory.find(self, name: Str) -> Id? { @owners.get(key(name)) }
+
+pub fn Directory.add(edit self, name: Str, owner: Id) {
+  require @find(name) is none or @find(name) == owner
+
+  @owners[key(name)] = owner
+}
+
+// Returns the plants that have this text anywhere in one of their names, the newest first.
+pub fn Directory.search(self, text: Str) -> List<Id> {
+  wanted = key(text)
+  var found = List<Id>()
+  for name, owner in @owners {
+    if name.contains(wanted) { found.push(owner) }
+  }
+
+  found.sort_by_int(id => -id)
+  found.dedup()
+  found
+}

@@ -1,0 +1,42 @@
+// Family trees for other modules' tests.
+import ./lineage { Lineage, Origin }
+import ./names { Id }
+
+// Numbers choose among the plants that there are so far.
+pub type Step =
+  | founder
+  | cross(u8, u8)
+  | half_known(u8, Bool)
+  | unknown
+  | selection(u8)
+  | correct(u8, u8, u8)
+
+pub fn lineage_of(origins: [Origin]) -> Lineage {
+  var made = Lineage.new()
+  for origin in origins { made.add(origin) }
+  made
+}
+
+// Returns a tree of at most 14 plants, since the tests' models follow every path through it.
+pub fn generated(steps: [Step]) -> Lineage {
+  var made = lineage_of([:founder, :founder])
+  for step in steps.first_items(12) {
+    count = made.origins.size
+    match step {
+      :founder => made.add(:founder)
+      :cross(seed, pollen) => made.add(:bred(pick(seed, count), pick(pollen, count)))
+      :half_known(seed, true) => made.add(:bred(pick(seed, count), none))
+      :half_known(pollen, false) => made.add(:bred(none, pick(pollen, count)))
+      :unknown => made.add(:bred(none, none))
+      :selection(source) => made.add(:selected(pick(source, count)))
+      :correct(plant, seed, pollen) => {
+        made.correct(pick(plant, count), :bred(pick(seed, count), pick(pollen, count))) catch _ {}
+      }
+    }
+  }
+
+  made
+}
+
+// Small numbers, which are generated most, pick recent plants, and so make deep trees.
+pub fn pick(choice: u8, count: Size) -> Id { count - 1 - Int(choice) % count }

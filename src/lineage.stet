@@ -1,0 +1,194 @@
+// Which plants came from which. Names and numbers are kept elsewhere, so that only this small
+// module can change a parent.
+import ./names { Id }
+
+pub type Origin =
+  // A founding variety, where ancestry stops.
+  | founder
+  // A parent that's none is unknown.
+  | bred(seed: Id?, pollen: Id?)
+  // Selected from one plant's own offspring.
+  | selected(Id)
+
+// Returns the parents that are known, the seed parent first.
+pub fn Origin.parents(self) -> List<Id> {
+  claim every id: Id { result.has(id) == @has_parent(id) }
+
+  match self {
+    :bred(some(seed), some(pollen)) => [seed, pollen]
+    :bred(some(only), none) | :bred(none, some(only)) | :selected(only) => [only]
+    :bred(none, none) | :founder => []
+  }
+}
+
+pub spec fn Origin.has_parent(self, id: Id) -> Bool {
+  match self {
+    :founder => false
+    :bred(seed, pollen) => seed == some(id) or pollen == some(id)
+    :selected(source) => source == id
+  }
+}
+
+pub fn Origin.is_within(self, count: Size) -> Bool {
+  match self {
+    :founder => true
+    :bred(seed, pollen) => (seed is none or seed is some(s) and s < count)
+      and (pollen is none or pollen is some(p) and p < count)
+    :selected(source) => source < count
+  }
+}
+
+// A correction can give a plant a parent that was registered after it, so the order of the plants
+// doesn't show that there's no loop. Instead, the proof keeps a rank for each of them.
+spec data Ranks { of: List<Int> = [] }
+
+pub type Lineage {
+  pub readonly origins: List<Origin> = [],
+  ranks: ProofOnly<Ranks> = proof_only(Ranks {}),
+}
+  claim every origin in @origins { origin.is_within(@origins.size) }
+  claim @ranks.of.size == @origins.size
+  claim every child in 0..@origins.size {
+    every parent in 0..@origins.size {
+      if @origins[child].has_parent(parent) { @ranks.of[parent] < @ranks.of[child] }
+    }
+  }
+
+// Whether each plant in the chain is followed by one of its parents.
+pub spec fn Lineage.is_descent(self, chain: [Id]) -> Bool {
+  (every id in chain { id < @origins.size })
+    and every at in 1..chain.size { @origins[chain[at - 1]].has_parent(chain[at]) }
+}
+
+// **No plant is its own ancestor,** in any Lineage, however it was corrected.
+pub proof fn no_plant_is_its_own_ancestor(lineage: Lineage, chain: [Id]) {
+  require chain.size >= 2, lineage.is_descent(chain)
+  claim chain[0] != chain[chain.size - 1]
+
+  ranks_fall(lineage, chain, chain.size - 1)
+}
+
+proof fn ranks_fall(lineage: Lineage, chain: [Id], at: Int) {
+  require 1 <= at < chain.size, lineage.is_descent(chain)
+  claim lineage.ranks.of[chain[at]] < lineage.ranks.of[chain[0]]
+
+  if at > 1 { ranks_fall(lineage, chain, at - 1) }
+}
+
+pub fn Lineage.new() -> Lineage { Lineage {} }
+
+spec fn top_parent_rank(origin: Origin, ranks: [Int]) -> Int {
+  match origin {
+    :founder => 0
+    :bred(seed, pollen) => max(rank_of(seed, ranks), rank_of(pollen, ranks))
+    :selected(source) => rank_of(source, ranks)
+  }
+}
+
+spec fn rank_of(plant: Id?, ranks: [Int]) -> Int {
+  if plant is some(id) and id < ranks.size { ranks[id] } else { 0 }
+}
+
+pub fn Lineage.add(edit self, origin: Origin) {
+  require origin.is_within(@origins.size)
+  claim @origins == old @origins + [origin]
+
+  @ranks = proof_only(Ranks { of: @ranks.of + [top_parent_rank(origin, @ranks.of) + 1] })
+  @origins.push(origin)
+}
+
+// The chain runs from the proposed parent back to the plant that was to be corrected.
+pub data Loop { chain: List<Id> }
+
+pub fn Lineage.correct(edit self, plant: Id, origin: Origin) {
+  require plant < @origins.size, origin.is_within(@origins.size)
+  claim @origins.size == old @origins.size
+  claim if succeeds { @origins[plant] == origin }
+  claim every other in 0..@origins.size {
+    other == plant or @origins[other] == (old @origins)[other]
+  }
+
+  claim if fails { @origins == old @origins }
+
+  // It's only refused if a proposed parent really is that plant, or descends from it.
+  claim if fails Loop(found) {
+    found.chain.size > 0
+      and origin.has_parent(found.chain[0])
+      and @is_descent(found.chain)
+      and found.chain[found.chain.size - 1] == plant
+  }
+
+  var ancestors = Set<Id>()
+  parents = origin.parents()
+  for at, parent in parents {
+    invariant @is_closed(ancestors) and not ancestors.has(plant)
+    invariant every done in parents[..at] { ancestors.has(done) }
+
+    if @climb(parent, plant, edit ancestors) is some(chain) { fail Loop { chain } }
+  }
+
+  // Everything but the new ancestors moves up, far enough for the plant to outrank its parents.
+  spec lift = max(top_parent_rank(origin, @ranks.of) + 1 - @ranks.of[plant], 0)
+  spec before = @ranks.of
+  @ranks = proof_only(
+    Ranks {
+      of: range_list(0, before.size)
+        .map(id => before[id] + if ancestors.has(id) { 0 } else { lift }),
+    }
+  )
+  @origins[plant] = origin
+}
+
+// Whether the set holds the parents of all its members.
+spec fn Lineage.is_closed(self, plants: Set<Id>) -> Bool {
+  every child in 0..@origins.size {
+    every parent in 0..@origins.size {
+      if plants.has(child) and @origins[child].has_parent(parent) { plants.has(parent) }
+    }
+  }
+}
+
+// Adds `start` and its ancestors to `seen`, each after its parents. If it meets `goal`, it stops,
+// and returns the chain of parents that led there. It keeps its own stack, so depth is no problem.
+fn Lineage.climb(self, start: Id, goal: Id?, edit seen: Set<Id>) -> List<Id>? {
+  require start < @origins.size
+  claim if @is_closed(old seen) { @is_closed(seen) }
+  claim every id in old seen { seen.has(id) }
+  claim if goal is some(id) { seen.has(id) == (old seen).has(id) }
+  claim if result is none { seen.has(start) }
+  claim if result is some(chain) {
+    chain.size > 0 and chain[0] == start and @is_descent(chain) and goal == chain[chain.size - 1]
+  }
+
+  var chain: List<Id> = [start]
+  while chain.last() is some(plant) {
+    invariant @is_descent(chain)
+    invariant if chain.is_empty() { seen.has(start) } else { chain[0] == start }
+    invariant if @is_closed(old seen) { @is_closed(seen) }
+    invariant every id in old seen { seen.has(id) }
+    invariant if goal is some(id) { seen.has(id) == (old seen).has(id) }
+
+    if goal == plant { return chain }
+    if @origins[plant].parents().first_where(id => not seen.has(id)) is some(parent) {
+      chain.push(parent)
+    } else {
+      seen.add(plant)
+      _ = chain.pop()
+    }
+  }
+
+  none
+}
+
+// Returns the origin's parents and all their ancestors, each after its own parents.
+pub fn Lineage.ancestors(self, origin: Origin) -> List<Id> {
+  var seen = Set<Id>()
+  for parent in origin.parents() { _ = @climb(parent, none, edit seen) }
+  seen.keys()
+}
+
+// Returns a chain of parents from a plant back to an ancestor, or none if it isn't one.
+pub fn Lineage.descent(self, plant: Id, ancestor: Id) -> List<Id>? {
+  var seen = Set<Id>()
+  @climb(plant, ancestor, edit seen)
+}

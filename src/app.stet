@@ -39,14 +39,24 @@ pub fn App.start_line(edit self) {
   @screen = :line_form
 }
 
+pub fn App.start_correction(edit self, id: Id) {
+  @line_form = LineForm.to_correct(@register, id)
+  @screen = :line_form
+}
+
 pub fn App.save_line(edit self) {
   var changed = copy @register.value
-  _ = changed.add_line(@line_form.line()) catch refusal {
+  id = @line_form.apply(edit changed) catch refusal {
     @warning = refusal.message()
     return
   }
 
   @register = Frozen.of(changed)
-  @clear_search()
+  @select(id)
   @screen = :collection
+}
+
+fn App.select(edit self, id: Id) {
+  @clear_search()
+  @selected = @listed.find(id) else panic("an empty search lists every plant")
 }

@@ -48,6 +48,9 @@ pub fn Directory.add(edit self, name: Str, owner: Id) {
   @owners[key(name)] = owner
 }
 
+// Frees all of a plant's names.
+pub fn Directory.forget(edit self, owner: Id) { @owners.retain((_, id) => id != owner) }
+
 // Returns the plants that have this text anywhere in one of their names, the newest first.
 pub fn Directory.search(self, text: Str) -> List<Id> {
   wanted = key(text)

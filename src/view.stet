@@ -2,10 +2,17 @@
 import extra/term_ui as ui
 import extra/tui { Style }
 import ./app { App }
+import ./line_form { Ancestry, LineForm }
+import ./names { Id }
+import ./register { Register }
+
+const title_columns = 15
+const muted = Style { dim: true }
 
 const collection_columns = [
   ui.TableColumn { title: "Name", width: :weighted(3) },
   ui.TableColumn { title: "Nicknames", width: :weighted(3) },
+  ui.TableColumn { title: "Parents", width: :weighted(4) },
 ]
 
 // This runs again after every key, so it changes the state only inside a handler.
@@ -25,7 +32,16 @@ pub fn show(edit app: App) {
     ui.text(app.warning, style: Style { color: :red, bold: true })
   }
 
-  ui.key_help()
+  ui.text(help(app), style: muted)
+}
+
+// The library's own help would leave out the keys that the widgets take, such as Tab.
+fn help(app: App) -> Str {
+  match app.screen {
+    :collection if app.is_searching => " ↑↓ choose · Enter done · Esc show all"
+    :collection => " a add line · c correct · / find · q quit"
+    :line_form => " Tab next field · ←→ kind of ancestry · Enter save · Esc cancel"
+  }
 }
 
 fn collection(edit app: App) {
@@ -38,17 +54,26 @@ fn collection(edit app: App) {
       app.listed.size,
       app.selected,
       takes_focus: false,
-      (row, column) => {
-        line = app.register.plants[app.listed[row]]
-        ui.label(if column == 0 { line.name } else { line.nicknames.join(", ") })
-      },
+      (row, column) => ui.label(cell(app.register, app.listed[row], column)),
     )
   })
 
   if app.is_searching { return }
-  if ui.is_pressed(:char('a'), help: "add") { app.start_line() }
-  if ui.is_pressed(:char('/'), help: "find") { app.is_searching = true }
-  if ui.is_pressed(:char('q'), help: "quit") { ui.quit() }
+  if ui.is_pressed(:char('a')) { app.start_line() }
+  if app.listed.get(app.selected) is some(id) and ui.is_pressed(:char('c')) {
+    app.start_correction(id)
+  }
+
+  if ui.is_pressed(:char('/')) { app.is_searching = true }
+  if ui.is_pressed(:char('q')) { ui.quit() }
+}
+
+fn cell(register: Register, id: Id, column: Size) -> Text {
+  match column {
+    0 => register.name(id)
+    1 => register.plants[id].nicknames.join(", ")
+    else => parentage(register, id)
+  }
 }
 
 fn search_box(edit app: App) {
@@ -59,30 +84,84 @@ fn search_box(edit app: App) {
   } else if app.search.is_empty() {
     return
   } else {
-    ui.label("Matching \"{app.search}\"", style: Style { dim: true })
+    ui.label("Matching \"{app.search}\"", style: muted)
   }
 
-  if ui.is_pressed(:escape, help: "show all") { app.clear_search() }
+  if ui.is_pressed(:escape) { app.clear_search() }
 }
 
 fn line_form(edit app: App) {
-  ui.panel("New line", height: :fill, gap: 1, padding: (1, 1), () => {
-    edit form = app.line_form
-    is_done = field("Name", edit form.name, "")
-    if field("Nicknames", edit form.nicknames, "separated by commas") or is_done { app.save_line() }
+  edit form = app.line_form
+  title = if form.correcting is some(id) { "Correct {app.register.name(id)}" } else { "New line" }
+  var is_entered = false
+  ui.panel(title, height: :fill, padding: (1, 1), () => {
+    if field("Name", edit form.name, "") { is_entered = true }
+    if field("Nicknames", edit form.nicknames, "separated by commas") { is_entered = true }
+    ui.label("")
+    ui.row(() => {
+      field_title("Ancestry")
+      var tab = Size(Int(form.ancestry))
+      ui.tabs("Ancestry", Ancestry.all.map(each => each.title), edit tab)
+      form.ancestry = Ancestry.all[tab]
+    })
+
+    if origin_fields(edit form, app.register) { is_entered = true }
   })
 
-  // The fields take Enter themselves, so this only lists it in the help.
-  _ = ui.is_pressed(:enter, help: "save")
-  if ui.is_pressed(:escape, help: "cancel") { app.screen = :collection }
+  if ui.is_pressed(:enter) or is_entered { app.save_line() }
+  if ui.is_pressed(:escape) { app.screen = :collection }
+}
+
+// Returns true when Enter is pressed in one of the fields.
+fn origin_fields(edit form: LineForm, register: Register) -> Bool {
+  match form.ancestry {
+    :bred => {
+      is_entered = plant_field("Seed parent", edit form.seed, "unknown", register)
+      plant_field("Pollen parent", edit form.pollen, "unknown", register) or is_entered
+    }
+    :selected => plant_field("Selected from", edit form.source, "", register)
+    :founder => {
+      ui.label("")
+      ui.text("Family trees stop at a founding variety, such as a landrace.", style: muted)
+      false
+    }
+  }
+}
+
+// A field for a plant's name, with a row below that says which plant that is.
+fn plant_field(title: Str, edit typed: Text, placeholder: Str, register: Register) -> Bool {
+  is_entered = field(title, edit typed, placeholder)
+  ui.row(() => {
+    ui.label("", width: :fixed(title_columns))
+    if register.find(typed) is some(id) {
+      ui.label("✓ {register.name(id)}  ({parentage(register, id)})", style: Style { color: :green })
+    } else {
+      ui.label(if typed.is_blank() { "" } else { "not in the collection" }, style: muted)
+    }
+  })
+
+  is_entered
+}
+
+fn parentage(register: Register, id: Id) -> Text {
+  match register.origin(id) {
+    :founder => "founder"
+    :bred(none, none) => "parents unknown"
+    :bred(seed, pollen) => "{register.parent_name(seed)} × {register.parent_name(pollen)}"
+    :selected(source) => "selected from {register.name(source)}"
+  }
+}
+
+fn field_title(title: Str) {
+  style = if ui.has_focus(title) { ui.theme().focus } else { Style {} }
+  ui.label(title, style: style, width: :fixed(title_columns))
 }
 
 // Draws a labeled input that's known by its title. Returns true when Enter is pressed in it.
 fn field(title: Str, edit value: Text, placeholder: Str) -> Bool {
   var is_entered = false
   ui.row(() => {
-    style = if ui.has_focus(title) { ui.theme().focus } else { Style {} }
-    ui.label(title, style: style, width: :fixed(15))
+    field_title(title)
     is_entered = ui.text_input(title, edit value, placeholder: placeholder)
   })
 

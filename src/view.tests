@@ -1,7 +1,8 @@
 // A Session runs the view with no terminal.
-import ./register { Register }
-
 const escape = "\x1b"
+const down = "\x1b[B"
+const right = "\x1b[C"
+const clear = "\x15"  // Ctrl-U
 
 type Desk { app: App, session: ui.Session }
 
@@ -19,7 +20,8 @@ fn Desk.press(edit self, keys: Str) -> Text {
 test "a line is added with its nicknames" {
   var desk = Desk.new()
   expect desk.press("").contains("no lines yet")
-  expect desk.press("a IR8 \tMiracle  Rice,, IR8-288-3\r").contains("IR8 Miracle Rice, IR8-288-3")
+  expect desk.press("a IR8 \tMiracle  Rice,, IR8-288\r")
+    .contains("IR8 Miracle Rice, IR8-288 parents unknown")
 }
 
 test "a name that's taken stays in the form, to be changed" {
@@ -35,4 +37,21 @@ test "the collection is searched by nickname" {
   expect found.contains("IR8") and not found.contains("Peta")
   expect desk.press("\r").contains("Matching \"mir\"")
   expect desk.press(escape).contains("Peta")
+}
+
+test "a line is a founder, is bred from two parents or is selected from one" {
+  var desk = Desk.new()
+  expect desk.press("aPeta\t\t{right}{right}\r").contains("Peta founder")
+  expect desk.press("aIR8\t\t\tpeta").contains("✓ Peta (founder)")
+  expect desk.press("\r").contains("IR8 Peta × ?")
+  expect desk.press("aIR8-1\t\t{right}\r").contains("Say which plant")
+  expect desk.press("\tIR9\r").contains("\"IR9\" isn't in the collection.")
+  expect desk.press("{clear}IR8\r").contains("IR8-1 selected from IR8")
+}
+
+test "a correction can rename a line, but can't make it its own ancestor" {
+  var desk = Desk.new()
+  _ = desk.press("aPeta\raIR8\t\t\tPeta\r")
+  expect desk.press("{down}c 1\t\t\tIR8\r").contains("its own ancestor: Peta ← IR8 ← Peta.")
+  expect desk.press("{clear}\r").contains("IR8 Peta 1 × ?")
 }

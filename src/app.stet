@@ -40,7 +40,8 @@ pub fn App.start_line(edit self) {
 }
 
 pub fn App.start_correction(edit self, id: Id) {
-  @line_form = LineForm.to_correct(@register, id)
+  :line(line) = @register.plants[id].kind else return
+  @line_form = LineForm.to_correct(@register, id, line)
   @screen = :line_form
 }
 

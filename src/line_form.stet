@@ -20,8 +20,7 @@ pub data LineForm {
   source: Text = "",
 }
 
-pub fn LineForm.to_correct(register: Register, id: Id) -> LineForm {
-  line = register.plants[id]
+pub fn LineForm.to_correct(register: Register, id: Id, line: Line) -> LineForm {
   var form = LineForm { correcting: id, name: line.name, nicknames: line.nicknames.join(", ") }
   match register.origin(id) {
     :founder => form.ancestry = :founder

@@ -1,4 +1,5 @@
-// The breeder's collection of lines, and where each came from.
+// The breeder's collection: its lines, its numbered crosses, and where each came from.
+import time { Date }
 import ./lineage { Lineage, Origin }
 import ./names { Directory, Id }
 
@@ -6,12 +7,54 @@ pub data Line { name: Text, nicknames: List<Text> = [] }
 
 fn Line.all_names(self) -> List<Text> { [@name] + @nicknames }
 
+pub type Number = Int where it >= 1
+
+// A cross stands for its F1 plants, which can be parents in turn.
+pub data Cross { number: Number, date: Date }
+
+pub type Kind = line(Line) | cross(Cross)
+
+// Nothing is ever deleted. A plant that's withdrawn keeps its names, its number and its place in
+// family trees, but can't be a parent of a new cross.
+pub data Plant { kind: Kind, is_withdrawn: Bool = false }
+
+pub fn Plant.number(self) -> Number? {
+  if @kind is :cross(cross) { cross.number } else { none }
+}
+
+pub fn cross_name(number: Int) -> Text { "#{number}" }
+
+// The parents of a cross, in their roles.
+pub data Pair { seed: Id, pollen: Id }
+
+pub fn Pair.origin(self) -> Origin { :bred(@seed, @pollen) }
+
 pub type Register {
-  pub readonly plants: List<Line> = [],
+  pub readonly plants: List<Plant> = [],
+  pub readonly last_number: Int = 0,
   pub readonly lineage: Lineage = Lineage.new(),
   directory: Directory = Directory.new(),
 }
   claim @plants.size == @lineage.origins.size
+  claim @last_number >= 0
+
+  // **No number is reused.** No two crosses share one, and none is above the last one issued.
+  claim every plant in @plants {
+    if plant.number() is some(number) { number <= @last_number }
+  }
+
+  claim every i in 0..@plants.size {
+    every j in 0..i {
+      @plants[i].number() is none or @plants[i].number() != @plants[j].number()
+    }
+  }
+
+  // Every plant stays, with the number that it had, and the count never goes back.
+  claim every method {
+    @last_number >= old @last_number
+      and @plants.size >= old @plants.size
+      and every id in 0..old @plants.size { @plants[id].number() == (old @plants)[id].number() }
+  }
 
 pub type Refusal =
   | bad_name(names.BadName)
@@ -20,6 +63,9 @@ pub type Refusal =
   // The names run from the plant, through its parents, and back to it.
   | own_ancestor(List<Text>)
   | no_source
+  | same_parent(Text)
+  | withdrawn(Text)
+  | out_of_numbers
 
 pub fn Refusal.message(self) -> Text {
   match self {
@@ -30,14 +76,22 @@ pub fn Refusal.message(self) -> Text {
     :not_registered(name) => "\"{name}\" isn't in the collection."
     :own_ancestor(chain) => "A plant can't be its own ancestor: {chain.join(" ← ")}."
     :no_source => "Say which plant it was selected from."
+    :same_parent(name) => "Both parents are {name}. To record selfing, add a line as a selection."
+    :withdrawn(name) => "{name} has been withdrawn, so it can't be a parent."
+    :out_of_numbers => "There are no cross numbers left."
   }
 }
 
 pub fn Register.new() -> Register { Register {} }
 
-pub fn Register.name(self, id: Id) -> Text { @plants[id].name }
+pub fn Register.name(self, id: Id) -> Text {
+  match @plants[id].kind {
+    :line(line) => line.name
+    :cross(cross) => cross_name(cross.number)
+  }
+}
 
-// Returns the plant that has this name or nickname.
+// Returns the plant that has this name, nickname or cross number.
 pub fn Register.find(self, name: Str) -> Id? { @directory.find(name) }
 
 pub fn Register.resolve(self, name: Str) -> Id {
@@ -58,11 +112,12 @@ pub fn Register.add_line(edit self, take line: Line, origin: Origin) -> Id {
   @check_names(line, id)
   for name in line.all_names() { @directory.add(name, id) }
   @lineage.add(origin)
-  @plants.push(line)
+  @plants.push(Plant { kind: :line(line) })
   id
 }
 
 pub fn Register.correct_line(edit self, id: Id, take line: Line, origin: Origin) {
+  require @plants[id].kind is :line(_)
   claim if fails {
     @plants == old @plants and @lineage.origins == old @lineage.origins
   }
@@ -71,7 +126,62 @@ pub fn Register.correct_line(edit self, id: Id, take line: Line, origin: Origin)
   @correct_origin(id, origin)
   @directory.forget(id)
   for name in line.all_names() { @directory.add(name, id) }
-  @plants[id] = line
+  @plants[id].kind = :line(line)
+}
+
+// Says why these plants can't be the parents of a new cross, or of the one that's being corrected.
+// A cross may keep a parent that was withdrawn after it was made.
+pub fn Register.pair_refusal(self, pair: Pair, correcting: Id? = none) -> Refusal? {
+  if pair.seed == pair.pollen { return :same_parent(@name(pair.seed)) }
+  for parent in [pair.seed, pair.pollen] {
+    is_kept = correcting is some(id) and @origin(id).parents().has(parent)
+    if @plants[parent].is_withdrawn and not is_kept { return :withdrawn(@name(parent)) }
+  }
+
+  none
+}
+
+pub fn Register.add_cross(edit self, pair: Pair, date: Date) -> Id {
+  require pair.seed < @plants.size, pair.pollen < @plants.size
+
+  // Whatever has been crossed before, in either direction, this is a new cross with a new number.
+  claim succeeds
+    == (pair.seed != pair.pollen
+      and not (old @plants)[pair.seed].is_withdrawn
+      and not (old @plants)[pair.pollen].is_withdrawn
+      and old @last_number < Int.max_value())
+  claim if succeeds {
+    result == old @plants.size
+      and @last_number == old @last_number + 1
+      and @plants == old @plants + [Plant { kind: :cross(Cross { number: @last_number, date }) }]
+      and @lineage.origins == old @lineage.origins + [Origin.bred(pair.seed, pair.pollen)]
+  }
+
+  claim if fails { identical(self, old self) }
+
+  if @pair_refusal(pair) is some(refusal) { fail refusal }
+  number = @last_number.checked_add(1) else fail Refusal.out_of_numbers
+  id = @plants.size
+  @directory.add(cross_name(number), id)
+  @lineage.add(pair.origin())
+  @plants.push(Plant { kind: :cross(Cross { number, date }) })
+  @last_number = number
+  id
+}
+
+pub fn Register.correct_cross(edit self, id: Id, pair: Pair, date: Date) {
+  claim if fails {
+    @plants == old @plants and @lineage.origins == old @lineage.origins
+  }
+
+  number = @plants[id].number() else panic("only a cross is corrected as one")
+  if @pair_refusal(pair, id) is some(refusal) { fail refusal }
+  @correct_origin(id, pair.origin())
+  @plants[id].kind = :cross(Cross { number, date })
+}
+
+pub fn Register.set_withdrawn(edit self, id: Id, is_withdrawn: Bool) {
+  @plants[id].is_withdrawn = is_withdrawn
 }
 
 fn Register.correct_origin(edit self, id: Id, origin: Origin) {

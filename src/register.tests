@@ -40,3 +40,41 @@ test "a correction that would make a loop changes nothing, not even the name" {
   ])
   expect register.find("IR8") == 0 and register.find("Peta") is none
 }
+
+const day = Date { year: 2027, month: 1, day: 7 }
+
+// Peta is 0, and TN1 is 1.
+fn with_two_lines() -> Register {
+  var register = Register.new()
+  for name in ["Peta", "TN1"] { _ = register.add_line(Line { name }, :founder) }
+  register
+}
+
+test "a repeat and a reversed pairing each get a number of their own" {
+  var register = with_two_lines()
+  for seed in [0, 0, 1] { _ = register.add_cross(Pair { seed, pollen: 1 - seed }, day) }
+  expect register.origin(register.resolve("#2")) == :bred(0, 1)
+  expect register.origin(register.resolve("# 3")) == :bred(1, 0)
+}
+
+test "a withdrawn cross keeps its number, and can't be a new parent" {
+  var register = with_two_lines()
+  first = register.add_cross(Pair { seed: 0, pollen: 1 }, day)
+  backcross = register.add_cross(Pair { seed: first, pollen: 1 }, day)
+  register.set_withdrawn(first, true)
+  register.set_withdrawn(backcross, true)
+  expect register.add_cross(Pair { seed: 0, pollen: first }, day) fails :withdrawn("#1")
+  register.correct_cross(backcross, Pair { seed: 1, pollen: first }, day)
+  next = register.add_cross(Pair { seed: 0, pollen: 1 }, day)
+  expect register.name(next) == "#3"
+}
+
+test "a cross needs two different parents, and neither can descend from it" {
+  var register = with_two_lines()
+  expect register.add_cross(Pair { seed: 1, pollen: 1 }, day) fails :same_parent("TN1")
+  first = register.add_cross(Pair { seed: 0, pollen: 1 }, day)
+  second = register.add_cross(Pair { seed: first, pollen: 1 }, day)
+  expect register.correct_cross(first, Pair { seed: 0, pollen: second }, day) fails :own_ancestor([
+    "#1", "#2", "#1",
+  ])
+}

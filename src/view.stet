@@ -11,7 +11,7 @@ const muted = Style { dim: true }
 
 const collection_columns = [
   ui.TableColumn { title: "Name", width: :weighted(3) },
-  ui.TableColumn { title: "Nicknames", width: :weighted(3) },
+  ui.TableColumn { title: "Nicknames or date", width: :weighted(3) },
   ui.TableColumn { title: "Parents", width: :weighted(4) },
 ]
 
@@ -71,7 +71,10 @@ fn collection(edit app: App) {
 fn cell(register: Register, id: Id, column: Size) -> Text {
   match column {
     0 => register.name(id)
-    1 => register.plants[id].nicknames.join(", ")
+    1 => match register.plants[id].kind {
+      :line(line) => line.nicknames.join(", ")
+      :cross(cross) => "crossed {cross.date}"
+    }
     else => parentage(register, id)
   }
 }

@@ -22,6 +22,13 @@ pub fn Plant.number(self) -> Number? {
   if @kind is :cross(cross) { cross.number } else { none }
 }
 
+fn Plant.name(self) -> Text {
+  match @kind {
+    :line(line) => line.name
+    :cross(cross) => cross_name(cross.number)
+  }
+}
+
 pub fn cross_name(number: Int) -> Text { "#{number}" }
 
 // The parents of a cross, in their roles.
@@ -43,11 +50,7 @@ pub type Register {
     if plant.number() is some(number) { number <= @last_number }
   }
 
-  claim every i in 0..@plants.size {
-    every j in 0..i {
-      @plants[i].number() is none or @plants[i].number() != @plants[j].number()
-    }
-  }
+  claim has_distinct_numbers(@plants)
 
   // Every plant stays, with the number that it had, and the count never goes back.
   claim every method {
@@ -66,6 +69,7 @@ pub type Refusal =
   | same_parent(Text)
   | withdrawn(Text)
   | out_of_numbers
+  | number_out_of_order(Int)
 
 pub fn Refusal.message(self) -> Text {
   match self {
@@ -79,17 +83,82 @@ pub fn Refusal.message(self) -> Text {
     :same_parent(name) => "Both parents are {name}. To record selfing, add a line as a selection."
     :withdrawn(name) => "{name} has been withdrawn, so it can't be a parent."
     :out_of_numbers => "There are no cross numbers left."
+    :number_out_of_order(number) => "{cross_name(number)} is out of order, or hasn't been issued."
   }
 }
 
 pub fn Register.new() -> Register { Register {} }
 
-pub fn Register.name(self, id: Id) -> Text {
-  match @plants[id].kind {
-    :line(line) => line.name
-    :cross(cross) => cross_name(cross.number)
+// Rebuilds a register that was saved, and may have been edited by hand. `find_origin` looks up a
+// plant's parents, which may come later in the list.
+pub fn Register.restore(
+  take plants: List<Plant>,
+  last_number: Int,
+  find_origin: fn(Id, Directory) -> Origin fails Refusal,
+) -> Register {
+  claim if succeeds {
+    result.plants == plants and result.last_number == last_number
+  }
+
+  check_numbers(plants, last_number)
+  var directory = Directory.new()
+  for id in 0..plants.size { enter_names(edit directory, plants, id) }
+
+  var tree = Lineage.new(), later = List<(Id, Origin)>()
+  for id, plant in plants {
+    invariant tree.origins.size == id
+
+    origin = find_origin(id, directory)
+    if plant.kind is :cross(_) and origin is :bred(some(seed), some(pollen)) and seed == pollen {
+      fail Refusal.same_parent(plants[seed].name())
+    }
+
+    // Only a parent that comes later can close a loop, so the rest need no search.
+    tree.add(if origin.is_within(id) { origin } else { :founder })
+    if not origin.is_within(id) { later.push((id, origin)) }
+  }
+
+  for (id, origin) in later { correct_origin(edit tree, plants, id, origin) }
+  Register { plants, last_number, lineage: tree, directory }
+}
+
+fn check_numbers(plants: [Plant], last_number: Int) {
+  var previous = 0
+  for id, plant in plants {
+    invariant previous >= 0
+    invariant every i in 0..id {
+      if plants[i].number() is some(number) { number <= previous }
+    }
+
+    invariant has_distinct_numbers(plants[..id])
+
+    number = plant.number() else continue
+    if number <= previous { fail Refusal.number_out_of_order(number) }
+    previous = number
+  }
+
+  if previous > last_number { fail Refusal.number_out_of_order(previous) }
+}
+
+spec fn has_distinct_numbers(plants: [Plant]) -> Bool {
+  every i in 0..plants.size {
+    every j in 0..i {
+      plants[i].number() is none or plants[i].number() != plants[j].number()
+    }
   }
 }
+
+fn enter_names(edit directory: Directory, plants: [Plant], id: Id) {
+  match plants[id].kind {
+    :line(line) => {
+      check_names(directory, plants, line, id)
+      for name in line.all_names() { directory.add(name, id) }
+    }
+    :cross(cross) => directory.add(cross_name(cross.number), id)
+  }
+}
+
+pub fn Register.name(self, id: Id) -> Text { @plants[id].name() }
 
 // Returns the plant that has this name, nickname or cross number.
 pub fn Register.find(self, name: Str) -> Id? { @directory.find(name) }
@@ -109,7 +178,7 @@ pub fn Register.search(self, text: Str) -> List<Id> { @directory.search(text) }
 
 pub fn Register.add_line(edit self, take line: Line, origin: Origin) -> Id {
   id = @plants.size
-  @check_names(line, id)
+  check_names(@directory, @plants, line, id)
   for name in line.all_names() { @directory.add(name, id) }
   @lineage.add(origin)
   @plants.push(Plant { kind: :line(line) })
@@ -122,8 +191,8 @@ pub fn Register.correct_line(edit self, id: Id, take line: Line, origin: Origin)
     @plants == old @plants and @lineage.origins == old @lineage.origins
   }
 
-  @check_names(line, id)
-  @correct_origin(id, origin)
+  check_names(@directory, @plants, line, id)
+  correct_origin(edit @lineage, @plants, id, origin)
   @directory.forget(id)
   for name in line.all_names() { @directory.add(name, id) }
   @plants[id].kind = :line(line)
@@ -176,7 +245,7 @@ pub fn Register.correct_cross(edit self, id: Id, pair: Pair, date: Date) {
 
   number = @plants[id].number() else panic("only a cross is corrected as one")
   if @pair_refusal(pair, id) is some(refusal) { fail refusal }
-  @correct_origin(id, pair.origin())
+  correct_origin(edit @lineage, @plants, id, pair.origin())
   @plants[id].kind = :cross(Cross { number, date })
 }
 
@@ -184,15 +253,17 @@ pub fn Register.set_withdrawn(edit self, id: Id, is_withdrawn: Bool) {
   @plants[id].is_withdrawn = is_withdrawn
 }
 
-fn Register.correct_origin(edit self, id: Id, origin: Origin) {
-  @lineage.correct(id, origin) catch found {
-    fail Refusal.own_ancestor([@name(id)] + found.chain.map(each => @name(each)))
+fn correct_origin(edit tree: Lineage, plants: [Plant], id: Id, origin: Origin) {
+  tree.correct(id, origin) catch found {
+    fail Refusal.own_ancestor(([id] + found.chain).map(each => plants[each].name()))
   }
 }
 
-fn Register.check_names(self, line: Line, id: Id) {
+fn check_names(directory: Directory, plants: [Plant], line: Line, id: Id) {
   for name in line.all_names() {
     names.check(name) catch problem { fail Refusal.bad_name(problem) }
-    if @find(name) is some(owner) and owner != id { fail Refusal.name_taken(name, @name(owner)) }
+    if directory.find(name) is some(owner) and owner != id {
+      fail Refusal.name_taken(name, plants[owner].name())
+    }
   }
 }

@@ -1,0 +1,96 @@
+import ./families { pick }
+import ./register { Pair }
+
+const example = """
+  \{"last_number":7,"plants":[
+  \{"type":"line","name":"IR8","nicknames":["Miracle Rice"],"seed":"Peta"},
+  \{"type":"founder","name":"Peta"},
+  \{"type":"cross","number":2,"date":"2027-01-07","seed":"miracle rice","pollen":"Peta"},
+  \{"type":"cross","number":5,"date":"2027-01-07","seed":"#2","pollen":"Peta","withdrawn":true},
+  \{"type":"selection","name":"S1","from":"#5"}
+  ]}
+  """
+
+const day = Date { year: 2027, month: 1, day: 7 }
+
+test "a file may name a parent before its row, and numbering goes on from the last one issued" {
+  var loaded = decode(example)
+  expect loaded.lineage.origins
+    == [:bred(1, none), :founder, :bred(0, 1), :bred(2, 1), :selected(3)]
+  expect loaded.plants[3].is_withdrawn
+  id = loaded.add_cross(Pair { seed: 0, pollen: 4 }, day)
+  expect loaded.name(id) == "#8"
+}
+
+fn reason_after(from: Str, to: Str) -> Text {
+  _ = decode(example.replace(from, to)) catch invalid { return invalid.reason }
+  "accepted"
+}
+
+test "a file that breaks a rule is refused" {
+  expect reason_after(`"seed":"Peta"`, `"seed":"S1"`)
+    == "A plant can't be its own ancestor: IR8 ← S1 ← #5 ← #2 ← IR8."
+  expect reason_after(`"number":5`, `"number":2`) == "#2 is out of order, or hasn't been issued."
+  expect reason_after(`:7,`, `:4,`) == "#5 is out of order, or hasn't been issued."
+  expect reason_after("S1", "ir-8") == `"ir-8" already stands for IR8.`
+  expect reason_after(`"from":"#5"`, `"from":"#6"`) == `"#6" isn't in the collection.`
+  expect reason_after("miracle rice", "Peta").starts_with("Both parents are Peta.")
+  expect reason_after("S1", "#9").contains("can't be a name")
+  expect reason_after("withdrawn", "withdrown").starts_with(`"plants[3].*": isn't known`)
+}
+
+test "a damaged file is read or refused, with no panic" (position: u16, new_byte: u8?) {
+  var contents = copy example.bytes
+  at = Int(position) % contents.size
+  if new_byte is some(byte) { contents[at] = byte } else { contents.truncate(at) }
+  _ = decode(contents) catch _ { return }
+}
+
+type Edit =
+  | add_line(Text, u8?, u8?)
+  | add_selection(u8)
+  | correct(u8, Text, u8, u8)
+  | cross(u8, u8)
+  | withdraw(u8)
+
+fn apply(edit register: Register, change: Edit) {
+  count = register.plants.size
+  match change {
+    :add_line(nickname, seed, pollen) => {
+      origin = Origin.bred(seed.map(n => pick(n, count)), pollen.map(n => pick(n, count)))
+      _ = register.add_line(Line { name: "L{count}", nicknames: [nickname] }, origin)
+    }
+    :add_selection(source) => {
+      _ = register.add_line(Line { name: "S{count}" }, :selected(pick(source, count)))
+    }
+    :correct(plant, name, seed, pollen) => {
+      id = pick(plant, count)
+      pair = Pair { seed: pick(seed, count), pollen: pick(pollen, count) }
+      match register.plants[id].kind {
+        :line(_) => register.correct_line(id, Line { name }, pair.origin())
+        :cross(_) => register.correct_cross(id, pair, day)
+      }
+    }
+    :cross(seed, pollen) => {
+      _ = register.add_cross(Pair { seed: pick(seed, count), pollen: pick(pollen, count) }, day)
+    }
+    :withdraw(plant) => register.set_withdrawn(pick(plant, count), true)
+  }
+}
+
+test "after any edits, the register reads back, and each name finds its own line" (
+  edits: List<Edit>,
+) {
+  var edited = decode(example)
+  for change in edits {
+    apply(edit edited, change) catch _ {}
+  }
+
+  loaded = decode(encode(edited))
+  expect loaded.plants == edited.plants and loaded.lineage.origins == edited.lineage.origins
+  expect loaded.last_number == edited.last_number
+  for id, plant in edited.plants {
+    expect edited.find(edited.name(id)) == id
+    if plant.kind is :line(line) { expect line.nicknames.all(name => edited.find(name) == id) }
+  }
+}

@@ -2,12 +2,13 @@
 // whatever grows with the register is Frozen.
 import ./line_form { LineForm }
 import ./names { Id }
-import ./register { Register }
+import ./register { Refusal, Register }
+import ./store { Store }
 
 pub type Screen = collection | line_form
 
 pub data App {
-  register: Frozen<Register>,
+  store: Store,
   screen: Screen = :collection,
   search: Text = "",
   is_searching: Bool = false,
@@ -19,12 +20,12 @@ pub data App {
   warning: Text = "",
 }
 
-pub fn App.new(take register: Register) -> App {
-  App { listed: Frozen.of(register.search("")), register: Frozen.of(register) }
+pub fn App.new(take store: Store) -> App {
+  App { listed: Frozen.of(store.register.search("")), store }
 }
 
 pub fn App.run_search(edit self) {
-  @listed = Frozen.of(@register.search(@search))
+  @listed = Frozen.of(@store.register.search(@search))
   @selected = 0
 }
 
@@ -40,21 +41,36 @@ pub fn App.start_line(edit self) {
 }
 
 pub fn App.start_correction(edit self, id: Id) {
-  :line(line) = @register.plants[id].kind else return
-  @line_form = LineForm.to_correct(@register, id, line)
+  :line(line) = @store.register.plants[id].kind else return
+  @line_form = LineForm.to_correct(@store.register, id, line)
   @screen = :line_form
 }
 
 pub fn App.save_line(edit self) {
-  var changed = copy @register.value
-  id = @line_form.apply(edit changed) catch refusal {
-    @warning = refusal.message()
-    return
-  }
-
-  @register = Frozen.of(changed)
+  form = copy @line_form
+  id = @save((edit register) => form.apply(edit register)) else return
   @select(id)
   @screen = :collection
+}
+
+// Saves a change, and returns the plant that it's about. Otherwise it tells the user why not.
+fn App.save(edit self, apply: pure fn(edit Register) -> Id fails Refusal) -> Id? {
+  @store.change(apply) catch problem {
+    match problem {
+      Refusal(refusal) => @warning = refusal.message()
+      store.Trouble(trouble) => @warning = "Couldn't save: {trouble.message}"
+      store.Reloaded(_) => @start_over()
+    }
+
+    none
+  }
+}
+
+// A new entry stays as it was typed. A correction is dropped, since it began from the old record.
+fn App.start_over(edit self) {
+  @warning = "Not saved, because the file had changed. It's been reloaded, so check and try again."
+  @run_search()
+  if @screen is :line_form and @line_form.correcting is not none { @screen = :collection }
 }
 
 fn App.select(edit self, id: Id) {

@@ -1,17 +1,20 @@
-// ricecross
+// ricecross FILE
 //
 // Registers rice crosses on a full-screen form.
 import cli
 import io
 import screen_io { ScreenIo }
+import system
 import terminal
 import extra/term_ui as ui
 import ./app { App }
-import ./register { Register }
+import ./store { Store }
 import ./view
 
-// Registers rice crosses.
-data Options is cli.Cli {}
+// Registers rice crosses in FILE, which is created at the first save.
+data Options { file: cli.File }
+
+Options is cli.Cli { file as "FILE" }
 
 // How long the program has to finish after a signal such as SIGTERM.
 const time_to_stop = 5s
@@ -30,13 +33,16 @@ fn run_on_screen(edit app: App) -> ui.Ending {
 }
 
 fn main() -> u8 {
-  _ = cli.read<Options>("ricecross") catch e { return cli.report(e) }
-  var app = App.new(Register.new())
+  options = cli.read<Options>("ricecross") catch e { return cli.report(e) }
+  opened = Store.open(options.file.path()) catch trouble {
+    return io.report(1, "ricecross: {system.unquoted_line(trouble.message)}")
+  }
+
+  var app = App.new(opened)
   ending = run_on_screen(edit app) catch e {
     return io.report(1, "ricecross: can't use the terminal: {e}")
   }
 
-  // Save the user's work however it ended, but act on what they chose only after a quit.
   match ending {
     :quit => 0
     :interrupted => 130  // as a shell reports Ctrl-C

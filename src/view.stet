@@ -47,14 +47,17 @@ fn help(app: App) -> Str {
 fn collection(edit app: App) {
   ui.panel("Collection", height: :fill, padding: (1, 0), () => {
     search_box(edit app)
-    if app.register.plants.is_empty() { ui.text("There are no lines yet. Press a to add one.") }
+    if app.store.register.plants.is_empty() {
+      ui.text("There are no lines yet. Press a to add one.")
+    }
+
     app.selected = ui.table_list(
       "plants",
       collection_columns,
       app.listed.size,
       app.selected,
       takes_focus: false,
-      (row, column) => ui.label(cell(app.register, app.listed[row], column)),
+      (row, column) => ui.label(cell(app.store.register, app.listed[row], column)),
     )
   })
 
@@ -95,7 +98,12 @@ fn search_box(edit app: App) {
 
 fn line_form(edit app: App) {
   edit form = app.line_form
-  title = if form.correcting is some(id) { "Correct {app.register.name(id)}" } else { "New line" }
+  title = if form.correcting is some(id) {
+    "Correct {app.store.register.name(id)}"
+  } else {
+    "New line"
+  }
+
   var is_entered = false
   ui.panel(title, height: :fill, padding: (1, 1), () => {
     if field("Name", edit form.name, "") { is_entered = true }
@@ -108,7 +116,7 @@ fn line_form(edit app: App) {
       form.ancestry = Ancestry.all[tab]
     })
 
-    if origin_fields(edit form, app.register) { is_entered = true }
+    if origin_fields(edit form, app.store.register) { is_entered = true }
   })
 
   if ui.is_pressed(:enter) or is_entered { app.save_line() }

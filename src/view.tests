@@ -1,4 +1,8 @@
 // A Session runs the view with no terminal.
+import system { FakeDisk }
+import ./store { Store }
+
+with Fs, Disk, FileInfo, FileControl = FakeDisk.new()
 const escape = "\x1b"
 const down = "\x1b[B"
 const right = "\x1b[C"
@@ -7,7 +11,7 @@ const clear = "\x15"  // Ctrl-U
 type Desk { app: App, session: ui.Session }
 
 fn Desk.new() -> Desk {
-  Desk { app: App.new(Register.new()), session: ui.Session.new((80, 24)) }
+  Desk { app: App.new(Store.open("rice.json")), session: ui.Session.new((80, 24)) }
 }
 
 // Types the keys, and returns the screen's text with each run of spaces made into one.
@@ -28,7 +32,7 @@ test "a name that's taken stays in the form, to be changed" {
   var desk = Desk.new()
   expect desk.press("aIR8\rair 8\r").contains("\"ir 8\" already stands for IR8.")
   expect not desk.press("4").contains("already")
-  expect desk.press("\r").contains("ir 84") and desk.app.register.plants.size == 2
+  expect desk.press("\r").contains("ir 84") and desk.app.store.register.plants.size == 2
 }
 
 test "the collection is searched by nickname" {
@@ -54,4 +58,18 @@ test "a correction can rename a line, but can't make it its own ancestor" {
   _ = desk.press("aPeta\raIR8\t\t\tPeta\r")
   expect desk.press("{down}c 1\t\t\tIR8\r").contains("its own ancestor: Peta ← IR8 ← Peta.")
   expect desk.press("{clear}\r").contains("IR8 Peta 1 × ?")
+}
+
+test "a correction is dropped if someone else has saved since, and a new line is kept" {
+  var ann = Desk.new()
+  _ = ann.press("aPeta\r")
+  var bo = Desk.new()
+  _ = bo.press("c\tBo's")
+  _ = ann.press("c\tAnn's\r")
+  screen = bo.press("\r")
+  expect screen.contains("Not saved") and screen.contains("Peta Ann's")
+
+  _ = bo.press("aTN1\r")
+  expect ann.press("aIR8\t\t\tPeta\r").contains("Not saved")
+  expect ann.press("\r").contains("IR8 Peta × ?") and ann.app.store.register.plants.size == 3
 }

@@ -1,0 +1,93 @@
+import sim
+import system { FakeDisk }
+import tasks
+import time { Date }
+import ./register { Pair }
+
+const day = Date { year: 2027, month: 1, day: 7 }
+
+const two_founders =
+  `{"last_number":0,"plants":[{"type":"founder","name":"A"},{"type":"founder","name":"B"}]}`
+
+fn disk_with_founders() -> FakeDisk {
+  var disk = FakeDisk.new()
+  disk.files["rice.json"] = copy two_founders.bytes
+  disk
+}
+
+with Fs, Disk, FileInfo, FileControl = disk_with_founders()
+
+// Registers a cross of A and B, and returns its name.
+fn Store.cross(edit self, seed: Id) -> Text {
+  id = @change((edit register) => register.add_cross(Pair { seed, pollen: 1 - seed }, day))
+  @register.name(id)
+}
+
+test "a second copy is shown the first one's cross, and then takes the next number" {
+  var first = Store.open("rice.json"), second = Store.open("rice.json")
+  expect first.cross(0) == "#1"
+  expect second.cross(1) fails Reloaded {}
+  expect second.register.find("#1") == 2 and second.cross(1) == "#2"
+}
+
+test "a cross that couldn't be saved isn't in the register" {
+  var store = Store.open("rice.json")
+  Fs.free_bytes = 0
+  expect store.cross(0) fails Trouble { .. }
+  expect store.register.last_number == 0 and Fs.files["rice.json"] == two_founders
+}
+
+test "nothing is saved over a file that has gone back, gone missing or been damaged" {
+  var store = Store.open("rice.json")
+  _ = store.cross(0)
+  if each(some(two_founders), "shopping list", none) is some(contents) {
+    Fs.files["rice.json"] = copy contents.bytes
+  } else {
+    io.remove("rice.json")
+  }
+
+  before = copy Fs.files
+  for _ in 0..2 { expect store.cross(0) fails Trouble { .. } }
+  expect Fs.files == before
+}
+
+// Where a breeder writes down each number that's issued. It outlasts a crash.
+port Notebook {
+  write(name: Str, seed: Id)
+}
+
+shared type Paper { notes: List<(Text, Id)> = [] }
+
+Paper is Notebook {
+  fn write(edit self, name: Str, seed: Id) { @notes.push((name, seed)) }
+}
+
+// Makes three tries at registering a cross, each of which may be stopped by a fault or another
+// copy.
+fn register_some(seed: Id) {
+  var store = Store.open("rice.json") catch _ { return }
+  for _ in 0..3 {
+    name = store.cross(seed) catch _ { continue }
+    Notebook.write(name, seed)
+  }
+}
+
+fn expect_all_kept(issued: [(Text, Id)]) {
+  Disk.restart(Sim.below(9))
+  saved = Store.open("rice.json").register
+  for (name, seed) in issued {
+    expect issued.count(((other, _)) => other == name) == 1
+    expect saved.origin(saved.resolve(name)) == :bred(seed, 1 - seed)
+  }
+}
+
+test "copies that save at the same time lose no cross and share no number"
+    with Notebook = Paper {} {
+  _ = simulate(() => tasks.map([0, 1], 2, seed => register_some(Id(seed))))
+  expect_all_kept(Notebook.notes)
+}
+
+test "a number that was issued outlasts crashes and a power cut" with Notebook = Paper {} {
+  simulate(() => sim.with_crashes(() => register_some(0)))
+  expect_all_kept(Notebook.notes)
+}

@@ -1,6 +1,8 @@
 // Family trees for other modules' tests.
+import time { Date }
 import ./lineage { Lineage, Origin }
 import ./names { Id }
+import ./register { Line, Pair, Register }
 
 // Numbers choose among the plants that there are so far.
 pub type Step =
@@ -40,3 +42,22 @@ pub fn generated(steps: [Step]) -> Lineage {
 
 // Small numbers, which are generated most, pick recent plants, and so make deep trees.
 pub fn pick(choice: u8, count: Size) -> Id { count - 1 - Int(choice) % count }
+
+pub const day = Date { year: 2027, month: 1, day: 7 }
+
+pub fn pair_in(register: Register, seed: Str, pollen: Str) -> Pair {
+  Pair { seed: register.resolve(seed), pollen: register.resolve(pollen) }
+}
+
+// Returns a register of the founders A to D, and these crosses, such as "A B, #1 C".
+pub fn crossed(crosses: Str) -> Register {
+  var made = Register.new()
+  for name in ["A", "B", "C", "D"] { _ = made.add_line(Line { name }, :founder) }
+  for cross in crosses.split(',') {
+    if cross.words().list() is [seed, pollen] {
+      _ = made.add_cross(pair_in(made, seed, pollen), day)
+    }
+  }
+
+  made
+}

@@ -169,6 +169,13 @@ pub fn Register.resolve(self, name: Str) -> Id {
 
 pub fn Register.origin(self, id: Id) -> Origin { @lineage.origins[id] }
 
+// Returns none for a line.
+pub fn Register.cross_parents(self, id: Id) -> Pair? {
+  if @plants[id].kind is :line(_) { return none }
+  :bred(some(seed), some(pollen)) = @origin(id) else panic("a cross always has both of its parents")
+  Pair { seed, pollen }
+}
+
 pub fn Register.parent_name(self, parent: Id?) -> Text {
   if parent is some(id) { @name(id) } else { "?" }
 }

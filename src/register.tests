@@ -1,3 +1,5 @@
+import ./families { day }
+
 fn with_ir8() -> Register {
   var register = Register.new()
   _ = register.add_line(Line { name: "IR8", nicknames: ["Miracle Rice", "IR8-288-3"] }, :founder)
@@ -40,8 +42,6 @@ test "a correction that would make a loop changes nothing, not even the name" {
   ])
   expect register.find("IR8") == 0 and register.find("Peta") is none
 }
-
-const day = Date { year: 2027, month: 1, day: 7 }
 
 // Peta is 0, and TN1 is 1.
 fn with_two_lines() -> Register {

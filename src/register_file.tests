@@ -1,4 +1,4 @@
-import ./families { pick }
+import ./families { day, pick }
 import ./register { Pair }
 
 const example = """
@@ -10,8 +10,6 @@ const example = """
   \{"type":"selection","name":"S1","from":"#5"}
   ]}
   """
-
-const day = Date { year: 2027, month: 1, day: 7 }
 
 test "a file may name a parent before its row, and numbering goes on from the last one issued" {
   var loaded = decode(example)

@@ -1,10 +1,8 @@
 import sim
 import system { FakeDisk }
 import tasks
-import time { Date }
+import ./families { day }
 import ./register { Pair }
-
-const day = Date { year: 2027, month: 1, day: 7 }
 
 const two_founders =
   `{"last_number":0,"plants":[{"type":"founder","name":"A"},{"type":"founder","name":"B"}]}`

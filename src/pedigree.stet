@@ -1,0 +1,69 @@
+// Writes a cross's ancestry in Purdy's notation, with the seed parent on the left:
+//
+//     A/B           A × B
+//     A/B//C        (A × B) × C, and later crosses are /3/, /4/ and so on
+//     A*2/B         A × (A × B)
+//     A/3*B         ((A × B) × B) × B
+//
+// A line is written by its name, and a parent that's a cross is written out. The * is only used
+// while the recurrent parent stays on one side, so no two family trees are written alike.
+import ./names { Id }
+import ./register { Pair, Register }
+
+// Crossing F1s with each other doubles a pedigree's length in each generation. So a parent whose
+// pedigree has more characters than this is written as its cross number.
+const max_parent_chars = 60
+
+// `level` counts the crosses on the longest way down, so it's 0 for a plain name.
+data Side { text: Text, level: Int = 0, doses: Int = 1 }
+
+data Written { seed: Side, pollen: Side }
+
+fn Written.level(self) -> Int { max(@seed.level, @pollen.level) + 1 }
+
+fn Written.text(self) -> Text {
+  slash = match @level() {
+    1 => "/"
+    2 => "//"
+    level => "/{level}/"
+  }
+
+  seed_doses = if @seed.doses > 1 { "*{@seed.doses}" } else { "" }
+  pollen_doses = if @pollen.doses > 1 { "{@pollen.doses}*" } else { "" }
+  "{@seed.text}{seed_doses}{slash}{pollen_doses}{@pollen.text}"
+}
+
+pub fn write(register: Register, pair: Pair) -> Text {
+  var crosses = Map<Id, Written>()
+  for id in register.lineage.ancestors(pair.origin()) {
+    written = join(register, crosses, register.cross_parents(id) else continue)
+    if written.text().char_count() <= max_parent_chars { crosses[id] = written }
+  }
+
+  join(register, crosses, pair).text()
+}
+
+// `crosses` has the ancestors that are to be written out.
+fn join(register: Register, crosses: Map<Id, Written>, pair: Pair) -> Written {
+  seed = side(register, crosses, pair.seed)
+  pollen = side(register, crosses, pair.pollen)
+  if crosses.get(pair.pollen) is some(earlier) and recurs(seed, earlier.seed, earlier.pollen) {
+    return Written { ..earlier, seed: Side { ..seed, doses: earlier.seed.doses + 1 } }
+  }
+
+  if crosses.get(pair.seed) is some(earlier) and recurs(pollen, earlier.pollen, earlier.seed) {
+    return Written { ..earlier, pollen: Side { ..pollen, doses: earlier.pollen.doses + 1 } }
+  }
+
+  Written { seed, pollen }
+}
+
+fn side(register: Register, crosses: Map<Id, Written>, parent: Id) -> Side {
+  written = crosses.get(parent) else return Side { text: register.name(parent) }
+  Side { text: written.text(), level: written.level() }
+}
+
+// Doses on both sides wouldn't say which parent was used last.
+fn recurs(parent: Side, same_side: Side, other_side: Side) -> Bool {
+  parent.level == 0 and parent.text == same_side.text and other_side.doses == 1
+}

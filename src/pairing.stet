@@ -1,0 +1,67 @@
+// Recognizes a pairing that has been made before, or that goes back to an earlier parent.
+import ./lineage { Lineage, Origin }
+import ./names { Id }
+import ./register { Pair, Register }
+
+// Returns the crosses that have these parents in these roles, apart from the one being looked at.
+pub fn repeats(register: Register, pair: Pair, except: Id?) -> List<Id> {
+  claim every id: Id {
+    result.has(id)
+      == (id < register.plants.size
+        and except != id
+        and register.plants[id].kind is :cross(_)
+        and register.lineage.origins[id] == Origin.bred(pair.seed, pair.pollen))
+  }
+
+  var found = List<Id>()
+  for id, plant in register.plants {
+    if except != id and plant.kind is :cross(_) and register.origin(id) == pair.origin() {
+      found.push(id)
+    }
+  }
+
+  found
+}
+
+pub fn reversals(register: Register, pair: Pair, except: Id?) -> List<Id> {
+  repeats(register, Pair { seed: pair.pollen, pollen: pair.seed }, except)
+}
+
+pub type CrossBack =
+  // `times` is 1 for the first backcross, the BC1.
+  | backcross(recurrent: Id, times: Int)
+  // The chain runs from one parent back to the other.
+  | to_ancestor(chain: List<Id>)
+
+pub fn cross_back(tree: Lineage, pair: Pair) -> CrossBack? {
+  back_to(tree, pair.pollen, pair.seed) else back_to(tree, pair.seed, pair.pollen)
+}
+
+fn back_to(tree: Lineage, earlier: Id, later: Id) -> CrossBack? {
+  chain = try tree.descent(later, earlier)
+  times = times_crossed(tree, earlier, later)
+  if times > 0 { :backcross(earlier, times) } else { :to_ancestor(chain) }
+}
+
+// Counts the crosses in a row, going back from a plant, that had this parent. Selecting between
+// them doesn't break the row.
+fn times_crossed(tree: Lineage, recurrent: Id, plant: Id) -> Int {
+  var times = 0, next: Id? = plant
+  while next is some(id) {
+    match tree.origins[id] {
+      :selected(source) => next = source
+      :bred(seed, pollen) if seed == recurrent or pollen == recurrent => {
+        times += 1
+        next = if seed == recurrent { pollen } else { seed }
+      }
+      :bred(_, _) | :founder => break
+    }
+  }
+
+  times
+}
+
+// Returns the generation of the seed that a cross gives, such as F1 or BC2F1.
+pub fn generation(back: CrossBack?) -> Text {
+  if back is some(:backcross(_, times)) { "BC{times}F1" } else { "F1" }
+}

@@ -1,0 +1,33 @@
+import ./families { crossed, lineage_of, pair_in }
+
+test "a reversed pairing is told apart from a repeat, and a cross doesn't repeat itself" {
+  register = crossed("A B, B A, A C, A B")
+  pair = pair_in(register, "A", "B")
+  expect repeats(register, pair, none).map(id => register.name(id)) == ["#1", "#4"]
+  expect repeats(register, pair, register.find("#4")).map(id => register.name(id)) == ["#1"]
+  expect reversals(register, pair, none).map(id => register.name(id)) == ["#2"]
+}
+
+fn generation_of(crosses: Str, seed: Str, pollen: Str) -> Text {
+  register = crossed(crosses)
+  generation(cross_back(register.lineage, pair_in(register, seed, pollen)))
+}
+
+test "backcrosses are counted, whichever side the recurrent parent is on" {
+  expect generation_of("A B", "#1", "C") == "F1"
+  expect generation_of("A B", "#1", each("A", "B")) == "BC1F1"
+  expect generation_of("A B, #1 A, A #2", "A", "#3") == "BC3F1"
+  expect generation_of("A B, #1 C, #2 A", "#3", "A") == "BC1F1"
+}
+
+test "a selection between backcrosses doesn't restart the count" {
+  tree = lineage_of([:founder, :founder, :bred(0, 1), :bred(2, 0), :selected(3)])
+  expect cross_back(tree, Pair { seed: 4, pollen: 0 }) == :backcross(0, 2)
+}
+
+test "a cross to a more distant ancestor says how they're related" {
+  tree = lineage_of([:founder, :founder, :bred(0, 1), :bred(2, none), :selected(0)])
+  expect cross_back(tree, Pair { seed: 1, pollen: 3 }) == :to_ancestor([3, 2, 1])
+  expect cross_back(tree, Pair { seed: 4, pollen: 0 }) == :to_ancestor([4, 0])
+  expect cross_back(tree, Pair { seed: 4, pollen: 3 }) is none
+}

@@ -3,9 +3,10 @@
 import ./line_form { LineForm }
 import ./names { Id }
 import ./register { Refusal, Register }
+import ./report { Row }
 import ./store { Store }
 
-pub type Screen = collection | line_form
+pub type Screen = collection | record(Id) | line_form
 
 pub data App {
   store: Store,
@@ -16,6 +17,8 @@ pub data App {
   listed: Frozen<List<Id>>,
   selected: Size = 0,
   line_form: LineForm = LineForm {},
+  // What the screen says about its plant. It's worked out once, and not for each frame.
+  report: Frozen<List<Row>> = Frozen.of([]),
   // Why the last key did nothing. The next key clears it.
   warning: Text = "",
 }
@@ -33,6 +36,11 @@ pub fn App.clear_search(edit self) {
   @search.clear()
   @is_searching = false
   @run_search()
+}
+
+pub fn App.open(edit self, id: Id) {
+  @report = Frozen.of(report.of_plant(@store.register, id))
+  @screen = :record(id)
 }
 
 pub fn App.start_line(edit self) {

@@ -5,6 +5,7 @@ import ./app { App }
 import ./line_form { Ancestry, LineForm }
 import ./names { Id }
 import ./register { Register }
+import ./report { Row, parentage }
 
 const title_columns = 15
 const muted = Style { dim: true }
@@ -25,6 +26,7 @@ pub fn show(edit app: App) {
   ui.label(" Rice Cross Registration", style: Style { bold: true, color: :green })
   match app.screen {
     :collection => collection(edit app)
+    :record(id) => record(edit app, id)
     :line_form => line_form(edit app)
   }
 
@@ -39,7 +41,8 @@ pub fn show(edit app: App) {
 fn help(app: App) -> Str {
   match app.screen {
     :collection if app.is_searching => " ↑↓ choose · Enter done · Esc show all"
-    :collection => " a add line · c correct · / find · q quit"
+    :collection => " Enter open · a add line · c correct · / find · q quit"
+    :record(_) => " ↑↓ scroll · c correct · Esc collection · q quit"
     :line_form => " Tab next field · ←→ kind of ancestry · Enter save · Esc cancel"
   }
 }
@@ -67,6 +70,7 @@ fn collection(edit app: App) {
     app.start_correction(id)
   }
 
+  if app.listed.get(app.selected) is some(id) and ui.is_pressed(:enter) { app.open(id) }
   if ui.is_pressed(:char('/')) { app.is_searching = true }
   if ui.is_pressed(:char('q')) { ui.quit() }
 }
@@ -94,6 +98,21 @@ fn search_box(edit app: App) {
   }
 
   if ui.is_pressed(:escape) { app.clear_search() }
+}
+
+fn record(edit app: App, id: Id) {
+  ui.panel(app.store.register.name(id), height: :fill, padding: (1, 0), () => {
+    report_rows("record {id}", app.report)
+  })
+
+  if ui.is_pressed(:char('c')) { app.start_correction(id) }
+  if ui.is_pressed(:escape) { app.screen = :collection }
+  if ui.is_pressed(:char('q')) { ui.quit() }
+}
+
+// A new name starts the rows again from the top.
+fn report_rows(name: Str, rows: [Row]) {
+  ui.scroll_list(name, rows.size, at => ui.styled_text(rows[at]))
 }
 
 fn line_form(edit app: App) {
@@ -152,15 +171,6 @@ fn plant_field(title: Str, edit typed: Text, placeholder: Str, register: Registe
   })
 
   is_entered
-}
-
-fn parentage(register: Register, id: Id) -> Text {
-  match register.origin(id) {
-    :founder => "founder"
-    :bred(none, none) => "parents unknown"
-    :bred(seed, pollen) => "{register.parent_name(seed)} × {register.parent_name(pollen)}"
-    :selected(source) => "selected from {register.name(source)}"
-  }
 }
 
 fn field_title(title: Str) {

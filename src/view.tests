@@ -73,3 +73,11 @@ test "a correction is dropped if someone else has saved since, and a new line is
   expect ann.press("aIR8\t\t\tPeta\r").contains("Not saved")
   expect ann.press("\r").contains("IR8 Peta × ?") and ann.app.store.register.plants.size == 3
 }
+
+test "Enter opens a line's record" {
+  var desk = Desk.new()
+  screen = desk.press("aPeta\t\t{right}{right}\raIR8\tMiracle Rice\t\tPeta\r\r")
+  expect screen.contains("Also known as Miracle Rice") and screen.contains("└♂ ? unknown")
+  expect screen.contains("Peta 50.0% ██████████ 1/2")
+  expect desk.press(escape).contains("Collection")
+}

@@ -1,0 +1,171 @@
+// Puts what's known about a pairing or a plant into words, as rows of styled text.
+import unicode
+import extra/tui { Run, Style }
+import ./contributions { Contributions, Share }
+import ./family_tree
+import ./fraction { Fraction }
+import ./kinship
+import ./names { Id }
+import ./pairing
+import ./pedigree
+import ./register { Pair, Register }
+import ./tag
+
+pub type Row = List<Run>
+
+const strong = Style { bold: true }
+const muted = Style { dim: true }
+const notice = Style { color: :yellow, bold: true }
+const bar_cells = 20
+const max_name_columns = 28
+const max_meetings_shown = 3
+
+fn plain(text: Str, style: Style = Style {}) -> Row { [Run { text, style }] }
+
+fn labeled(label: Str, text: Str, style: Style = Style {}) -> Row {
+  [Run { text: label.pad_end(17) }, Run { text, style }]
+}
+
+fn heading(title: Str) -> List<Row> { [[], plain(title, Style { color: :cyan, bold: true })] }
+
+// `own` is the cross that has this pairing, if it's registered already.
+pub fn of_pairing(register: Register, pair: Pair, own: Id?) -> List<Row> {
+  shares = Contributions.of(register.lineage, pair.seed, pair.pollen)
+  var rows = notices(register, pair, own).map(text => plain(text, notice))
+  rows.push(labeled("Pedigree", pedigree.write(register, pair), strong))
+  rows.append(shared_ancestry(register, pair))
+  if not shares.unknown_lines.is_zero() {
+    rows.push(labeled("", "It may be more, since some ancestry is unknown.", muted))
+  }
+
+  rows.append(founder_table(register, shares))
+  rows.append(tree("Seed parent's family tree", register, pair.seed))
+  rows.append(tree("Pollen parent's family tree", register, pair.pollen))
+  rows
+}
+
+pub fn of_plant(register: Register, id: Id) -> List<Row> {
+  var rows = List<Row>()
+  plant = register.plants[id]
+  if plant.is_withdrawn {
+    rows.push(plain("Withdrawn. It can't be a parent of a new cross.", notice))
+  }
+
+  if tag.text(register, id) is some(text) {
+    rows.append(heading("Field tag")[1..] + text.lines().map(line => plain(line, strong)) + [[]])
+  }
+
+  if register.cross_parents(id) is some(pair) { return rows + of_pairing(register, pair, id) }
+  if plant.kind is :line(line) and not line.nicknames.is_empty() {
+    rows.push(labeled("Also known as", line.nicknames.join(", ")))
+  }
+
+  rows.push(labeled("Parents", parentage(register, id)))
+  rows.append(founder_table(register, Contributions.of(register.lineage, id, id)))
+  rows + tree("Family tree", register, id)
+}
+
+pub fn parentage(register: Register, id: Id) -> Text {
+  match register.origin(id) {
+    :founder => "founder"
+    :bred(none, none) => "parents unknown"
+    :bred(seed, pollen) => "{register.parent_name(seed)} × {register.parent_name(pollen)}"
+    :selected(source) => "selected from {register.name(source)}"
+  }
+}
+
+// Says what a breeder should notice before registering this pairing.
+pub fn notices(register: Register, pair: Pair, own: Id?) -> List<Text> {
+  var found = List<Text>()
+  repeats = pairing.repeats(register, pair, own)
+  if not repeats.is_empty() {
+    found.push("Repeat: same parents as {listed(register, repeats)}.")
+  }
+
+  reversals = pairing.reversals(register, pair, own)
+  if not reversals.is_empty() {
+    found.push("Reversed pairing of {listed(register, reversals)}. It's a cross of its own.")
+  }
+
+  match pairing.cross_back(register.lineage, pair) else return found {
+    :backcross(recurrent, times) => found.push("Backcross {times} to {register.name(recurrent)}.")
+    :to_ancestor(chain) => {
+      found.push("Cross back to an ancestor: {chain.map(id => register.name(id)).join(" ← ")}.")
+    }
+  }
+
+  found
+}
+
+fn listed(register: Register, crosses: [Id]) -> Text {
+  crosses.map(id => marked_name(register, id)).join(", ")
+}
+
+pub fn marked_name(register: Register, id: Id) -> Text {
+  name = register.name(id)
+  if register.plants[id].is_withdrawn { "{name} (withdrawn)" } else { name }
+}
+
+fn shared_ancestry(register: Register, pair: Pair) -> List<Row> {
+  found = kinship.between(
+    register.lineage,
+    pair.seed,
+    pair.pollen,
+    id => register.plants[id].kind is :line(_),
+  )
+  figure = if found.coefficient.is_zero() { "none" } else { both_ways(found.coefficient) }
+  var rows: List<Row> = [
+    labeled("Shared ancestry", figure, strong) + plain("  coefficient of parentage", muted),
+  ]
+  for meeting in found.meetings.first_items(max_meetings_shown) {
+    rows.push(labeled("", "{both_ways(meeting.chance)} through {register.name(meeting.ancestor)}"))
+  }
+
+  others = found.meetings.size - max_meetings_shown
+  if others > 0 {
+    rows.push(
+      labeled("", "the rest through {others.with_noun("other ancestor", "other ancestors")}")
+    )
+  }
+
+  rows
+}
+
+fn both_ways(part: Fraction) -> Text { "{part.percent()} ({part.exact()})" }
+
+data Bar { name: Text, part: Fraction, color: tui.Color }
+
+fn founder_table(register: Register, shares: Contributions) -> List<Row> {
+  var bars = List<Bar>()
+  for Share { founder, lines } in shares.founders {
+    bars.push(Bar { name: register.name(founder), part: shares.fraction(lines), color: :green })
+  }
+
+  unknown = shares.fraction(shares.unknown_lines)
+  bars.push(Bar { name: "Unknown ancestry", part: unknown, color: :yellow })
+
+  var columns = 0, total = Fraction.zero()
+  for bar in bars {
+    columns = max(columns, min(unicode.display_width(bar.name), max_name_columns))
+    total = total.add(bar.part)
+  }
+
+  bars.push(Bar { name: "Total", part: total, color: :usual })
+  heading("Founders' expected contributions") + bars.map(bar => bar.row(columns))
+}
+
+fn Bar.row(self, name_columns: Int) -> Row {
+  blocks = "█".repeat(@part.out_of(bar_cells))
+  plain("{unicode.pad_end(@name, name_columns)} {@part.percent().pad_start(6)} ")
+    + plain(unicode.pad_end(blocks, bar_cells), Style { color: @color })
+    + plain(" {@part.exact()}")
+}
+
+fn tree(title: Str, register: Register, id: Id) -> List<Row> {
+  var rows = heading(title)
+  for row in family_tree.draw(register, id) {
+    rows.push(plain(row.branch, muted) + plain(row.name) + plain("  {row.note}", muted))
+  }
+
+  rows
+}

@@ -1,16 +1,19 @@
 // The state of the interface, and what the user can do to it. The state is copied at each key, so
 // whatever grows with the register is Frozen.
+import time { Date }
+import ./cross_form { CrossForm, Entry }
 import ./line_form { LineForm }
 import ./names { Id }
 import ./register { Refusal, Register }
 import ./report { Row }
 import ./store { Store }
 
-pub type Screen = collection | record(Id) | line_form
+pub type Screen = cross_form | collection | record(Id) | line_form
 
 pub data App {
   store: Store,
-  screen: Screen = :collection,
+  screen: Screen,
+  cross_form: CrossForm = CrossForm {},
   search: Text = "",
   is_searching: Bool = false,
   // The plants that match the search, and which row of them is selected.
@@ -23,8 +26,10 @@ pub data App {
   warning: Text = "",
 }
 
+// It opens on the form, once there are two plants to cross.
 pub fn App.new(take store: Store) -> App {
-  App { listed: Frozen.of(store.register.search("")), store }
+  screen: Screen = if store.register.plants.size >= 2 { :cross_form } else { :collection }
+  App { screen, listed: Frozen.of(store.register.search("")), store }
 }
 
 pub fn App.run_search(edit self) {
@@ -41,6 +46,21 @@ pub fn App.clear_search(edit self) {
 pub fn App.open(edit self, id: Id) {
   @report = Frozen.of(report.of_plant(@store.register, id))
   @screen = :record(id)
+}
+
+// What was typed before is still there, so a missing parent can be added halfway through.
+pub fn App.start_cross(edit self) { @screen = :cross_form }
+
+pub fn App.ask_to_save_cross(edit self, today: Date) {
+  @cross_form.ask(@store.register, today) catch problem { @warning = problem.reason }
+}
+
+// The date stays in the form, since crosses are often entered a day's worth at a time.
+pub fn App.save_cross(edit self, entry: Entry) {
+  id = @save((edit register) => entry.apply(edit register)) else return
+  @cross_form = CrossForm { date: @cross_form.date }
+  @select(id)
+  @open(id)
 }
 
 pub fn App.start_line(edit self) {
@@ -63,6 +83,7 @@ pub fn App.save_line(edit self) {
 
 // Saves a change, and returns the plant that it's about. Otherwise it tells the user why not.
 fn App.save(edit self, apply: pure fn(edit Register) -> Id fails Refusal) -> Id? {
+  @cross_form.forget_results()
   @store.change(apply) catch problem {
     match problem {
       Refusal(refusal) => @warning = refusal.message()

@@ -6,6 +6,7 @@ import io
 import screen_io { ScreenIo }
 import system
 import terminal
+import zone { Zone }
 import extra/term_ui as ui
 import ./app { App }
 import ./store { Store }
@@ -20,10 +21,12 @@ Options is cli.Cli { file as "FILE" }
 const time_to_stop = 5s
 
 // Takes over the terminal, runs the view until it ends, and then puts the terminal back.
-fn run_on_screen(edit app: App) -> ui.Ending {
+fn run_on_screen(edit app: App, local: Zone) -> ui.Ending {
+  // With the mouse off, a tag's text can be selected and copied as usual.
+  options = ui.Options { uses_mouse: false }
   (ending, received) = terminal.full_screen(time_to_stop, screen => with ScreenIo = screen.io() {
-    ui.run(edit app, (edit draft, edit provider) => with ui.View = edit provider {
-      view.show(edit draft)
+    ui.run(edit app, options, (edit draft, edit provider) => with ui.View = edit provider {
+      view.show(edit draft, local.to_local(Clock.now()).date)
     })
   })
 
@@ -38,8 +41,12 @@ fn main() -> u8 {
     return io.report(1, "ricecross: {system.unquoted_line(trouble.message)}")
   }
 
+  local = zone.local(system.time_zone()) catch e {
+    return io.report(1, "ricecross: can't tell today's date: {e}")
+  }
+
   var app = App.new(opened)
-  ending = run_on_screen(edit app) catch e {
+  ending = run_on_screen(edit app, local) catch e {
     return io.report(1, "ricecross: can't use the terminal: {e}")
   }
 

@@ -8,7 +8,7 @@ import ./kinship
 import ./names { Id }
 import ./pairing
 import ./pedigree
-import ./register { Pair, Register }
+import ./register { Pair, Refusal, Register }
 import ./tag
 
 pub type Row = List<Run>
@@ -27,6 +27,10 @@ fn labeled(label: Str, text: Str, style: Style = Style {}) -> Row {
 }
 
 fn heading(title: Str) -> List<Row> { [[], plain(title, Style { color: :cyan, bold: true })] }
+
+pub fn of_refusal(refusal: Refusal) -> List<Row> {
+  [plain(refusal.message(), Style { color: :red })]
+}
 
 // `own` is the cross that has this pairing, if it's registered already.
 pub fn of_pairing(register: Register, pair: Pair, own: Id?) -> List<Row> {

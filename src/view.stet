@@ -1,23 +1,16 @@
 // What the screen shows, and what each key does.
+import time { Date }
 import extra/term_ui as ui
 import extra/tui { Style }
 import ./app { App }
+import ./cross_view
 import ./line_form { Ancestry, LineForm }
 import ./names { Id }
 import ./register { Register }
-import ./report { Row, parentage }
-
-const title_columns = 15
-const muted = Style { dim: true }
-
-const collection_columns = [
-  ui.TableColumn { title: "Name", width: :weighted(3) },
-  ui.TableColumn { title: "Nicknames or date", width: :weighted(3) },
-  ui.TableColumn { title: "Parents", width: :weighted(4) },
-]
+import ./widgets { field, field_title, muted, plant_field, plant_table, report_rows }
 
 // This runs again after every key, so it changes the state only inside a handler.
-pub fn show(edit app: App) {
+pub fn show(edit app: App, today: Date) {
   ui.intercept_keys(_ => {
     app.warning.clear()
     false
@@ -25,6 +18,7 @@ pub fn show(edit app: App) {
 
   ui.label(" Rice Cross Registration", style: Style { bold: true, color: :green })
   match app.screen {
+    :cross_form => cross_view.show(edit app, today)
     :collection => collection(edit app)
     :record(id) => record(edit app, id)
     :line_form => line_form(edit app)
@@ -40,9 +34,10 @@ pub fn show(edit app: App) {
 // The library's own help would leave out the keys that the widgets take, such as Tab.
 fn help(app: App) -> Str {
   match app.screen {
+    :cross_form => " Enter choose, then save · Tab next field · ↑↓ scroll · Esc collection"
     :collection if app.is_searching => " ↑↓ choose · Enter done · Esc show all"
-    :collection => " Enter open · a add line · c correct · / find · q quit"
-    :record(_) => " ↑↓ scroll · c correct · Esc collection · q quit"
+    :collection => " Enter open · n new cross · a add line · c correct · / find · q quit"
+    :record(_) => " ↑↓ scroll · n new cross · c correct · Esc collection · q quit"
     :line_form => " Tab next field · ←→ kind of ancestry · Enter save · Esc cancel"
   }
 }
@@ -54,17 +49,11 @@ fn collection(edit app: App) {
       ui.text("There are no lines yet. Press a to add one.")
     }
 
-    app.selected = ui.table_list(
-      "plants",
-      collection_columns,
-      app.listed.size,
-      app.selected,
-      takes_focus: false,
-      (row, column) => ui.label(cell(app.store.register, app.listed[row], column)),
-    )
+    app.selected = plant_table(app.store.register, app.listed, app.selected)
   })
 
   if app.is_searching { return }
+  if ui.is_pressed(:char('n')) { app.start_cross() }
   if ui.is_pressed(:char('a')) { app.start_line() }
   if app.listed.get(app.selected) is some(id) and ui.is_pressed(:char('c')) {
     app.start_correction(id)
@@ -73,17 +62,6 @@ fn collection(edit app: App) {
   if app.listed.get(app.selected) is some(id) and ui.is_pressed(:enter) { app.open(id) }
   if ui.is_pressed(:char('/')) { app.is_searching = true }
   if ui.is_pressed(:char('q')) { ui.quit() }
-}
-
-fn cell(register: Register, id: Id, column: Size) -> Text {
-  match column {
-    0 => register.name(id)
-    1 => match register.plants[id].kind {
-      :line(line) => line.nicknames.join(", ")
-      :cross(cross) => "crossed {cross.date}"
-    }
-    else => parentage(register, id)
-  }
 }
 
 fn search_box(edit app: App) {
@@ -105,14 +83,10 @@ fn record(edit app: App, id: Id) {
     report_rows("record {id}", app.report)
   })
 
+  if ui.is_pressed(:char('n')) { app.start_cross() }
   if ui.is_pressed(:char('c')) { app.start_correction(id) }
   if ui.is_pressed(:escape) { app.screen = :collection }
   if ui.is_pressed(:char('q')) { ui.quit() }
-}
-
-// A new name starts the rows again from the top.
-fn report_rows(name: Str, rows: [Row]) {
-  ui.scroll_list(name, rows.size, at => ui.styled_text(rows[at]))
 }
 
 fn line_form(edit app: App) {
@@ -156,35 +130,4 @@ fn origin_fields(edit form: LineForm, register: Register) -> Bool {
       false
     }
   }
-}
-
-// A field for a plant's name, with a row below that says which plant that is.
-fn plant_field(title: Str, edit typed: Text, placeholder: Str, register: Register) -> Bool {
-  is_entered = field(title, edit typed, placeholder)
-  ui.row(() => {
-    ui.label("", width: :fixed(title_columns))
-    if register.find(typed) is some(id) {
-      ui.label("✓ {register.name(id)}  ({parentage(register, id)})", style: Style { color: :green })
-    } else {
-      ui.label(if typed.is_blank() { "" } else { "not in the collection" }, style: muted)
-    }
-  })
-
-  is_entered
-}
-
-fn field_title(title: Str) {
-  style = if ui.has_focus(title) { ui.theme().focus } else { Style {} }
-  ui.label(title, style: style, width: :fixed(title_columns))
-}
-
-// Draws a labeled input that's known by its title. Returns true when Enter is pressed in it.
-fn field(title: Str, edit value: Text, placeholder: Str) -> Bool {
-  var is_entered = false
-  ui.row(() => {
-    field_title(title)
-    is_entered = ui.text_input(title, edit value, placeholder: placeholder)
-  })
-
-  is_entered
 }

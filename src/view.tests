@@ -1,25 +1,7 @@
-// A Session runs the view with no terminal.
 import system { FakeDisk }
-import ./store { Store }
+import ./desk { Desk, clear, down, escape, right }
 
 with Fs, Disk, FileInfo, FileControl = FakeDisk.new()
-const escape = "\x1b"
-const down = "\x1b[B"
-const right = "\x1b[C"
-const clear = "\x15"  // Ctrl-U
-
-type Desk { app: App, session: ui.Session }
-
-fn Desk.new() -> Desk {
-  Desk { app: App.new(Store.open("rice.json")), session: ui.Session.new((80, 24)) }
-}
-
-// Types the keys, and returns the screen's text with each run of spaces made into one.
-fn Desk.press(edit self, keys: Str) -> Text {
-  @session.send_keys(keys)
-  frame = @session.render((edit provider) => with ui.View = edit provider { show(edit @app) })
-  frame.text().lines().map(line => line.words().list().join(" ")).join("\n")
-}
 
 test "a line is added with its nicknames" {
   var desk = Desk.new()

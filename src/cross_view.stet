@@ -1,0 +1,71 @@
+// The screen for registering a cross.
+import time { Date }
+import extra/term_ui as ui
+import extra/tui { Style }
+import ./app { App }
+import ./cross_form { Confirmation, CrossForm, Role }
+import ./register { Register }
+import ./widgets { field, muted, plant_field, plant_table, report_rows }
+
+pub fn show(edit app: App, today: Date) {
+  var is_entered = false
+  ui.panel("New cross", height: :fill, padding: (1, 0), () => {
+    edit form = app.cross_form
+    register = app.store.register
+    for role in Role.all {
+      if parent_field(edit form, register, role) { is_entered = true }
+    }
+
+    if field("Date", edit form.date, "today, {today}") { is_entered = true }
+    form.update(register, Role.all.first_where(role => ui.has_focus(role.title)))
+    ui.separator()
+    results(edit form, register)
+  })
+
+  if is_entered { app.ask_to_save_cross(today) }
+  if ui.is_pressed(:escape) { app.screen = :collection }
+  if copy app.cross_form.confirmation is some(asked) { confirmation_dialog(edit app, asked) }
+}
+
+// Enter finishes a half-typed name, and moves on from the seed parent. Returns true if it was
+// pressed and did neither.
+fn parent_field(edit form: CrossForm, register: Register, role: Role) -> Bool {
+  if not plant_field(role.title, edit form.typed(role), "a name, a nickname or #number", register) {
+    return false
+  }
+
+  is_chosen = form.choose_match(register, role)
+  if role is :seed and register.find(form.seed) is not none {
+    ui.focus(Role.pollen.title)
+    return false
+  }
+
+  not is_chosen
+}
+
+fn results(edit form: CrossForm, register: Register) {
+  if edit form.matches is some(matches) {
+    if matches.plants.is_empty() {
+      return ui.text("Nothing matches. To add a line, press Esc and then a.", style: muted)
+    }
+
+    matches.row = plant_table(register, matches.plants, matches.row)
+  } else if form.preview is some(preview) {
+    report_rows("preview {preview.pair.seed} {preview.pair.pollen}", preview.rows)
+  } else {
+    ui.text("Choose both parents to see how they're related.", style: muted)
+  }
+}
+
+fn confirmation_dialog(edit app: App, asked: Confirmation) {
+  register = copy app.store.register
+  pair = asked.entry.pair
+  ui.dialog("confirm", "Register this cross?", width: :percent(80), () => {
+    ui.text("{register.name(pair.seed)} ♀ × {register.name(pair.pollen)} ♂, on {asked.entry.date}")
+    for text in asked.notices { ui.text(text, style: Style { color: :yellow, bold: true }) }
+    ui.label("")
+    ui.label("y yes · n no", style: muted)
+    if ui.is_pressed(:char('y')) { app.save_cross(asked.entry) }
+    if ui.is_pressed(:char('n')) or ui.is_pressed(:escape) { app.cross_form.confirmation = none }
+  })
+}

@@ -1,0 +1,78 @@
+// The parts that several screens share.
+import extra/term_ui as ui
+import extra/tui { Style }
+import ./names { Id }
+import ./register { Register }
+import ./report { Row, marked_name, parentage }
+
+const title_columns = 15
+pub const muted = Style { dim: true }
+
+const plant_columns = [
+  ui.TableColumn { title: "Name", width: :weighted(3) },
+  ui.TableColumn { title: "Nicknames or date", width: :weighted(3) },
+  ui.TableColumn { title: "Parents", width: :weighted(4) },
+]
+
+// Returns the row that's selected now. The arrows move it while the focus stays in a field.
+pub fn plant_table(register: Register, plants: [Id], selected: Size) -> Size {
+  ui.table_list(
+    "plants",
+    plant_columns,
+    plants.size,
+    selected,
+    takes_focus: false,
+    (row, column) => ui.label(cell(register, plants[row], column)),
+  )
+}
+
+fn cell(register: Register, id: Id, column: Size) -> Text {
+  match column {
+    0 => marked_name(register, id)
+    1 => match register.plants[id].kind {
+      :line(line) => line.nicknames.join(", ")
+      :cross(cross) => "crossed {cross.date}"
+    }
+    else => parentage(register, id)
+  }
+}
+
+// A new name starts the rows again from the top.
+pub fn report_rows(name: Str, rows: [Row]) {
+  ui.scroll_list(name, rows.size, takes_focus: false, at => ui.styled_text(rows[at]))
+  if ui.is_pressed(:up) { ui.scroll_by(name, -1) }
+  if ui.is_pressed(:down) { ui.scroll_by(name, 1) }
+}
+
+// A field for a plant's name, with a row below that says which plant that is.
+pub fn plant_field(title: Str, edit typed: Text, placeholder: Str, register: Register) -> Bool {
+  is_entered = field(title, edit typed, placeholder)
+  ui.row(() => {
+    ui.label("", width: :fixed(title_columns))
+    if register.find(typed) is some(id) {
+      ui.label("✓ {marked_name(register, id)}  ({parentage(register, id)})", style: Style {
+        color: :green,
+      })
+    } else {
+      ui.label(if typed.is_blank() { "" } else { "no plant has exactly this name" }, style: muted)
+    }
+  })
+
+  is_entered
+}
+
+pub fn field_title(title: Str) {
+  style = if ui.has_focus(title) { ui.theme().focus } else { Style {} }
+  ui.label(title, style: style, width: :fixed(title_columns))
+}
+
+// Draws a labeled input that's known by its title. Returns true when Enter is pressed in it.
+pub fn field(title: Str, edit value: Text, placeholder: Str) -> Bool {
+  var is_entered = false
+  ui.row(() => {
+    field_title(title)
+    is_entered = ui.text_input(title, edit value, placeholder: placeholder)
+  })
+
+  is_entered
+}

@@ -49,16 +49,19 @@ pub fn App.open(edit self, id: Id) {
 }
 
 // What was typed before is still there, so a missing parent can be added halfway through.
-pub fn App.start_cross(edit self) { @screen = :cross_form }
+pub fn App.start_cross(edit self) {
+  if @cross_form.correcting is not none { @cross_form = CrossForm {} }
+  @screen = :cross_form
+}
 
 pub fn App.ask_to_save_cross(edit self, today: Date) {
   @cross_form.ask(@store.register, today) catch problem { @warning = problem.reason }
 }
 
-// The date stays in the form, since crosses are often entered a day's worth at a time.
+// A new cross's date stays in the form, since crosses are often entered a day's worth at a time.
 pub fn App.save_cross(edit self, entry: Entry) {
   id = @save((edit register) => entry.apply(edit register)) else return
-  @cross_form = CrossForm { date: @cross_form.date }
+  @cross_form = CrossForm { date: if entry.correcting is none { @cross_form.date } else { "" } }
   @select(id)
   @open(id)
 }
@@ -69,9 +72,26 @@ pub fn App.start_line(edit self) {
 }
 
 pub fn App.start_correction(edit self, id: Id) {
-  :line(line) = @store.register.plants[id].kind else return
-  @line_form = LineForm.to_correct(@store.register, id, line)
-  @screen = :line_form
+  match @store.register.plants[id].kind {
+    :line(line) => {
+      @line_form = LineForm.to_correct(@store.register, id, line)
+      @screen = :line_form
+    }
+    :cross(cross) => {
+      @cross_form = CrossForm.to_correct(@store.register, id, cross.date)
+      @screen = :cross_form
+    }
+  }
+}
+
+pub fn App.toggle_withdrawn(edit self, id: Id) {
+  is_withdrawn = not @store.register.plants[id].is_withdrawn
+  _ = @save((edit register) => {
+    register.set_withdrawn(id, is_withdrawn)
+    id
+  }) else return
+
+  if @screen is :record(_) { @open(id) }
 }
 
 pub fn App.save_line(edit self) {
@@ -98,8 +118,17 @@ fn App.save(edit self, apply: pure fn(edit Register) -> Id fails Refusal) -> Id?
 // A new entry stays as it was typed. A correction is dropped, since it began from the old record.
 fn App.start_over(edit self) {
   @warning = "Not saved, because the file had changed. It's been reloaded, so check and try again."
+  was_selected = copy @listed.get(@selected)
   @run_search()
-  if @screen is :line_form and @line_form.correcting is not none { @screen = :collection }
+  if was_selected is some(id) and @listed.find(id) is some(row) { @selected = row }
+
+  is_new_entry = match @screen {
+    :cross_form => @cross_form.correcting is none
+    :line_form => @line_form.correcting is none
+    :collection | :record(_) => false
+  }
+
+  if not is_new_entry { @screen = :collection }
 }
 
 fn App.select(edit self, id: Id) {

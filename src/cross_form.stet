@@ -10,9 +10,13 @@ pub table Role | title: Str {
 }
 
 // A cross that's ready to be saved.
-pub data Entry { pair: Pair, date: Date }
+pub data Entry { correcting: Id?, pair: Pair, date: Date }
 
-pub fn Entry.apply(self, edit register: Register) -> Id { register.add_cross(@pair, @date) }
+pub fn Entry.apply(self, edit register: Register) -> Id {
+  id = @correcting else return register.add_cross(@pair, @date)
+  register.correct_cross(id, @pair, @date)
+  id
+}
 
 pub data Confirmation { entry: Entry, notices: List<Text> }
 
@@ -23,6 +27,7 @@ pub data Preview { pair: Pair, rows: Frozen<List<Row>> }
 
 // The matches and the preview are kept from frame to frame, since they take time to work out.
 pub data CrossForm {
+  correcting: Id? = none,
   seed: Text = "",
   pollen: Text = "",
   // Blank means today.
@@ -30,6 +35,16 @@ pub data CrossForm {
   matches: Matches? = none,
   preview: Preview? = none,
   confirmation: Confirmation? = none,
+}
+
+pub fn CrossForm.to_correct(register: Register, id: Id, date: Date) -> CrossForm {
+  pair = register.cross_parents(id) else panic("only a cross is corrected as one")
+  CrossForm {
+    correcting: id,
+    seed: register.name(pair.seed),
+    pollen: register.name(pair.pollen),
+    date: "{date}",
+  }
 }
 
 pub fn CrossForm.typed(self, role: Role) -> edit Text {
@@ -70,8 +85,8 @@ fn find_matches(register: Register, typed: Str) -> Matches {
 }
 
 fn CrossForm.describe(self, register: Register, pair: Pair) -> List<Row> {
-  if register.pair_refusal(pair) is some(refusal) { return report.of_refusal(refusal) }
-  report.of_pairing(register, pair, none)
+  if register.pair_refusal(pair, @correcting) is some(refusal) { return report.of_refusal(refusal) }
+  report.of_pairing(register, pair, @correcting)
 }
 
 // Fills the field with the match that's highlighted. Returns false if there isn't one.
@@ -87,12 +102,15 @@ pub data NotReady { reason: Text }
 // Asks the user to confirm the cross, since a number that's issued can't be taken back.
 pub fn CrossForm.ask(edit self, register: Register, today: Date) {
   pair = Pair { seed: @parent(register, :seed), pollen: @parent(register, :pollen) }
-  if register.pair_refusal(pair) is some(refusal) { fail NotReady { reason: refusal.message() } }
+  if register.pair_refusal(pair, @correcting) is some(refusal) {
+    fail NotReady { reason: refusal.message() }
+  }
+
   typed_date = if @date.is_blank() { some(today) } else { Date.parse(@date.trim()) }
   date = typed_date else fail NotReady { reason: "Write a real date, in the form {today}." }
   @confirmation = Confirmation {
-    entry: Entry { pair, date },
-    notices: report.notices(register, pair, none),
+    entry: Entry { correcting: @correcting, pair, date },
+    notices: report.notices(register, pair, @correcting),
   }
 }
 

@@ -9,7 +9,13 @@ import ./widgets { field, muted, plant_field, plant_table, report_rows }
 
 pub fn show(edit app: App, today: Date) {
   var is_entered = false
-  ui.panel("New cross", height: :fill, padding: (1, 0), () => {
+  title = if app.cross_form.correcting is some(id) {
+    "Correct {app.store.register.name(id)}"
+  } else {
+    "New cross"
+  }
+
+  ui.panel(title, height: :fill, padding: (1, 0), () => {
     edit form = app.cross_form
     register = app.store.register
     for role in Role.all {
@@ -60,7 +66,13 @@ fn results(edit form: CrossForm, register: Register) {
 fn confirmation_dialog(edit app: App, asked: Confirmation) {
   register = copy app.store.register
   pair = asked.entry.pair
-  ui.dialog("confirm", "Register this cross?", width: :percent(80), () => {
+  title = if asked.entry.correcting is some(id) {
+    "Change {register.name(id)} to this?"
+  } else {
+    "Register this cross?"
+  }
+
+  ui.dialog("confirm", title, width: :percent(80), () => {
     ui.text("{register.name(pair.seed)} ♀ × {register.name(pair.pollen)} ♂, on {asked.entry.date}")
     for text in asked.notices { ui.text(text, style: Style { color: :yellow, bold: true }) }
     ui.label("")

@@ -76,3 +76,72 @@ test "if the disk is full, no number is shown, and the form can be saved later" 
   Fs.free_bytes = 1_000_000
   expect desk.press("\ry").contains("Cross #3")
 }
+
+test "a corrected cross keeps its number, and its offspring's pedigrees follow" {
+  var desk = Desk.new()
+  _ = desk.press("#2\rIR8\ry{escape}")
+  expect not desk.press("{down}c").contains("Repeat")
+  expect desk.press("{clear}Peta\r\r").contains("Change #2 to this?")
+  expect desk.press("y").contains("Cross #2 F1 2026-09-15")
+  _ = desk.press(escape)
+  expect desk.press("/#3\r\r").contains("Peta/Taichung Native 1//IR8")
+  expect desk.press("n").contains("today, 2027-01-07") and desk.app.cross_form.seed.is_empty()
+}
+
+test "a cross can't be corrected into its own ancestor" {
+  var desk = Desk.new()
+  _ = desk.press("#2\rIR8\ry{escape}")
+  before = copy Fs.files["rice.json"]
+  expect desk.press("{down}c{clear}#3\r\ry").contains("its own ancestor: #2 ← #3 ← #2.")
+  expect Fs.files["rice.json"] == before
+}
+
+test "a withdrawn cross isn't offered as a parent, and its number isn't issued again" {
+  var desk = Desk.new()
+  _ = desk.press(escape)
+  expect desk.press("w").contains("#2 (withdrawn)")
+  expect not desk.press("n#").contains("#2")
+  expect desk.press("2\rIR8\r").contains("#2 has been withdrawn")
+  expect desk.press("\t\t{clear}IR5\r{clear}TN1\ry").contains("Cross #3")
+  _ = desk.press(escape)
+  expect desk.press("{down}\rw").contains("Cross #2")
+}
+
+test "after a reload, the same plant is still selected" {
+  var ann = Desk.new(), bo = Desk.new()
+  _ = bo.press(escape)
+  _ = ann.press("IR8\rIR5\ry")
+  expect bo.press("{down}w").contains("Not saved")
+  expect bo.press("w").contains("#1 (withdrawn)")
+}
+
+const keys: List<Text> = [
+  "\r",
+  "\t",
+  escape,
+  down,
+  clear,
+  "IR8\r",
+  "#1",
+  "#3",
+  "TN1",
+  "y",
+  "n",
+  "a",
+  "c",
+  "w",
+  "/",
+]
+
+test "whatever is typed, on a screen of any size, the file holds what's shown" (
+  choices: List<u8>,
+  columns: u8,
+  rows: u8,
+) {
+  var desk = Desk.new()
+  desk.session.resize((Int(columns) % 100, Int(rows) % 30))
+  for choice in choices.first_items(40) { _ = desk.press(keys[choice % keys.size]) }
+  shown = desk.app.store.register
+  saved = Desk.new().app.store.register
+  expect saved.plants == shown.plants and saved.lineage.origins == shown.lineage.origins
+}

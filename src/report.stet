@@ -52,7 +52,7 @@ pub fn of_plant(register: Register, id: Id) -> List<Row> {
   var rows = List<Row>()
   plant = register.plants[id]
   if plant.is_withdrawn {
-    rows.push(plain("Withdrawn. It can't be a parent of a new cross.", notice))
+    rows.push(plain("Withdrawn, so it can't be a new parent. Press w to bring it back.", notice))
   }
 
   if tag.text(register, id) is some(text) {

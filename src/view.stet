@@ -36,8 +36,9 @@ fn help(app: App) -> Str {
   match app.screen {
     :cross_form => " Enter choose, then save · Tab next field · ↑↓ scroll · Esc collection"
     :collection if app.is_searching => " ↑↓ choose · Enter done · Esc show all"
-    :collection => " Enter open · n new cross · a add line · c correct · / find · q quit"
-    :record(_) => " ↑↓ scroll · n new cross · c correct · Esc collection · q quit"
+    :collection =>
+      " Enter open · n new cross · a add line · c correct · w withdraw · / find · q quit"
+    :record(_) => " ↑↓ scroll · n new cross · c correct · w withdraw · Esc collection · q quit"
     :line_form => " Tab next field · ←→ kind of ancestry · Enter save · Esc cancel"
   }
 }
@@ -55,11 +56,11 @@ fn collection(edit app: App) {
   if app.is_searching { return }
   if ui.is_pressed(:char('n')) { app.start_cross() }
   if ui.is_pressed(:char('a')) { app.start_line() }
-  if app.listed.get(app.selected) is some(id) and ui.is_pressed(:char('c')) {
-    app.start_correction(id)
+  if app.listed.get(app.selected) is some(id) {
+    if ui.is_pressed(:enter) { app.open(id) }
+    plant_keys(edit app, id)
   }
 
-  if app.listed.get(app.selected) is some(id) and ui.is_pressed(:enter) { app.open(id) }
   if ui.is_pressed(:char('/')) { app.is_searching = true }
   if ui.is_pressed(:char('q')) { ui.quit() }
 }
@@ -84,9 +85,14 @@ fn record(edit app: App, id: Id) {
   })
 
   if ui.is_pressed(:char('n')) { app.start_cross() }
-  if ui.is_pressed(:char('c')) { app.start_correction(id) }
+  plant_keys(edit app, id)
   if ui.is_pressed(:escape) { app.screen = :collection }
   if ui.is_pressed(:char('q')) { ui.quit() }
+}
+
+fn plant_keys(edit app: App, id: Id) {
+  if ui.is_pressed(:char('c')) { app.start_correction(id) }
+  if ui.is_pressed(:char('w')) { app.toggle_withdrawn(id) }
 }
 
 fn line_form(edit app: App) {

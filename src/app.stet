@@ -7,6 +7,7 @@ import ./names { Id }
 import ./register { Refusal, Register }
 import ./report { Row }
 import ./store { Store }
+import ./tag
 
 pub type Screen = cross_form | collection | record(Id) | line_form
 
@@ -22,6 +23,8 @@ pub data App {
   line_form: LineForm = LineForm {},
   // What the screen says about its plant. It's worked out once, and not for each frame.
   report: Frozen<List<Row>> = Frozen.of([]),
+  // The numbers of the crosses that were registered or corrected in this run.
+  saved_crosses: List<Text> = [],
   // Why the last key did nothing. The next key clears it.
   warning: Text = "",
 }
@@ -62,8 +65,14 @@ pub fn App.ask_to_save_cross(edit self, today: Date) {
 pub fn App.save_cross(edit self, entry: Entry) {
   id = @save((edit register) => entry.apply(edit register)) else return
   @cross_form = CrossForm { date: if entry.correcting is none { @cross_form.date } else { "" } }
+  @saved_crosses.push_unique(@store.register.name(id))
   @select(id)
   @open(id)
+}
+
+// Returns the field tags of this run's crosses, as they stand after any corrections.
+pub fn App.new_tags(self) -> List<Text> {
+  @saved_crosses.filter_map(name => tag.text(@store.register, try @store.register.find(name)))
 }
 
 pub fn App.start_line(edit self) {

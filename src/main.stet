@@ -1,6 +1,6 @@
 // ricecross FILE
 //
-// Registers rice crosses on a full-screen form.
+// Registers rice crosses on a full-screen form. When it ends, it prints their field tags.
 import cli
 import io
 import screen_io { ScreenIo }
@@ -50,6 +50,7 @@ fn main() -> u8 {
     return io.report(1, "ricecross: can't use the terminal: {e}")
   }
 
+  for text in app.new_tags() { Console.print("{text}\n") }
   match ending {
     :quit => 0
     :interrupted => 130  // as a shell reports Ctrl-C

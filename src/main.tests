@@ -42,3 +42,29 @@ test "a file that isn't a register is left alone" {
   expect main() == 1 and Fs.files["rice.json"] == "shopping list"
   expect Log.lines.any(line => line.contains("isn't a valid register"))
 }
+
+const two_founders =
+  `{"last_number":0,"plants":[{"type":"founder","name":"A"},{"type":"founder","name":"B"}]}`
+
+test "the tags of the crosses that were saved are printed at the end, even after Ctrl-C" {
+  run_as_written()
+  Fs.files["rice.json"] = copy two_founders.bytes
+  Stdin.after(1s, "A\rB\t2026-12-30\ry")
+  Stdin.after(2s, "nB\rA\ryw")  // This one is withdrawn.
+  Stdin.after(3s, "n#1\rB\ry")
+  Stdin.after(4s, each("q", "\x03"))
+  _ = main()
+  expect Stdout.out.ends_with("""
+    Cross #1  F1  2026-12-30
+    Seed:   A
+    Pollen: B
+    A/B
+
+    Cross #3  BC1F1  2026-12-30
+    Seed:   #1
+    Pollen: B
+    A/2*B
+
+
+    """)
+}

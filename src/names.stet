@@ -43,9 +43,8 @@ pub fn Directory.new() -> Directory { Directory {} }
 pub fn Directory.find(self, name: Str) -> Id? { @owners.get(key(name)) }
 
 pub fn Directory.add(edit self, name: Str, owner: Id) {
-  require @find(name) is none or @find(name) == owner
-
-  @owners[key(name)] = owner
+  holder = @owners.get_or_insert(key(name), owner)
+  if holder != owner { panic("a name that's taken is refused before it gets here") }
 }
 
 // Frees all of a plant's names.

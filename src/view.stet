@@ -16,7 +16,11 @@ pub fn show(edit app: App, today: Date) {
     false
   })
 
-  ui.label(" Rice Cross Registration", style: Style { bold: true, color: :green })
+  ui.row(gap: 2, () => {
+    ui.label(" Rice Cross Registration", style: Style { bold: true, color: :green })
+    ui.label("{app.store.path.display()} ", style: muted, align: :right, width: :fill)
+  })
+
   match app.screen {
     :cross_form => cross_view.show(edit app, today)
     :collection => collection(edit app)
@@ -36,8 +40,7 @@ fn help(app: App) -> Str {
   match app.screen {
     :cross_form => " Enter choose, then save · Tab next field · ↑↓ scroll · Esc collection"
     :collection if app.is_searching => " ↑↓ choose · Enter done · Esc show all"
-    :collection =>
-      " Enter open · n new cross · a add line · c correct · w withdraw · / find · q quit"
+    :collection => " Enter open · n cross · a add line · c correct · w withdraw · / find · q quit"
     :record(_) => " ↑↓ scroll · n new cross · c correct · w withdraw · Esc collection · q quit"
     :line_form => " Tab next field · ←→ kind of ancestry · Enter save · Esc cancel"
   }

@@ -63,3 +63,11 @@ test "Enter opens a line's record" {
   expect screen.contains("Peta 50.0% ██████████ 1/2")
   expect desk.press(escape).contains("Collection")
 }
+
+test "the file's name and all the keys fit a screen of 80 columns" {
+  var desk = Desk.new()
+  screen = desk.press("")
+  rows = screen.lines()
+  expect rows[0].contains("rice.json")
+  expect rows[23].starts_with("Enter open") and rows[23].ends_with("q quit")
+}

@@ -20,3 +20,26 @@ SPEC.md is a short brief, so these were decided without the owner.
 6. The shared ancestry that I'm shown is right for the family trees as they're recorded.
 7. Once I've been given a cross number, that cross is on the disk, and no crash or second copy of
    the program loses it.
+
+## Other rules
+- Case, spaces, dashes, dots and underscores don't make a different name, except between two digits:
+  `IR 64` is `IR64`, but `IR8-1-23` isn't `IR8-12-3`.
+- A name can't have `/`, `*`, `,` or `?` in it, or begin with `#`.
+- A line is a founder only if it's marked as one. A line with no known parents is unknown ancestry.
+- Founders and unknown parents count as unrelated. So the form says that the shared ancestry may be
+  more whenever some ancestry is unknown.
+- A plant can't be crossed with itself. Selfing is recorded as a line that's a selection.
+- Nothing is deleted. A withdrawn plant keeps its names, its number and its place in family trees,
+  but can't be a cross's new parent. A withdrawn cross has no tag.
+- A pedigree names a line, and writes out a parent that's a cross. If that parent's own pedigree has
+  over 60 characters, it's written as its number.
+- `A*2/B` and `A/2*B` are only written while the recurrent parent keeps its side, so that the
+  direction of each cross can be read. (A × B) × A is `A/B//A`.
+- A backcross is a cross to a parent's own parent. Its count, as in BC2F1, is of the crosses in a row
+  to that parent, with any selections between them.
+- Pedigrees and tags follow the current records, so a correction also changes those of descendants.
+- A cross's date is today's unless another is typed. A typed date stays for the next new cross.
+- If something else has changed the file, a save only reloads it and says so. A new entry stays in
+  the form, and a correction has to be started again.
+- Nothing is saved over a file that has become invalid, or has lost records, since it was opened. But
+  an old backup that's put back between runs can't be noticed, so raise its `last_number` by hand.

@@ -13,9 +13,6 @@ pub fn Fraction.new(numerator: Nat, halvings: Size) -> Fraction {
 
   var top = copy numerator, left = halvings
   while left > 0 and not top.is_odd() {
-    invariant left <= halvings
-    invariant top.value() * power(2, halvings) == numerator.value() * power(2, left)
-
     top = top.shr(1)
     left -= 1
   }

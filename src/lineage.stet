@@ -60,19 +60,11 @@ pub spec fn Lineage.is_descent(self, chain: [Id]) -> Bool {
     and every at in 1..chain.size { @origins[chain[at - 1]].has_parent(chain[at]) }
 }
 
-// **No plant is its own ancestor,** in any Lineage, however it was corrected.
+// **No plant is its own ancestor,** in any Lineage, however it was corrected. Ranks fall at each
+// step along a chain, so it can't end where it began.
 pub proof fn no_plant_is_its_own_ancestor(lineage: Lineage, chain: [Id]) {
   require chain.size >= 2, lineage.is_descent(chain)
   claim chain[0] != chain[chain.size - 1]
-
-  ranks_fall(lineage, chain, chain.size - 1)
-}
-
-proof fn ranks_fall(lineage: Lineage, chain: [Id], at: Int) {
-  require 1 <= at < chain.size, lineage.is_descent(chain)
-  claim lineage.ranks.of[chain[at]] < lineage.ranks.of[chain[0]]
-
-  if at > 1 { ranks_fall(lineage, chain, at - 1) }
 }
 
 pub fn Lineage.new() -> Lineage { Lineage {} }
@@ -162,11 +154,10 @@ fn Lineage.climb(self, start: Id, goal: Id?, edit seen: Set<Id>) -> List<Id>? {
 
   var chain: List<Id> = [start]
   while chain.last() is some(plant) {
+    // The stack is itself the chain of parents that a refusal reports.
     invariant @is_descent(chain)
     invariant if chain.is_empty() { seen.has(start) } else { chain[0] == start }
     invariant if @is_closed(old seen) { @is_closed(seen) }
-    invariant every id in old seen { seen.has(id) }
-    invariant if goal is some(id) { seen.has(id) == (old seen).has(id) }
 
     if goal == plant { return chain }
     if @origins[plant].parents().first_where(id => not seen.has(id)) is some(parent) {

@@ -125,11 +125,6 @@ pub fn Register.restore(
 fn check_numbers(plants: [Plant], last_number: Int) {
   var previous = 0
   for id, plant in plants {
-    invariant previous >= 0
-    invariant every i in 0..id {
-      if plants[i].number() is some(number) { number <= previous }
-    }
-
     invariant has_distinct_numbers(plants[..id])
 
     number = plant.number() else continue

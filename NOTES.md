@@ -41,5 +41,9 @@ SPEC.md is a short brief, so these were decided without the owner.
 - A cross's date is today's unless another is typed. A typed date stays for the next new cross.
 - If something else has changed the file, a save only reloads it and says so. A new entry stays in
   the form, and a correction has to be started again.
-- Nothing is saved over a file that has become invalid, or has lost records, since it was opened. But
-  an old backup that's put back between runs can't be noticed, so raise its `last_number` by hand.
+- Nothing is saved over a file that has become invalid, or has lost records, since it was opened. It
+  has lost one if `last_number` is lower, a cross number is gone, or a line's name is gone and its
+  row doesn't have a new name in its place. Restarting the program takes the file as it is.
+- A row that's overwritten by another line, or by a cross with the same number, counts as a
+  correction. A line that another copy renames to a name that a second line had counts as a loss.
+- An old backup that's put back between runs can't be noticed, so raise its `last_number` by hand.

@@ -10,6 +10,15 @@ pub type Store {
   // What the file held when it was last read or written, or none if there was no file.
   contents: Frozen<List<u8>?>,
 }
+  // **No cross is lost while the program is open,** whatever it finds in the file.
+  claim every method { keeps_numbers(old @register.value, @register.value) }
+
+// Whether every cross number is still there, and the count hasn't gone back.
+spec fn keeps_numbers(was: Register, now: Register) -> Bool {
+  now.last_number >= was.last_number and every plant in was.plants {
+    plant.number() is none or any kept in now.plants { kept.number() == plant.number() }
+  }
+}
 
 // Something else has changed the file, and the store now has what it holds.
 pub data Reloaded {}
@@ -66,10 +75,40 @@ fn Store.reload(edit self, take contents: List<u8>?) {
   found = read(contents)
 
   // Going on from an older copy of the file would issue its missing numbers again.
-  if found.last_number < @register.last_number or found.plants.size < @register.plants.size {
+  if not keeps_crosses(@register, found) or not keeps_lines(@register, found) {
     fail Trouble { message: "the file has lost records since it was opened" }
   }
 
   @register = Frozen.of(found)
   @contents = Frozen.of(contents)
+}
+
+fn keeps_crosses(was: Register, now: Register) -> Bool {
+  claim result == keeps_numbers(was, now)
+
+  numbers = Set.of(now.plants.map(plant => plant.number()))
+  now.last_number >= was.last_number
+    and was.plants.all(plant => plant.number() is none or numbers.has(plant.number()))
+}
+
+// A line is kept if a row still has its name, or if its own row has a new one, as after a
+// correction. A row that has another line's name has only moved up into a gap.
+fn keeps_lines(was: Register, now: Register) -> Bool {
+  (old_names, new_names) = (line_names(was), line_names(now))
+  for id, plant in was.plants {
+    :line(line) = plant.kind else continue
+    is_renamed =
+      now.plants.get(id)?.kind is some(:line(in_place)) and not old_names.has(in_place.name)
+    if not new_names.has(line.name) and not is_renamed { return false }
+  }
+
+  true
+}
+
+fn line_names(register: Register) -> Set<Text> {
+  Set.of(register.plants.filter_map(plant => if plant.kind is :line(line) {
+    line.name
+  } else {
+    none
+  }))
 }

@@ -2,7 +2,7 @@ import sim
 import system { FakeDisk }
 import tasks
 import ./families { day }
-import ./register { Pair }
+import ./register { Line, Pair }
 
 const two_founders =
   `{"last_number":0,"plants":[{"type":"founder","name":"A"},{"type":"founder","name":"B"}]}`
@@ -47,6 +47,74 @@ test "nothing is saved over a file that has gone back, gone missing or been dama
   before = copy Fs.files
   for _ in 0..2 { expect store.cross(0) fails Trouble { .. } }
   expect Fs.files == before
+}
+
+// Edits the file as a person might, while the program is open.
+fn edit_by_hand(from: Str, to: Str) {
+  before = io.read_text("rice.json")
+  expect before.contains(from)
+  io.save("rice.json", before.replace(from, to))
+}
+
+const row_of_c = `{"type":"founder","name":"C"}`
+const row_of_d = `{"type":"founder","name":"D"}`
+const row_of_cross = `{"type":"cross","number":1,"date":"2027-01-07","seed":"A","pollen":"B"}`
+
+// The rows are A, B, #1, C and D.
+fn open_five_rows() -> Store {
+  io.save("rice.json", two_founders.replace(":0", ":1"))
+  edit_by_hand("]}", ",{row_of_cross},{row_of_c},{row_of_d}]}")
+  Store.open("rice.json")
+}
+
+test "nothing is saved over a file in which a new row makes up for a lost one" {
+  var store = open_five_rows()
+  new_founder = `{"type":"founder","name":"E"}`
+  new_cross = row_of_cross.replace(":1", ":2")
+  edit_by_hand(`"last_number":1`, `"last_number":2`)
+  (from, to) = each<(Text, Text)>(
+    (row_of_cross, new_founder),
+    (row_of_cross, new_cross),
+    (row_of_c, new_cross),
+    ("{row_of_c},{row_of_d}", "{row_of_d},{new_founder}"),
+  )
+  edit_by_hand(from, to)
+
+  before = copy Fs.files
+  for _ in 0..2 {
+    expect store.cross(0) fails Trouble { message: "the file has lost records since it was opened" }
+  }
+
+  expect Fs.files == before and store.register.find("#1") == 2 and store.register.find("C") == 3
+}
+
+test "nothing is saved over a file whose count has gone back, though it has every row" {
+  _ = open_five_rows()
+  edit_by_hand(`"last_number":1`, `"last_number":5`)
+  var store = Store.open("rice.json")
+  edit_by_hand(`"last_number":5`, `"last_number":4`)
+  for _ in 0..2 { expect store.cross(0) fails Trouble { .. } }
+}
+
+test "rows that were moved or put in by hand aren't a loss" {
+  var store = open_five_rows()
+  edit_by_hand(
+    "{row_of_cross},{row_of_c}",
+    each("{row_of_c},{row_of_cross}", "{row_of_cross},{row_of_c.replace("C", "E")},{row_of_c}"),
+  )
+  expect store.cross(0) fails Reloaded {}
+  expect store.cross(0) == "#2"
+}
+
+test "a line that another copy has renamed isn't a loss" {
+  var first = open_five_rows(), second = Store.open("rice.json")
+  _ = second.change((edit register) => {
+    register.correct_line(3, Line { name: "E" }, :selected(0))
+    3
+  })
+
+  expect first.cross(0) fails Reloaded {}
+  expect first.cross(0) == "#2" and first.register.name(3) == "E"
 }
 
 // Where a breeder writes down each number that's issued. It outlasts a crash.

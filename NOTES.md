@@ -37,6 +37,8 @@ SPEC.md is a short brief, so these were decided without the owner.
   direction of each cross can be read. (A × B) × A is `A/B//A`.
 - A backcross is a cross to a parent's own parent. Its count, as in BC2F1, is of the crosses in a row
   to that parent, with any selections between them.
+- The form only describes a cross, or asks to confirm it, if the register would accept it. Otherwise
+  it gives the reason in their place.
 - Pedigrees and tags follow the current records, so a correction also changes those of descendants.
 - A cross's date is today's unless another is typed. A typed date stays for the next new cross.
 - If something else has changed the file, a save only reloads it and says so. A new entry stays in

@@ -13,6 +13,8 @@ pub table Role | title: Str {
 pub data Entry { correcting: Id?, pair: Pair, date: Date }
 
 pub fn Entry.apply(self, edit register: Register) -> Id {
+  claim succeeds == (old register).accepts(@pair, @correcting)
+
   id = @correcting else return register.add_cross(@pair, @date)
   register.correct_cross(id, @pair, @date)
   id
@@ -85,6 +87,9 @@ fn find_matches(register: Register, typed: Str) -> Matches {
 }
 
 fn CrossForm.describe(self, register: Register, pair: Pair) -> List<Row> {
+  // A cross that can't be saved is given no pedigree and no shared ancestry.
+  claim before report.of_pairing(_, shown, _) { register.accepts(shown, @correcting) }
+
   if register.pair_refusal(pair, @correcting) is some(refusal) { return report.of_refusal(refusal) }
   report.of_pairing(register, pair, @correcting)
 }
@@ -101,6 +106,17 @@ pub data NotReady { reason: Text }
 
 // Asks the user to confirm the cross, since a number that's issued can't be taken back.
 pub fn CrossForm.ask(edit self, register: Register, today: Date) {
+  // **What's offered can be saved,** and it's the cross that was typed.
+  claim if succeeds {
+    @confirmation is some(asked)
+      and register.accepts(asked.entry.pair, asked.entry.correcting)
+      and asked.entry.correcting == old @correcting
+      and register.find(old @seed) == asked.entry.pair.seed
+      and register.find(old @pollen) == asked.entry.pair.pollen
+  }
+
+  claim if fails { identical(self, old self) }
+
   pair = Pair { seed: @parent(register, :seed), pollen: @parent(register, :pollen) }
   if register.pair_refusal(pair, @correcting) is some(refusal) {
     fail NotReady { reason: refusal.message() }

@@ -92,8 +92,33 @@ test "a cross can't be corrected into its own ancestor" {
   var desk = Desk.new()
   _ = desk.press("#2\rIR8\ry{escape}")
   before = copy Fs.files["rice.json"]
-  expect desk.press("{down}c{clear}#3\r\ry").contains("its own ancestor: #2 ← #3 ← #2.")
+  expect desk.press("{down}c{clear}#3\r\r").count("its own ancestor: #2 ← #3 ← #2.") == 2
+  _ = desk.press("y")
   expect Fs.files["rice.json"] == before
+}
+
+test "a correction that would make a loop is neither described nor offered" {
+  var desk = Desk.new()
+  _ = desk.press("#1\rIR5\ry{escape}")
+  expect desk.press("/#1\rc").contains("Correct #1")
+  (typed, chain) = each(
+    ("{clear}#3\r", "#1 ← #3 ← #1"),
+    ("\r{clear}#3", "#1 ← #3 ← #1"),
+    ("{clear}#1\r", "#1 ← #1"),
+  )
+  screen = desk.press(typed)
+  expect screen.contains("its own ancestor: {chain}.")
+  expect not screen.contains("Pedigree") and not screen.contains("Shared ancestry")
+  expect not desk.press("\r").contains("Change #1 to this?")
+}
+
+test "a new cross isn't offered when there's no number left for it" {
+  Fs.files["rice.json"] = collection.replace(`"last_number":2`, `"last_number":9223372036854775807`)
+  var desk = Desk.new()
+  screen = desk.press("IR8\rIR5\r")
+  expect screen.contains("no cross numbers left") and not screen.contains("Register this cross?")
+  _ = desk.press(escape)
+  expect desk.press("c{clear}Peta\r\ry").contains("Cross #2")
 }
 
 test "a withdrawn cross isn't offered as a parent, and its number isn't issued again" {
@@ -144,4 +169,37 @@ test "whatever is typed, on a screen of any size, the file holds what's shown" (
   shown = desk.app.store.register
   saved = Desk.new().app.store.register
   expect saved.plants == shown.plants and saved.lineage.origins == shown.lineage.origins
+}
+
+// Plants of the sample, and the crosses that the test may add to it.
+const parents: List<Text> = ["IR8", "IR5", "#1", "#2", "#3", "#4"]
+
+type Visit = new_cross(u8, u8) | correct(u8, u8, u8) | withdraw(u8)
+
+test "a cross is described just when it's offered, and saved whenever it's confirmed" (
+  visits: List<Visit>,
+) {
+  var desk = Desk.new()
+  _ = desk.press("#1\rIR5\ry")
+  for visit in visits.first_items(6) {
+    _ = desk.press(escape)
+    (typed, seed, pollen) = match visit {
+      :new_cross(seed, pollen) => ("n", seed, pollen)
+      :correct(cross, seed, pollen) => ("/{clear}#{cross % 3 + 1}\rc", seed, pollen)
+      :withdraw(plant) => {
+        _ = desk.press("/{clear}{parents[plant % parents.size]}\rw")
+        continue
+      }
+    }
+
+    chosen = [seed, pollen].map(choice => parents[choice % parents.size])
+    is_described = desk.press("{typed}{clear}{chosen[0]}\t{clear}{chosen[1]}").contains("Pedigree")
+    is_offered = desk.press("\r").contains("y yes")
+    expect is_offered == is_described
+    if is_offered {
+      screen = desk.press("y")
+      expect desk.app.warning.is_empty() and desk.app.screen is :record(_)
+      expect screen.contains("Shared ancestry")
+    }
+  }
 }

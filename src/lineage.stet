@@ -48,6 +48,7 @@ pub type Lineage {
 }
   claim every origin in @origins { origin.is_within(@origins.size) }
   claim @ranks.of.size == @origins.size
+  claim every rank in @ranks.of { rank >= 0 }
   claim every child in 0..@origins.size {
     every parent in 0..@origins.size {
       if @origins[child].has_parent(parent) { @ranks.of[parent] < @ranks.of[child] }
@@ -65,6 +66,46 @@ pub spec fn Lineage.is_descent(self, chain: [Id]) -> Bool {
 pub proof fn no_plant_is_its_own_ancestor(lineage: Lineage, chain: [Id]) {
   require chain.size >= 2, lineage.is_descent(chain)
   claim chain[0] != chain[chain.size - 1]
+}
+
+// Whether a plant is `ancestor`, or descends from it.
+pub spec fn Lineage.descends(self, plant: Id, ancestor: Id) -> Bool {
+  decreases @height(plant)
+
+  plant < @origins.size
+    and (plant == ancestor or any parent in 0..@origins.size {
+      @origins[plant].has_parent(parent) and @descends(parent, ancestor)
+    })
+}
+
+// A plant is higher than its parents, so a recursion through them ends.
+pub spec fn Lineage.height(self, plant: Id?) -> Int {
+  if plant is some(id) and id < @origins.size { @ranks.of[id] + 1 } else { 0 }
+}
+
+// Whether these parents would make a plant its own ancestor.
+pub spec fn Lineage.would_loop(self, plant: Id, origin: Origin) -> Bool {
+  any parent in 0..@origins.size { origin.has_parent(parent) and @descends(parent, plant) }
+}
+
+proof fn chain_descends(tree: Lineage, chain: [Id]) {
+  require chain.size > 0, tree.is_descent(chain)
+  claim tree.descends(chain[0], chain[chain.size - 1])
+
+  if chain.size > 1 { chain_descends(tree, chain[1..]) }
+}
+
+proof fn ancestors_stay_inside(tree: Lineage, plants: Set<Id>, plant: Id, outsider: Id) {
+  require tree.is_closed(plants), plants.has(plant), not plants.has(outsider)
+  claim not tree.descends(plant, outsider)
+  decreases tree.height(plant)
+
+  if plant >= tree.origins.size { return }
+  prove every parent in 0..tree.origins.size {
+    if tree.origins[plant].has_parent(parent) { not tree.descends(parent, outsider) }
+  } by {
+    ancestors_stay_inside(tree, plants, parent, outsider)
+  }
 }
 
 pub fn Lineage.new() -> Lineage { Lineage {} }
@@ -94,6 +135,7 @@ pub data Loop { chain: List<Id> }
 
 pub fn Lineage.correct(edit self, plant: Id, origin: Origin) {
   require plant < @origins.size, origin.is_within(@origins.size)
+  claim fails == (old self).would_loop(plant, origin)
   claim @origins.size == old @origins.size
   claim if succeeds { @origins[plant] == origin }
   claim every other in 0..@origins.size {
@@ -111,13 +153,7 @@ pub fn Lineage.correct(edit self, plant: Id, origin: Origin) {
   }
 
   var ancestors = Set<Id>()
-  parents = origin.parents()
-  for at, parent in parents {
-    invariant @is_closed(ancestors) and not ancestors.has(plant)
-    invariant every done in parents[..at] { ancestors.has(done) }
-
-    if @climb(parent, plant, edit ancestors) is some(chain) { fail Loop { chain } }
-  }
+  if @search_for_loop(plant, origin, edit ancestors) is some(chain) { fail Loop { chain } }
 
   // Everything but the new ancestors moves up, far enough for the plant to outrank its parents.
   spec lift = max(top_parent_rank(origin, @ranks.of) + 1 - @ranks.of[plant], 0)
@@ -129,6 +165,49 @@ pub fn Lineage.correct(edit self, plant: Id, origin: Origin) {
     }
   )
   @origins[plant] = origin
+}
+
+// Returns the loop for which `correct` would refuse these parents, if there is one.
+pub fn Lineage.find_loop(self, plant: Id, origin: Origin) -> Loop? {
+  require origin.is_within(@origins.size)
+  claim (result is not none) == @would_loop(plant, origin)
+
+  var ancestors = Set<Id>()
+  Loop { chain: try @search_for_loop(plant, origin, edit ancestors) }
+}
+
+// Returns a chain from one of these parents back to the plant. If there's none, it fills
+// `ancestors` with the parents and all their ancestors.
+fn Lineage.search_for_loop(self, plant: Id, origin: Origin, edit ancestors: Set<Id>) -> List<Id>? {
+  require origin.is_within(@origins.size), ancestors.is_empty()
+  claim (result is not none) == @would_loop(plant, origin)
+  claim if result is some(chain) {
+    chain.size > 0
+      and origin.has_parent(chain[0])
+      and @is_descent(chain)
+      and chain[chain.size - 1] == plant
+  } else {
+    @is_closed(ancestors) and not ancestors.has(plant) and every id: Id {
+      if origin.has_parent(id) { ancestors.has(id) }
+    }
+  }
+
+  parents = origin.parents()
+  for at, parent in parents {
+    invariant @is_closed(ancestors) and not ancestors.has(plant)
+    invariant every done in parents[..at] { ancestors.has(done) }
+
+    if @climb(parent, plant, edit ancestors) is some(chain) {
+      proof chain_descends(self, chain)
+      return chain
+    }
+  }
+
+  prove every parent in parents { not @descends(parent, plant) } by {
+    ancestors_stay_inside(self, ancestors, parent, plant)
+  }
+
+  none
 }
 
 // Whether the set holds the parents of all its members.

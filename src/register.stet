@@ -1,6 +1,6 @@
 // The breeder's collection: its lines, its numbered crosses, and where each came from.
 import time { Date }
-import ./lineage { Lineage, Origin }
+import ./lineage { Lineage, Loop, Origin }
 import ./names { Directory, Id }
 
 pub data Line { name: Text, nicknames: List<Text> = [] }
@@ -200,16 +200,39 @@ pub fn Register.correct_line(edit self, id: Id, take line: Line, origin: Origin)
   @plants[id].kind = :line(line)
 }
 
-// Says why these plants can't be the parents of a new cross, or of the one that's being corrected.
-// A cross may keep a parent that was withdrawn after it was made.
+// Whether these plants can be the parents of a new cross, or of the one that's being corrected. A
+// cross may keep a parent that was withdrawn after it was made.
+pub spec fn Register.accepts(self, pair: Pair, correcting: Id?) -> Bool {
+  pair.seed != pair.pollen
+    and @can_be_parent(pair.seed, correcting)
+    and @can_be_parent(pair.pollen, correcting)
+    and if correcting is some(id) {
+      not @lineage.would_loop(id, :bred(pair.seed, pair.pollen))
+    } else {
+      @last_number < Int.max_value()
+    }
+}
+
+spec fn Register.can_be_parent(self, parent: Id, correcting: Id?) -> Bool {
+  is_kept = correcting is some(id) and id < @plants.size and @lineage.origins[id].has_parent(parent)
+  parent < @plants.size and (not @plants[parent].is_withdrawn or is_kept)
+}
+
+// Says why a cross of these plants would be refused, without changing anything.
 pub fn Register.pair_refusal(self, pair: Pair, correcting: Id? = none) -> Refusal? {
+  claim (result is none) == @accepts(pair, correcting)
+
   if pair.seed == pair.pollen { return :same_parent(@name(pair.seed)) }
   for parent in [pair.seed, pair.pollen] {
     is_kept = correcting is some(id) and @origin(id).parents().has(parent)
     if @plants[parent].is_withdrawn and not is_kept { return :withdrawn(@name(parent)) }
   }
 
-  none
+  if correcting is some(id) {
+    return loop_refusal(@plants, id, try @lineage.find_loop(id, pair.origin()))
+  }
+
+  if @last_number == Int.max_value() { :out_of_numbers } else { none }
 }
 
 pub fn Register.add_cross(edit self, pair: Pair, date: Date) -> Id {
@@ -231,7 +254,7 @@ pub fn Register.add_cross(edit self, pair: Pair, date: Date) -> Id {
   claim if fails { identical(self, old self) }
 
   if @pair_refusal(pair) is some(refusal) { fail refusal }
-  number = @last_number.checked_add(1) else fail Refusal.out_of_numbers
+  number = @last_number + 1
   id = @plants.size
   @directory.add(cross_name(number), id)
   @lineage.add(pair.origin())
@@ -241,6 +264,7 @@ pub fn Register.add_cross(edit self, pair: Pair, date: Date) -> Id {
 }
 
 pub fn Register.correct_cross(edit self, id: Id, pair: Pair, date: Date) {
+  claim succeeds == (old self).accepts(pair, id)
   claim if fails {
     @plants == old @plants and @lineage.origins == old @lineage.origins
   }
@@ -256,9 +280,11 @@ pub fn Register.set_withdrawn(edit self, id: Id, is_withdrawn: Bool) {
 }
 
 fn correct_origin(edit tree: Lineage, plants: [Plant], id: Id, origin: Origin) {
-  tree.correct(id, origin) catch found {
-    fail Refusal.own_ancestor(([id] + found.chain).map(each => plants[each].name()))
-  }
+  tree.correct(id, origin) catch found { fail loop_refusal(plants, id, found) }
+}
+
+fn loop_refusal(plants: [Plant], id: Id, found: Loop) -> Refusal {
+  :own_ancestor(([id] + found.chain).map(each => plants[each].name()))
 }
 
 fn check_names(directory: Directory, plants: [Plant], line: Line, id: Id) {

@@ -131,7 +131,7 @@ pub fn Lineage.add(edit self, origin: Origin) {
 }
 
 // The chain runs from the proposed parent back to the plant that was to be corrected.
-pub data Loop { chain: List<Id> }
+pub data Loop { plant: Id, chain: List<Id> }
 
 pub fn Lineage.correct(edit self, plant: Id, origin: Origin) {
   require plant < @origins.size, origin.is_within(@origins.size)
@@ -142,7 +142,7 @@ pub fn Lineage.correct(edit self, plant: Id, origin: Origin) {
     other == plant or @origins[other] == (old @origins)[other]
   }
 
-  claim if fails { @origins == old @origins }
+  claim if fails { identical(self, old self) }
 
   // It's only refused if a proposed parent really is that plant, or descends from it.
   claim if fails Loop(found) {
@@ -153,7 +153,7 @@ pub fn Lineage.correct(edit self, plant: Id, origin: Origin) {
   }
 
   var ancestors = Set<Id>()
-  if @search_for_loop(plant, origin, edit ancestors) is some(chain) { fail Loop { chain } }
+  if @search_for_loop(plant, origin, edit ancestors) is some(chain) { fail Loop { plant, chain } }
 
   // Everything but the new ancestors moves up, far enough for the plant to outrank its parents.
   spec lift = max(top_parent_rank(origin, @ranks.of) + 1 - @ranks.of[plant], 0)
@@ -167,13 +167,41 @@ pub fn Lineage.correct(edit self, plant: Id, origin: Origin) {
   @origins[plant] = origin
 }
 
+// Builds the family trees that a list gives, in which a parent may come after its offspring.
+pub fn Lineage.of(origins: [Origin]) -> Lineage {
+  claim if succeeds { result.origins == origins }
+
+  // Only a parent that comes later can close a loop, so the rest need no search.
+  var tree = Lineage.new()
+  for id, origin in origins {
+    invariant tree.origins.size == id
+    invariant every done in 0..id {
+      tree.origins[done] == if origins[done].is_within(done) { origins[done] } else { :founder }
+    }
+
+    tree.add(if origin.is_within(id) { origin } else { :founder })
+  }
+
+  for id, origin in origins {
+    invariant tree.origins.size == origins.size
+    invariant every each in 0..origins.size {
+      tree.origins[each]
+        == if each < id or origins[each].is_within(each) { origins[each] } else { :founder }
+    }
+
+    if not origin.is_within(id) { tree.correct(id, origin) }
+  }
+
+  tree
+}
+
 // Returns the loop for which `correct` would refuse these parents, if there is one.
 pub fn Lineage.find_loop(self, plant: Id, origin: Origin) -> Loop? {
   require origin.is_within(@origins.size)
   claim (result is not none) == @would_loop(plant, origin)
 
   var ancestors = Set<Id>()
-  Loop { chain: try @search_for_loop(plant, origin, edit ancestors) }
+  Loop { plant, chain: try @search_for_loop(plant, origin, edit ancestors) }
 }
 
 // Returns a chain from one of these parents back to the plant. If there's none, it fills

@@ -7,8 +7,8 @@ fn is_or_descends_from(tree: Lineage, plant: Id, ancestor: Id) -> Bool {
 
 test "a plant can't be given itself or a descendant as a parent" {
   var tree = lineage_of([:founder, :founder, :bred(0, 1), :selected(2)])
-  expect tree.correct(0, :selected(0)) fails Loop { chain: [0] }
-  expect tree.correct(0, :bred(1, 3)) fails Loop { chain: [3, 2, 0] }
+  expect tree.correct(0, :selected(0)) fails Loop { plant: 0, chain: [0] }
+  expect tree.correct(0, :bred(1, 3)) fails Loop { plant: 0, chain: [3, 2, 0] }
   expect tree.origins[0] is :founder
 }
 

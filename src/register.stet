@@ -40,7 +40,7 @@ pub type Register {
   pub readonly plants: List<Plant> = [],
   pub readonly last_number: Int = 0,
   pub readonly lineage: Lineage = Lineage.new(),
-  directory: Directory = Directory.new(),
+  pub readonly directory: Directory = Directory.new(),
 }
   claim @plants.size == @lineage.origins.size
   claim @last_number >= 0
@@ -52,12 +52,21 @@ pub type Register {
 
   claim has_distinct_numbers(@plants)
 
+  // **A cross has two different parents,** and both are known.
+  claim every id, plant in @plants {
+    if plant.kind is :cross(_) { is_pairing(@lineage.origins[id]) }
+  }
+
   // Every plant stays, with the number that it had, and the count never goes back.
   claim every method {
     @last_number >= old @last_number
       and @plants.size >= old @plants.size
       and every id in 0..old @plants.size { @plants[id].number() == (old @plants)[id].number() }
   }
+
+spec fn is_pairing(origin: Origin) -> Bool {
+  origin is :bred(some(seed), some(pollen)) and seed != pollen
+}
 
 pub type Refusal =
   | bad_name(names.BadName)
@@ -66,6 +75,7 @@ pub type Refusal =
   // The names run from the plant, through its parents, and back to it.
   | own_ancestor(List<Text>)
   | no_source
+  | parent_missing(Text)
   | same_parent(Text)
   | withdrawn(Text)
   | out_of_numbers
@@ -80,6 +90,7 @@ pub fn Refusal.message(self) -> Text {
     :not_registered(name) => "\"{name}\" isn't in the collection."
     :own_ancestor(chain) => "A plant can't be its own ancestor: {chain.join(" ← ")}."
     :no_source => "Say which plant it was selected from."
+    :parent_missing(name) => "{name} is a cross, so it needs both of its parents."
     :same_parent(name) => "Both parents are {name}. To record selfing, add a line as a selection."
     :withdrawn(name) => "{name} has been withdrawn, so it can't be a parent."
     :out_of_numbers => "There are no cross numbers left."
@@ -89,40 +100,90 @@ pub fn Refusal.message(self) -> Text {
 
 pub fn Register.new() -> Register { Register {} }
 
-// Rebuilds a register that was saved, and may have been edited by hand. `find_origin` looks up a
-// plant's parents, which may come later in the list.
+// An Origin as it's written down, with a name for each parent.
+pub type NamedOrigin = founder | bred(Text?, Text?) | selected(Text)
+
+// Whether looking up these names gives this origin.
+pub spec fn NamedOrigin.means(self, directory: Directory, origin: Origin) -> Bool {
+  match (self, origin) {
+    (:founder, :founder) => true
+    (:selected(name), :selected(source)) => directory.find(name) == source
+    (:bred(seed_name, pollen_name), :bred(seed, pollen)) =>
+      is_named(directory, seed, seed_name) and is_named(directory, pollen, pollen_name)
+    else => false
+  }
+}
+
+// A parent is only unknown if it's given no name.
+spec fn is_named(directory: Directory, parent: Id?, name: Text?) -> Bool {
+  if name is some(given) {
+    parent is not none and directory.find(given) == parent
+  } else {
+    parent is none
+  }
+}
+
+fn NamedOrigin.resolve(self, directory: Directory) -> Origin {
+  claim if succeeds { @means(directory, result) }
+
+  match self {
+    :founder => :founder
+    :bred(seed, pollen) => :bred(
+      seed.map(name => look_up(directory, name)),
+      pollen.map(name => look_up(directory, name)),
+    )
+    :selected(source) => :selected(look_up(directory, source))
+  }
+}
+
+fn look_up(directory: Directory, name: Str) -> Id {
+  directory.find(name) else fail Refusal.not_registered(name)
+}
+
+// Rebuilds a register that was saved, and may have been edited by hand. `parents` has an entry for
+// each plant, and may name one that comes later in the list.
 pub fn Register.restore(
   take plants: List<Plant>,
+  parents: [NamedOrigin],
   last_number: Int,
-  find_origin: fn(Id, Directory) -> Origin fails Refusal,
 ) -> Register {
+  require parents.size == plants.size
   claim if succeeds {
     result.plants == plants and result.last_number == last_number
+  }
+
+  claim if succeeds {
+    every id, named in parents { named.means(result.directory, result.lineage.origins[id]) }
   }
 
   check_numbers(plants, last_number)
   var directory = Directory.new()
   for id in 0..plants.size { enter_names(edit directory, plants, id) }
 
-  var tree = Lineage.new(), later = List<(Id, Origin)>()
-  for id, plant in plants {
-    invariant tree.origins.size == id
-
-    origin = find_origin(id, directory)
-    if plant.kind is :cross(_) and origin is :bred(some(seed), some(pollen)) and seed == pollen {
-      fail Refusal.same_parent(plants[seed].name())
-    }
-
-    // Only a parent that comes later can close a loop, so the rest need no search.
-    tree.add(if origin.is_within(id) { origin } else { :founder })
-    if not origin.is_within(id) { later.push((id, origin)) }
-  }
-
-  for (id, origin) in later { correct_origin(edit tree, plants, id, origin) }
+  origins = parents.map(named => named.resolve(directory))
+  check_pairings(plants, origins)
+  tree = Lineage.of(origins) catch found { fail loop_refusal(plants, found) }
   Register { plants, last_number, lineage: tree, directory }
 }
 
+fn check_pairings(plants: [Plant], origins: [Origin]) {
+  require plants.size == origins.size
+  claim succeeds == every id, plant in plants { plant.kind is :line(_) or is_pairing(origins[id]) }
+
+  for id, plant in plants {
+    if plant.kind is :line(_) { continue }
+    :bred(some(seed), some(pollen)) = origins[id] else fail Refusal.parent_missing(plant.name())
+    if seed == pollen { fail Refusal.same_parent(plants[seed].name()) }
+  }
+}
+
 fn check_numbers(plants: [Plant], last_number: Int) {
+  claim if succeeds {
+    last_number >= 0
+      and has_distinct_numbers(plants)
+      and every plant in plants { (plant.number() else 0) <= last_number }
+  }
+
   var previous = 0
   for id, plant in plants {
     invariant has_distinct_numbers(plants[..id])
@@ -158,14 +219,17 @@ pub fn Register.name(self, id: Id) -> Text { @plants[id].name() }
 // Returns the plant that has this name, nickname or cross number.
 pub fn Register.find(self, name: Str) -> Id? { @directory.find(name) }
 
-pub fn Register.resolve(self, name: Str) -> Id {
-  @find(name) else fail Refusal.not_registered(name)
-}
+pub fn Register.resolve(self, name: Str) -> Id { look_up(@directory, name) }
 
 pub fn Register.origin(self, id: Id) -> Origin { @lineage.origins[id] }
 
 // Returns none for a line.
 pub fn Register.cross_parents(self, id: Id) -> Pair? {
+  require id < @plants.size
+  claim never panics
+  claim (result is not none) == (@plants[id].kind is :cross(_))
+  claim if result is some(pair) { @lineage.origins[id] == Origin.bred(pair.seed, pair.pollen) }
+
   if @plants[id].kind is :line(_) { return none }
   :bred(some(seed), some(pollen)) = @origin(id) else panic("a cross always has both of its parents")
   Pair { seed, pollen }
@@ -179,6 +243,15 @@ pub fn Register.parent_name(self, parent: Id?) -> Text {
 pub fn Register.search(self, text: Str) -> List<Id> { @directory.search(text) }
 
 pub fn Register.add_line(edit self, take line: Line, origin: Origin) -> Id {
+  claim if succeeds {
+    result == old @plants.size
+      and @plants == old @plants + [Plant { kind: :line(line) }]
+      and @lineage.origins == old @lineage.origins + [origin]
+      and @last_number == old @last_number
+  }
+
+  claim if fails { identical(self, old self) }
+
   id = @plants.size
   check_names(@directory, @plants, line, id)
   for name in line.all_names() { @directory.add(name, id) }
@@ -187,11 +260,18 @@ pub fn Register.add_line(edit self, take line: Line, origin: Origin) -> Id {
   id
 }
 
+// Whether one plant has been given this record and these parents, and nothing else has changed.
+spec fn Register.is_corrected(self, was: Register, id: Id, kind: Kind, origin: Origin) -> Bool {
+  id < was.plants.size
+    and @plants == was.plants.with_item_at(id, Plant { ..was.plants[id], kind })
+    and @lineage.origins == was.lineage.origins.with_item_at(id, origin)
+    and @last_number == was.last_number
+}
+
 pub fn Register.correct_line(edit self, id: Id, take line: Line, origin: Origin) {
   require @plants[id].kind is :line(_)
-  claim if fails {
-    @plants == old @plants and @lineage.origins == old @lineage.origins
-  }
+  claim if succeeds { @is_corrected(old self, id, :line(line), origin) }
+  claim if fails { identical(self, old self) }
 
   check_names(@directory, @plants, line, id)
   correct_origin(edit @lineage, @plants, id, origin)
@@ -229,7 +309,7 @@ pub fn Register.pair_refusal(self, pair: Pair, correcting: Id? = none) -> Refusa
   }
 
   if correcting is some(id) {
-    return loop_refusal(@plants, id, try @lineage.find_loop(id, pair.origin()))
+    return loop_refusal(@plants, try @lineage.find_loop(id, pair.origin()))
   }
 
   if @last_number == Int.max_value() { :out_of_numbers } else { none }
@@ -265,9 +345,12 @@ pub fn Register.add_cross(edit self, pair: Pair, date: Date) -> Id {
 
 pub fn Register.correct_cross(edit self, id: Id, pair: Pair, date: Date) {
   claim succeeds == (old self).accepts(pair, id)
-  claim if fails {
-    @plants == old @plants and @lineage.origins == old @lineage.origins
+  claim if succeeds {
+    (old @plants)[id].number() is some(number)
+      and @is_corrected(old self, id, :cross(Cross { number, date }), :bred(pair.seed, pair.pollen))
   }
+
+  claim if fails { identical(self, old self) }
 
   number = @plants[id].number() else panic("only a cross is corrected as one")
   if @pair_refusal(pair, id) is some(refusal) { fail refusal }
@@ -276,15 +359,18 @@ pub fn Register.correct_cross(edit self, id: Id, pair: Pair, date: Date) {
 }
 
 pub fn Register.set_withdrawn(edit self, id: Id, is_withdrawn: Bool) {
+  claim @plants == (old @plants).with_item_at(id, Plant { ..(old @plants)[id], is_withdrawn })
+  claim identical(self, Register { ..old self, plants: @plants })
+
   @plants[id].is_withdrawn = is_withdrawn
 }
 
 fn correct_origin(edit tree: Lineage, plants: [Plant], id: Id, origin: Origin) {
-  tree.correct(id, origin) catch found { fail loop_refusal(plants, id, found) }
+  tree.correct(id, origin) catch found { fail loop_refusal(plants, found) }
 }
 
-fn loop_refusal(plants: [Plant], id: Id, found: Loop) -> Refusal {
-  :own_ancestor(([id] + found.chain).map(each => plants[each].name()))
+fn loop_refusal(plants: [Plant], found: Loop) -> Refusal {
+  :own_ancestor(([found.plant] + found.chain).map(each => plants[each].name()))
 }
 
 fn check_names(directory: Directory, plants: [Plant], line: Line, id: Id) {

@@ -78,3 +78,9 @@ test "a cross needs two different parents, and neither can descend from it" {
     "#1", "#2", "#1",
   ])
 }
+
+test "a cross can't be restored without both of its parents" {
+  plants = with_two_lines().plants + [Plant { kind: :cross(Cross { number: 1, date: day }) }]
+  given: NamedOrigin = each(:founder, :selected("TN1"), :bred("TN1", none), :bred(none, "TN1"))
+  expect Register.restore(plants, [:founder, :founder, given], 1) fails :parent_missing("#1")
+}

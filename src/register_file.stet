@@ -2,9 +2,8 @@
 // person or a script can read the file, or make one from an existing collection.
 import json { Json }
 import time { Date }
-import ./lineage { Origin }
-import ./names { Directory, Id }
-import ./register { Cross, Line, Number, Plant, Refusal, Register }
+import ./names { Id }
+import ./register { Cross, Kind, Line, NamedOrigin, Number, Plant, Register }
 
 data Saved { last_number: Issued, plants: List<Row> }
 Saved is Json { is_saved = true }
@@ -62,14 +61,49 @@ pub data Invalid { reason: Text }
 
 // An unknown field is refused, because the next save would drop it.
 pub fn decode(contents: [u8]) -> Register {
-  saved = json.decode_saved<Saved>(contents) catch problem { fail Invalid { reason: "{problem}" } }
-  Register.restore(
-    saved.plants.map(row => row.plant()),
-    saved.last_number,
-    (id, directory) => saved.plants[id].origin(directory),
-  ) catch refusal {
-    fail Invalid { reason: refusal.message() }
+  // **A loaded register has the plants and the parents that the file gave.**
+  claim if succeeds {
+    json.decode_saved<Saved>(contents) returns saved and saved.describes(result)
   }
+
+  saved = json.decode_saved<Saved>(contents) catch problem { fail Invalid { reason: "{problem}" } }
+  saved.register() catch refusal { fail Invalid { reason: refusal.message() } }
+}
+
+// Whether the register has a plant for each row, in order, and nothing else.
+spec fn Saved.describes(self, register: Register) -> Bool {
+  register.last_number == @last_number
+    and register.plants.size == @plants.size
+    and every id, row in @plants { row.describes(register, id) }
+}
+
+spec fn Row.describes(self, register: Register, id: Id) -> Bool {
+  if id >= register.plants.size { return false }
+  (kind, is_withdrawn, parents): (Kind, Bool, NamedOrigin) = match self {
+    :founder(row) =>
+      (:line(Line { name: row.name, nicknames: row.nicknames }), row.withdrawn, :founder)
+    :line(row) => (
+      :line(Line { name: row.name, nicknames: row.nicknames }),
+      row.withdrawn,
+      :bred(row.seed, row.pollen),
+    )
+    :selection(row) =>
+      (:line(Line { name: row.name, nicknames: row.nicknames }), row.withdrawn, :selected(row.from))
+    :cross(row) => (
+      :cross(Cross { number: row.number, date: row.date }),
+      row.withdrawn,
+      :bred(row.seed, row.pollen),
+    )
+  }
+
+  register.plants[id] == Plant { kind, is_withdrawn }
+    and parents.means(register.directory, register.lineage.origins[id])
+}
+
+fn Saved.register(self) -> Register {
+  claim if succeeds { @describes(result) }
+
+  Register.restore(@plants.map(row => row.plant()), @plants.map(row => row.parents()), @last_number)
 }
 
 fn Row.plant(self) -> Plant {
@@ -85,18 +119,11 @@ fn Row.plant(self) -> Plant {
   }
 }
 
-fn Row.origin(self, directory: Directory) -> Origin {
+fn Row.parents(self) -> NamedOrigin {
   match self {
     :founder(_) => :founder
-    :line(row) => :bred(
-      row.seed.map(name => look_up(directory, name)),
-      row.pollen.map(name => look_up(directory, name)),
-    )
-    :selection(row) => :selected(look_up(directory, row.from))
-    :cross(row) => :bred(look_up(directory, row.seed), look_up(directory, row.pollen))
+    :line(row) => :bred(row.seed, row.pollen)
+    :selection(row) => :selected(row.from)
+    :cross(row) => :bred(row.seed, row.pollen)
   }
-}
-
-fn look_up(directory: Directory, name: Str) -> Id {
-  directory.find(name) else fail Refusal.not_registered(name)
 }

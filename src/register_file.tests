@@ -1,4 +1,5 @@
 import ./families { day, pick }
+import ./lineage { Origin }
 import ./register { Pair }
 
 const example = """

@@ -7,6 +7,9 @@ pub type Id = Size
 // Returns what all the spellings of a name have in common, so that "IR 64" and "ir-64" are "IR64".
 // A break between two digits counts, because IR8-1-23 and IR8-12-3 are different selections.
 pub fn key(name: Str) -> Text {
+  claim if is_cross_number(name) { result == name }
+
+  if is_cross_number(name) { return name }
   var kept = "", is_after_digit = false, is_after_break = false
   for char in unicode.name_key(unicode.nfkc(name)).chars {
     if char.is_space() or char is '-' | '_' | '.' | '‐'..='―' {
@@ -23,11 +26,19 @@ pub fn key(name: Str) -> Text {
   kept
 }
 
+// Whether it's written just as a cross's number is, so that there's nothing to leave out of its
+// key.
+pub fn is_cross_number(name: Str) -> Bool {
+  name.size > 0 and name[0] == '#' and name.bytes[1..].all(byte => byte.is_digit())
+}
+
 pub type BadName = blank | unprintable | reserved(Text)
 
 // Fails unless a line may have this name. Written pedigrees use / and *, commas separate nicknames,
 // ? is an unknown parent, and # begins a cross number.
 pub fn check(name: Str) {
+  claim if succeeds { not key(name).starts_with("#") }
+
   plain = key(name)
   if plain.is_empty() { fail BadName.blank }
   if name.chars.any(char => char.is_unsafe_to_print()) { fail BadName.unprintable }
@@ -36,19 +47,30 @@ pub fn check(name: Str) {
   }
 }
 
-pub type Directory { owners: Map<Text, Id> = Map() }
+pub type Directory { pub readonly owners: Map<Text, Id> = Map() }
 
 pub fn Directory.new() -> Directory { Directory {} }
 
 pub fn Directory.find(self, name: Str) -> Id? { @owners.get(key(name)) }
 
 pub fn Directory.add(edit self, name: Str, owner: Id) {
-  holder = @owners.get_or_insert(key(name), owner)
-  if holder != owner { panic("a name that's taken is refused before it gets here") }
+  proved require @find(name) is none or @find(name) == owner
+  claim every each: Text {
+    @owners.get(each) == if each == key(name) { some(owner) } else { (old @owners).get(each) }
+  }
+
+  @owners[key(name)] = owner
 }
 
 // Frees all of a plant's names.
-pub fn Directory.forget(edit self, owner: Id) { @owners.retain((_, id) => id != owner) }
+pub fn Directory.forget(edit self, owner: Id) {
+  claim every each: Text {
+    @owners.get(each)
+      == if (old @owners).get(each) == owner { none } else { (old @owners).get(each) }
+  }
+
+  @owners.retain((_, id) => id != owner)
+}
 
 // Returns the plants that have this text anywhere in one of their names, the newest first.
 pub fn Directory.search(self, text: Str) -> List<Id> {

@@ -14,3 +14,7 @@ test "a name can't be blank, or look like a pedigree or a cross number" {
   expect check(each("A/B", "A\u{ff0f}B", "A*2", "A,B", "?", "#3", " #3")) fails :reserved(_)
   check(each("Selection #3", "93-11", "コシヒカリ"))
 }
+
+test "a cross number has the same key however it's typed" (number: u64) {
+  expect key(each("#{number}", " # {number} ", "＃{number}")) == "#{number}"
+}

@@ -5,7 +5,10 @@ import ./names { Directory, Id }
 
 pub data Line { name: Text, nicknames: List<Text> = [] }
 
-fn Line.all_names(self) -> List<Text> { [@name] + @nicknames }
+// Whether its name or one of its nicknames has this key.
+spec fn Line.answers_to(self, key: Str) -> Bool {
+  names.key(@name) == key or any nickname in @nicknames { names.key(nickname) == key }
+}
 
 pub type Number = Int where it >= 1
 
@@ -29,7 +32,18 @@ fn Plant.name(self) -> Text {
   }
 }
 
-pub fn cross_name(number: Int) -> Text { "#{number}" }
+pub spec fn Plant.answers_to(self, key: Str) -> Bool {
+  match @kind {
+    :line(line) => line.answers_to(key)
+    :cross(cross) => cross_name(cross.number) == key
+  }
+}
+
+pub fn cross_name(number: Int) -> Text {
+  claim if number >= 0 { names.is_cross_number(result) }
+
+  "#{number}"
+}
 
 // The parents of a cross, in their roles.
 pub data Pair { seed: Id, pollen: Id }
@@ -57,12 +71,25 @@ pub type Register {
     if plant.kind is :cross(_) { is_pairing(@lineage.origins[id]) }
   }
 
+  // **A name stands for just one plant.** The directory gives each key one owner, and has just the
+  // names that the plants have now.
+  claim is_directory_of(@directory, @plants)
+
   // Every plant stays, with the number that it had, and the count never goes back.
   claim every method {
     @last_number >= old @last_number
       and @plants.size >= old @plants.size
       and every id in 0..old @plants.size { @plants[id].number() == (old @plants)[id].number() }
   }
+
+spec fn is_directory_of(directory: Directory, plants: [Plant]) -> Bool {
+  (every id, plant in plants {
+    every key: Text { plant.answers_to(key) == (directory.owners.get(key) == id) }
+  })
+    and every key, owner in directory.owners {
+      owner < plants.size and (plants[owner].kind is :cross(_) or not key.starts_with("#"))
+    }
+}
 
 spec fn is_pairing(origin: Origin) -> Bool {
   origin is :bred(some(seed), some(pollen)) and seed != pollen
@@ -158,7 +185,17 @@ pub fn Register.restore(
 
   check_numbers(plants, last_number)
   var directory = Directory.new()
-  for id in 0..plants.size { enter_names(edit directory, plants, id) }
+  for id, plant in plants {
+    invariant is_directory_of(directory, plants[..id])
+
+    match plant.kind {
+      :line(line) => {
+        check_names(directory, plants, line, id)
+        enter_line(edit directory, line, id)
+      }
+      :cross(cross) => directory.add(cross_name(cross.number), id)
+    }
+  }
 
   origins = parents.map(named => named.resolve(directory))
   check_pairings(plants, origins)
@@ -204,20 +241,55 @@ spec fn has_distinct_numbers(plants: [Plant]) -> Bool {
   }
 }
 
-fn enter_names(edit directory: Directory, plants: [Plant], id: Id) {
-  match plants[id].kind {
-    :line(line) => {
-      check_names(directory, plants, line, id)
-      for name in line.all_names() { directory.add(name, id) }
+// Whether a name is well formed, and isn't another plant's.
+spec fn is_usable(directory: Directory, name: Str, id: Id) -> Bool {
+  names.check(name) succeeds and (directory.owners.get(names.key(name)) else id) == id
+}
+
+spec fn Line.has_usable_names(self, directory: Directory, id: Id) -> Bool {
+  is_usable(directory, @name, id)
+    and every nickname in @nicknames { is_usable(directory, nickname, id) }
+}
+
+// Whether no other plant has this key, and no later cross could.
+spec fn is_free(directory: Directory, key: Str, id: Id) -> Bool {
+  not key.starts_with("#") and (directory.owners.get(key) else id) == id
+}
+
+spec fn are_free(directory: Directory, line: Line, id: Id) -> Bool {
+  every key: Text {
+    if line.answers_to(key) { is_free(directory, key, id) }
+  }
+}
+
+fn enter_line(edit directory: Directory, line: Line, id: Id) {
+  proved require are_free(directory, line, id)
+  claim every key: Text {
+    directory.owners.get(key)
+      == if line.answers_to(key) { some(id) } else { (old directory).owners.get(key) }
+  }
+
+  directory.add(line.name, id)
+  for at, nickname in line.nicknames {
+    invariant every key: Text {
+      is_done = names.key(line.name) == key
+        or any done in line.nicknames[..at] { names.key(done) == key }
+      directory.owners.get(key) == if is_done { some(id) } else { (old directory).owners.get(key) }
     }
-    :cross(cross) => directory.add(cross_name(cross.number), id)
+
+    directory.add(nickname, id)
   }
 }
 
 pub fn Register.name(self, id: Id) -> Text { @plants[id].name() }
 
 // Returns the plant that has this name, nickname or cross number.
-pub fn Register.find(self, name: Str) -> Id? { @directory.find(name) }
+pub fn Register.find(self, name: Str) -> Id? {
+  claim every id, plant in @plants { (result == id) == plant.answers_to(names.key(name)) }
+  claim if result is some(id) { id < @plants.size }
+
+  @directory.find(name)
+}
 
 pub fn Register.resolve(self, name: Str) -> Id { look_up(@directory, name) }
 
@@ -243,6 +315,7 @@ pub fn Register.parent_name(self, parent: Id?) -> Text {
 pub fn Register.search(self, text: Str) -> List<Id> { @directory.search(text) }
 
 pub fn Register.add_line(edit self, take line: Line, origin: Origin) -> Id {
+  claim succeeds == line.has_usable_names(old @directory, old @plants.size)
   claim if succeeds {
     result == old @plants.size
       and @plants == old @plants + [Plant { kind: :line(line) }]
@@ -254,7 +327,7 @@ pub fn Register.add_line(edit self, take line: Line, origin: Origin) -> Id {
 
   id = @plants.size
   check_names(@directory, @plants, line, id)
-  for name in line.all_names() { @directory.add(name, id) }
+  enter_line(edit @directory, line, id)
   @lineage.add(origin)
   @plants.push(Plant { kind: :line(line) })
   id
@@ -270,13 +343,15 @@ spec fn Register.is_corrected(self, was: Register, id: Id, kind: Kind, origin: O
 
 pub fn Register.correct_line(edit self, id: Id, take line: Line, origin: Origin) {
   require @plants[id].kind is :line(_)
+  claim succeeds
+    == (line.has_usable_names(old @directory, id) and not (old @lineage).would_loop(id, origin))
   claim if succeeds { @is_corrected(old self, id, :line(line), origin) }
   claim if fails { identical(self, old self) }
 
   check_names(@directory, @plants, line, id)
   correct_origin(edit @lineage, @plants, id, origin)
   @directory.forget(id)
-  for name in line.all_names() { @directory.add(name, id) }
+  enter_line(edit @directory, line, id)
   @plants[id].kind = :line(line)
 }
 
@@ -374,10 +449,25 @@ fn loop_refusal(plants: [Plant], found: Loop) -> Refusal {
 }
 
 fn check_names(directory: Directory, plants: [Plant], line: Line, id: Id) {
-  for name in line.all_names() {
-    names.check(name) catch problem { fail Refusal.bad_name(problem) }
-    if directory.find(name) is some(owner) and owner != id {
-      fail Refusal.name_taken(name, plants[owner].name())
+  claim succeeds == line.has_usable_names(directory, id)
+  claim if succeeds { are_free(directory, line, id) }
+
+  check_name(directory, plants, line.name, id)
+  for at, nickname in line.nicknames {
+    invariant every done in line.nicknames[..at] {
+      is_usable(directory, done, id) and is_free(directory, names.key(done), id)
     }
+
+    check_name(directory, plants, nickname, id)
+  }
+}
+
+fn check_name(directory: Directory, plants: [Plant], name: Str, id: Id) {
+  claim succeeds == is_usable(directory, name, id)
+  claim if succeeds { is_free(directory, names.key(name), id) }
+
+  names.check(name) catch problem { fail Refusal.bad_name(problem) }
+  if directory.find(name) is some(owner) and owner != id {
+    fail Refusal.name_taken(name, plants[owner].name())
   }
 }

@@ -84,3 +84,18 @@ test "a cross can't be restored without both of its parents" {
   given: NamedOrigin = each(:founder, :selected("TN1"), :bred("TN1", none), :bred(none, "TN1"))
   expect Register.restore(plants, [:founder, :founder, given], 1) fails :parent_missing("#1")
 }
+
+test "a correction can't take another line's name, or a cross's number" {
+  var register = with_two_lines()
+  _ = register.add_cross(Pair { seed: 0, pollen: 1 }, day)
+  before = copy register
+  expect register.correct_line(
+    0,
+    Line { name: "Peta", nicknames: ["tn-1"] },
+    :founder,
+  ) fails :name_taken("tn-1", "TN1")
+  expect register.correct_line(0, Line { name: each("#1", "＃2") }, :founder) fails :bad_name(
+    :reserved(_)
+  )
+  expect register.plants == before.plants and register.find("TN1") == 1
+}

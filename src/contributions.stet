@@ -19,12 +19,47 @@ pub type Contributions {
   claim @founders.sum(share => share.lines.value()) + @unknown_lines.value()
     == power(2, @generations)
 
-pub fn Contributions.fraction(self, lines: Nat) -> Fraction { Fraction.new(lines, @generations) }
+pub fn Contributions.fraction(self, lines: Nat) -> Fraction {
+  claim result.numerator.value() * power(2, @generations)
+    == lines.value() * power(2, result.halvings)
+
+  Fraction.new(lines, @generations)
+}
+
+// The lines of descent that end at a founder, or at an unknown parent if `source` is none.
+pub spec fn Contributions.lines_from(self, source: Id?) -> Int {
+  if source is none { return @unknown_lines.value() }
+  @founders.sum(share => if source == share.founder { share.lines.value() } else { 0 })
+}
+
+// The textbook's rule, in parts out of 2^depth. A founder is wholly itself, a selection has the
+// shares of its source, and any other plant has the mean of its two parents' shares. Ancestry
+// that's more than `depth` generations back is left out.
+pub spec fn share_of(tree: Lineage, plant: Id?, source: Id?, depth: Int) -> Int {
+  decreases depth
+
+  id = plant else return if source is none { power(2, depth) } else { 0 }
+  if id >= tree.origins.size { return 0 }
+  match tree.origins[id] {
+    :founder => if source == id { power(2, depth) } else { 0 }
+    :selected(parent) => if depth <= 0 { 0 } else { 2 * share_of(tree, parent, source, depth - 1) }
+    :bred(seed, pollen) => if depth <= 0 {
+      0
+    } else {
+      share_of(tree, seed, source, depth - 1) + share_of(tree, pollen, source, depth - 1)
+    }
+  }
+}
 
 // For each plant, how many lines of descent have reached it. The key none is an unknown parent.
 type Tally = Map<Id?, Nat>
 
 spec fn total(tally: Tally) -> Int { tally.values().sum(lines => lines.value()) }
+
+// The source's share of all the plants in the tally, each counted once for each of its lines.
+spec fn weigh(tree: Lineage, tally: Tally, source: Id?, depth: Int) -> Int {
+  tally.entry_list().sum(entry => entry.value.value() * share_of(tree, entry.key, source, depth))
+}
 
 // Returns the contributions to a plant that has these parents.
 pub fn Contributions.of(tree: Lineage, seed: Id?, pollen: Id?) -> Contributions {
@@ -33,11 +68,31 @@ pub fn Contributions.of(tree: Lineage, seed: Id?, pollen: Id?) -> Contributions 
     share.founder < tree.origins.size and tree.origins[share.founder] is :founder
   }
 
+  // **Each founder, and unknown ancestry, has the mean of its shares in the two parents.** Since
+  // the shares add up to one, no ancestry is further back than this depth.
+  claim every source: Id? {
+    depth = result.generations - 1
+    result.lines_from(source)
+      == share_of(tree, seed, source, depth) + share_of(tree, pollen, source, depth)
+  }
+
+  // No founder's share is split between two rows.
+  claim every id: Id { result.founders.count(share => share.founder == id) <= 1 }
+
   var tally = Tally(), generations: Size = 1
   count_in(edit tally, seed, Nat.from_u64(1))
   count_in(edit tally, pollen, Nat.from_u64(1))
   while not tally.all((plant, _) => is_end(tree, plant)) {
     invariant total(tally) == power(2, generations)
+    invariant generations >= 1
+    invariant every source: Id? {
+      every depth: Size {
+        if depth >= generations {
+          weigh(tree, tally, source, depth - generations)
+            == share_of(tree, seed, source, depth - 1) + share_of(tree, pollen, source, depth - 1)
+        }
+      }
+    }
 
     tally = generation_before(tree, tally)
     generations += 1
@@ -48,6 +103,18 @@ pub fn Contributions.of(tree: Lineage, seed: Id?, pollen: Id?) -> Contributions 
   for at, end in ends {
     invariant founders.sum(share => share.lines.value()) + unknown_lines.value()
       == ends[..at].sum(entry => entry.value.value())
+    invariant every id: Id { founders.count(share => share.founder == id) <= 1 }
+    invariant every share in founders {
+      any end_done in ends[..at] { end_done.key == share.founder }
+    }
+
+    invariant every source: Id? {
+      (if source is none {
+        unknown_lines.value()
+      } else {
+        founders.sum(share => if source == share.founder { share.lines.value() } else { 0 })
+      }) == ends[..at].sum(entry => entry.value.value() * share_of(tree, entry.key, source, 0))
+    }
 
     if end.key is some(founder) {
       founders.push(Share { founder, lines: end.value })
@@ -67,12 +134,29 @@ fn is_end(tree: Lineage, plant: Id?) -> Bool {
 
 fn generation_before(tree: Lineage, tally: Tally) -> Tally {
   claim total(result) == 2 * total(tally)
+  claim every source: Id? {
+    every depth: Size {
+      weigh(tree, result, source, depth) == weigh(tree, tally, source, depth + 1)
+    }
+  }
 
   var earlier = Tally()
+  spec entries = tally.entry_list()
+  spec var done = 0
   for plant, lines in tally {
+    invariant 0 <= done <= entries.size and done == entries.size - _rest.size()
+    invariant every source: Id? {
+      every depth: Size {
+        weigh(tree, earlier, source, depth) == entries[..done].sum(
+          entry => entry.value.value() * share_of(tree, entry.key, source, depth + 1)
+        )
+      }
+    }
+
     (seed, pollen) = both_sides(tree, plant)
     count_in(edit earlier, seed, lines)
     count_in(edit earlier, pollen, lines)
+    spec done += 1
   }
 
   earlier
@@ -80,6 +164,13 @@ fn generation_before(tree: Lineage, tally: Tally) -> Tally {
 
 // A selection has one plant on both sides. A line that has reached its end stays there.
 fn both_sides(tree: Lineage, plant: Id?) -> (Id?, Id?) {
+  claim every source: Id? {
+    every depth: Size {
+      share_of(tree, plant, source, depth + 1)
+        == share_of(tree, result.0, source, depth) + share_of(tree, result.1, source, depth)
+    }
+  }
+
   match tree.origins[plant else return (none, none)] {
     :founder => (plant, plant)
     :selected(source) => (source, source)
@@ -89,6 +180,15 @@ fn both_sides(tree: Lineage, plant: Id?) -> (Id?, Id?) {
 
 fn count_in(edit tally: Tally, plant: Id?, lines: Nat) {
   claim total(tally) == total(old tally) + lines.value()
+  claim every tree: Lineage {
+    every source: Id? {
+      every depth: Size {
+        weigh(tree, tally, source, depth)
+          == weigh(tree, old tally, source, depth)
+            + lines.value() * share_of(tree, plant, source, depth)
+      }
+    }
+  }
 
   tally[plant] = if tally.get(plant) is some(had) { had.add(lines) } else { lines }
 }

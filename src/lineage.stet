@@ -247,11 +247,21 @@ spec fn Lineage.is_closed(self, plants: Set<Id>) -> Bool {
   }
 }
 
+// Whether the list has the parents of all its members, and each comes before its offspring.
+pub spec fn Lineage.has_parents_first(self, plants: [Id]) -> Bool {
+  every at, child in plants {
+    child < @origins.size and every parent in 0..@origins.size {
+      if @origins[child].has_parent(parent) { plants[..at].has(parent) }
+    }
+  }
+}
+
 // Adds `start` and its ancestors to `seen`, each after its parents. If it meets `goal`, it stops,
 // and returns the chain of parents that led there. It keeps its own stack, so depth is no problem.
 fn Lineage.climb(self, start: Id, goal: Id?, edit seen: Set<Id>) -> List<Id>? {
   require start < @origins.size
   claim if @is_closed(old seen) { @is_closed(seen) }
+  claim if @has_parents_first((old seen).keys()) { @has_parents_first(seen.keys()) }
   claim every id in old seen { seen.has(id) }
   claim if goal is some(id) { seen.has(id) == (old seen).has(id) }
   claim if result is none { seen.has(start) }
@@ -265,6 +275,7 @@ fn Lineage.climb(self, start: Id, goal: Id?, edit seen: Set<Id>) -> List<Id>? {
     invariant @is_descent(chain)
     invariant if chain.is_empty() { seen.has(start) } else { chain[0] == start }
     invariant if @is_closed(old seen) { @is_closed(seen) }
+    invariant if @has_parents_first((old seen).keys()) { @has_parents_first(seen.keys()) }
 
     if goal == plant { return chain }
     if @origins[plant].parents().first_where(id => not seen.has(id)) is some(parent) {
@@ -280,8 +291,24 @@ fn Lineage.climb(self, start: Id, goal: Id?, edit seen: Set<Id>) -> List<Id>? {
 
 // Returns the origin's parents and all their ancestors, each after its own parents.
 pub fn Lineage.ancestors(self, origin: Origin) -> List<Id> {
+  claim @has_parents_first(result)
+  claim every id: Id {
+    if origin.has_parent(id) { result.has(id) }
+  }
+
+  claim every i in 0..result.size {
+    every j in 0..i { result[i] != result[j] }
+  }
+
   var seen = Set<Id>()
-  for parent in origin.parents() { _ = @climb(parent, none, edit seen) }
+  parents = origin.parents()
+  for at, parent in parents {
+    invariant @has_parents_first(seen.keys())
+    invariant every done in parents[..at] { seen.has(done) }
+
+    _ = @climb(parent, none, edit seen)
+  }
+
   seen.keys()
 }
 

@@ -3,9 +3,14 @@
 //
 // This follows the two genes back together, always moving the one in the later plant, and adds up
 // the chances that they meet. Founders and unknown parents are taken to be unrelated.
+part walk, proofs/kinship
+
+import big { power }
 import ./fraction { Fraction }
 import ./lineage { Lineage }
+import ./malecot { Family }
 import ./names { Id }
+import ./register { Pair, Register }
 
 // The part of the coefficient for which this is the nearest ancestor that had the gene.
 pub data Meeting { ancestor: Id, chance: Fraction }
@@ -13,48 +18,102 @@ pub data Meeting { ancestor: Id, chance: Fraction }
 // The meetings add up to the coefficient, and the largest comes first.
 pub data Kinship { coefficient: Fraction, meetings: List<Meeting> }
 
-// The chances that the two genes are in each pair of plants.
-type Walk {
-  // Each plant's place in an order that has parents before their offspring.
-  places: Map<Id, Size>,
-  // For the place of the later plant of a pair, the chance for each earlier one.
-  chances: List<Map<Id, Fraction>>,
+// Whether these are the textbook's values for the two plants, with one meeting for each ancestor
+// that they're related through.
+pub spec fn Kinship.is_right(
+  self,
+  tree: Lineage,
+  is_hybrid: [Bool],
+  first: Id,
+  second: Id,
+) -> Bool {
+  is_coefficient(@coefficient, Family { tree, is_hybrid, through: none }, first, second)
+    and every meeting in @meetings {
+      is_coefficient(
+        meeting.chance,
+        Family { tree, is_hybrid, through: meeting.ancestor },
+        first,
+        second,
+      )
+    }
+    and every id: Id {
+      times = @meetings.count(meeting => meeting.ancestor == id)
+      times == 1
+        or (times == 0 and Family { tree, is_hybrid, through: id }.coefficient(first, second) == 0)
+    }
 }
 
-fn Walk.add(edit self, first: Id, second: Id, chance: Fraction) {
-  (later, earlier) = if @place(first) >= @place(second) { (first, second) } else { (second, first) }
-  edit sum = @chances[@place(later)].get_or_insert(earlier, Fraction.zero())
-  sum = sum.add(chance)
+spec fn is_coefficient(part: Fraction, family: Family, first: Id, second: Id) -> Bool {
+  part.numerator.value() * family.whole()
+    == family.coefficient(first, second) * power(2, part.halvings)
 }
 
-fn Walk.place(self, id: Id) -> Size { @places.get(id) else panic("only ancestors are visited") }
+// A numbered cross is an F1, and a named line counts as fully inbred.
+pub fn of_pair(register: Register, pair: Pair) -> Kinship {
+  // **The shared ancestry is right for the family trees as they're recorded.**
+  claim result.is_right(
+    register.lineage,
+    register.plants.map(plant => plant.kind is :cross(_)),
+    pair.seed,
+    pair.pollen,
+  )
 
-// An inbred plant has two copies of the same gene. Any other has one from each parent.
-pub fn between(tree: Lineage, first: Id, second: Id, is_inbred: fn(Id) -> Bool) -> Kinship {
-  order = tree.ancestors(:bred(first, second))
-  var walk = Walk { places: Map(), chances: List.filled(order.size, Map<Id, Fraction>()) }
-  for place, id in order { walk.places[id] = place }
+  is_hybrid = register.plants.map(plant => plant.kind is :cross(_))
+  between(register.lineage, is_hybrid, pair.seed, pair.pollen)
+}
+
+// An inbred plant has two copies of the same gene. A hybrid has one from each parent.
+fn between(tree: Lineage, is_hybrid: [Bool], first: Id, second: Id) -> Kinship {
+  proved require are_bred(is_hybrid, tree)
+  claim result.is_right(tree, is_hybrid, first, second)
+
+  var walk = Walk.new(tree.ancestors(:bred(first, second)))
+  depth = walk.order.size
+  spec order = walk.order
+  prove every family: Family { walk.pending(family) == 0 }
   walk.add(first, second, Fraction.one())
 
   var coefficient = Fraction.zero(), meetings = List<Meeting>()
-  for place, plant in reverse order {
-    origin = tree.origins[plant]
-    for other, chance in replace(edit walk.chances[place], Map()) {
-      if other != plant {
-        passed = if origin is :selected(_) { chance } else { chance.half() }
-        for parent in origin.parents() { walk.add(parent, other, passed) }
-        continue
-      }
-
-      // Both genes are in this plant. Unless it's inbred, half the time they're its two different
-      // copies, which lead on to its two parents.
-      met = if is_inbred(plant) { chance } else { chance.half() }
-      coefficient = coefficient.add(met)
-      meetings.push(Meeting { ancestor: plant, chance: met })
-      if not is_inbred(plant) and origin is :bred(some(seed), some(pollen)) {
-        walk.add(seed, pollen, met)
-      }
+  for place in reverse 0..depth {
+    invariant walk.order == order
+    invariant every later in place..depth { walk.chances[later].is_empty() }
+    invariant coefficient.halvings <= depth
+      and coefficient.parts(depth) == meetings.sum(met => met.chance.parts(depth))
+    invariant every met in meetings {
+      met.chance.halvings <= depth and order[place..].has(met.ancestor)
     }
+
+    invariant every i in 0..meetings.size {
+      every j in 0..i { meetings[i].ancestor != meetings[j].ancestor }
+    }
+
+    invariant every id: Id { meetings.count(met => met.ancestor == id) <= 1 }
+    invariant every through: Id? {
+      family = Family { tree, is_hybrid, through }
+      walk.pending(family) + meetings.sum(met => met.counted(family, depth)) * family.whole()
+        == power(2, depth) * family.coefficient(first, second)
+    }
+
+    meeting = walk.leave(tree, is_hybrid, place) else continue
+    coefficient = coefficient.add(meeting.chance)
+    meetings.push(meeting)
+  }
+
+  prove every family: Family { walk.pending(family) == 0 }
+  proof from_parts(coefficient, depth, Family { tree, is_hybrid, through: none }, first, second)
+  prove every at, met in meetings {
+    is_coefficient(met.chance, Family { tree, is_hybrid, through: met.ancestor }, first, second)
+  } by {
+    family = Family { tree, is_hybrid, through: met.ancestor }
+    only_one_counts(meetings, at, family, depth)
+    from_parts(met.chance, depth, family, first, second)
+  }
+
+  prove every id: Id {
+    family = Family { tree, is_hybrid, through: id }
+    meetings.count(met => met.ancestor == id) > 0
+      or (meetings.sum(met => met.counted(family, depth)) == 0
+        and family.coefficient(first, second) == 0)
   }
 
   meetings.sort_with((a, b) => a.chance.is_above(b.chance))

@@ -1,8 +1,12 @@
 import ./families { Step, generated, lineage_of, pick }
 
 // The plants in `hybrids` are F1s, and the rest are inbred.
+fn compare(tree: Lineage, first: Id, second: Id, hybrids: [Id] = []) -> Kinship {
+  between(tree, List.filled_by(tree.origins.size, id => hybrids.has(id)), first, second)
+}
+
 fn exact(tree: Lineage, first: Id, second: Id, hybrids: [Id] = []) -> Text {
-  between(tree, first, second, id => not hybrids.has(id)).coefficient.exact()
+  compare(tree, first, second, hybrids).coefficient.exact()
 }
 
 test "the textbook values for inbred lines" {
@@ -28,7 +32,7 @@ test "unknown parents aren't related, but a line that has them can still be shar
 
 test "shared ancestry is put down to the nearest ancestor, and not to its founders" {
   tree = lineage_of([:founder, :founder, :bred(0, 1), :bred(2, 0), :bred(2, none)])
-  found = between(tree, 3, 4, _ => true).meetings
+  found = compare(tree, 3, 4).meetings
   expect found.map(meeting => "{meeting.ancestor}: {meeting.chance.exact()}")
     == ["2: 1/4", "0: 1/8"]
 }
@@ -64,7 +68,7 @@ test "it agrees with the textbook's recursion, in either order" (
   count = tree.origins.size
   (first, second) = (pick(a, count), pick(b, count))
   hybrids = marked.map(choice => pick(choice, count)).filter(id => tree.origins[id] is :bred(_, _))
-  found = between(tree, first, second, id => not hybrids.has(id))
+  found = compare(tree, first, second, hybrids)
   expect F64(found.coefficient.out_of(1 << 30))
     == model(tree, first, second, hybrids) * F64(1 << 30)
   expect exact(tree, second, first, hybrids) == found.coefficient.exact()

@@ -256,6 +256,18 @@ pub spec fn Lineage.has_parents_first(self, plants: [Id]) -> Bool {
   }
 }
 
+// In such a list, a plant doesn't descend from one that only comes after it.
+pub proof fn ancestors_come_first(tree: Lineage, plants: [Id], at: Int, later: Id) {
+  require tree.has_parents_first(plants), 0 <= at < plants.size
+  require every before in 0..=at { plants[before] != later }
+  claim not tree.descends(plants[at], later)
+  decreases at
+
+  prove every before in 0..at { not tree.descends(plants[before], later) } by {
+    ancestors_come_first(tree, plants, before, later)
+  }
+}
+
 // Adds `start` and its ancestors to `seen`, each after its parents. If it meets `goal`, it stops,
 // and returns the chain of parents that led there. It keeps its own stack, so depth is no problem.
 fn Lineage.climb(self, start: Id, goal: Id?, edit seen: Set<Id>) -> List<Id>? {

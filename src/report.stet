@@ -111,12 +111,7 @@ pub fn marked_name(register: Register, id: Id) -> Text {
 }
 
 fn shared_ancestry(register: Register, pair: Pair) -> List<Row> {
-  found = kinship.between(
-    register.lineage,
-    pair.seed,
-    pair.pollen,
-    id => register.plants[id].kind is :line(_),
-  )
+  found = kinship.of_pair(register, pair)
   figure = if found.coefficient.is_zero() { "none" } else { both_ways(found.coefficient) }
   var rows: List<Row> = [
     labeled("Shared ancestry", figure, strong) + plain("  coefficient of parentage", muted),

@@ -171,6 +171,11 @@ pub fn Lineage.correct(edit self, plant: Id, origin: Origin) {
 pub fn Lineage.of(origins: [Origin]) -> Lineage {
   claim if succeeds { result.origins == origins }
 
+  // It's only refused if no Lineage could have these parents.
+  claim every known: Lineage {
+    if known.origins == origins { succeeds }
+  }
+
   // Only a parent that comes later can close a loop, so the rest need no search.
   var tree = Lineage.new()
   for id, origin in origins {
@@ -189,10 +194,46 @@ pub fn Lineage.of(origins: [Origin]) -> Lineage {
         == if each < id or origins[each].is_within(each) { origins[each] } else { :founder }
     }
 
+    prove every known: Lineage {
+      if known.origins == origins { not tree.would_loop(id, origin) }
+    } by {
+      no_loop_in_part(known, tree, id)
+    }
+
     if not origin.is_within(id) { tree.correct(id, origin) }
   }
 
   tree
+}
+
+// Whether it has some of another's parents, and founders in place of the rest.
+spec fn Lineage.is_part_of(self, whole: Lineage) -> Bool {
+  @origins.size == whole.origins.size
+    and every id, origin in @origins { origin is :founder or origin == whole.origins[id] }
+}
+
+proof fn no_loop_in_part(whole: Lineage, part: Lineage, plant: Id) {
+  require part.is_part_of(whole), plant < whole.origins.size
+  claim not part.would_loop(plant, whole.origins[plant])
+
+  prove every parent in 0..whole.origins.size {
+    if whole.origins[plant].has_parent(parent) { not part.descends(parent, plant) }
+  } by {
+    ancestors_are_lower(whole, part, parent, plant)
+  }
+}
+
+proof fn ancestors_are_lower(whole: Lineage, part: Lineage, plant: Id, higher: Id) {
+  require part.is_part_of(whole), whole.height(plant) < whole.height(higher)
+  claim not part.descends(plant, higher)
+  decreases whole.height(plant)
+
+  if plant >= part.origins.size { return }
+  prove every parent in 0..part.origins.size {
+    if part.origins[plant].has_parent(parent) { not part.descends(parent, higher) }
+  } by {
+    ancestors_are_lower(whole, part, parent, higher)
+  }
 }
 
 // Returns the loop for which `correct` would refuse these parents, if there is one.

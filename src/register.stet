@@ -10,6 +10,10 @@ spec fn Line.answers_to(self, key: Str) -> Bool {
   names.key(@name) == key or any nickname in @nicknames { names.key(nickname) == key }
 }
 
+spec fn Line.is_well_named(self) -> Bool {
+  names.check(@name) succeeds and every nickname in @nicknames { names.check(nickname) succeeds }
+}
+
 pub type Number = Int where it >= 1
 
 // A cross stands for its F1 plants, which can be parents in turn.
@@ -59,12 +63,13 @@ pub type Register {
   claim @plants.size == @lineage.origins.size
   claim @last_number >= 0
 
-  // **No number is reused.** No two crosses share one, and none is above the last one issued.
+  // **No number is reused.** Each cross has a higher one than those before it, and none is above
+  // the last one issued.
   claim every plant in @plants {
     if plant.number() is some(number) { number <= @last_number }
   }
 
-  claim has_distinct_numbers(@plants)
+  claim has_rising_numbers(@plants)
 
   // **A cross has two different parents,** and both are known.
   claim every id, plant in @plants {
@@ -74,6 +79,10 @@ pub type Register {
   // **A name stands for just one plant.** The directory gives each key one owner, and has just the
   // names that the plants have now.
   claim is_directory_of(@directory, @plants)
+
+  claim every plant in @plants {
+    if plant.kind is :line(line) { line.is_well_named() }
+  }
 
   // Every plant stays, with the number that it had, and the count never goes back.
   claim every method {
@@ -152,6 +161,9 @@ spec fn is_named(directory: Directory, parent: Id?, name: Text?) -> Bool {
 
 fn NamedOrigin.resolve(self, directory: Directory) -> Origin {
   claim if succeeds { @means(directory, result) }
+  claim every origin: Origin {
+    if @means(directory, origin) { succeeds and result == origin }
+  }
 
   match self {
     :founder => :founder
@@ -183,10 +195,67 @@ pub fn Register.restore(
     every id, named in parents { named.means(result.directory, result.lineage.origins[id]) }
   }
 
+  // What was written down from a register is never refused, and gives the same family trees.
+  claim every was: Register {
+    if was.is_written_as(plants, parents, last_number) {
+      succeeds and result.lineage.origins == was.lineage.origins
+    }
+  }
+
   check_numbers(plants, last_number)
+  directory = directory_of(plants)
+  prove every was: Register {
+    if was.is_written_as(plants, parents, last_number) {
+      every id, named in parents { named.means(directory, was.lineage.origins[id]) }
+    }
+  } by {
+    directories_agree(plants, was.directory, directory)
+  }
+
+  origins = parents.map(named => named.resolve(directory))
+  check_pairings(plants, origins)
+  tree = Lineage.of(origins) catch found { fail loop_refusal(plants, found) }
+  Register { plants, last_number, lineage: tree, directory }
+}
+
+pub spec fn Register.is_written_as(
+  self,
+  plants: [Plant],
+  parents: [NamedOrigin],
+  last_number: Int,
+) -> Bool {
+  @plants == plants
+    and @last_number == last_number
+    and parents.size == plants.size
+    and every id, named in parents { named.means(@directory, @lineage.origins[id]) }
+}
+
+proof fn directories_agree(plants: [Plant], first: Directory, second: Directory) {
+  require is_directory_of(first, plants), is_directory_of(second, plants)
+  claim every key: Text { first.owners.get(key) == second.owners.get(key) } by {
+    if first.owners.get(key) is some(id) { prove plants[id].answers_to(key) }
+    if second.owners.get(key) is some(id) { prove plants[id].answers_to(key) }
+  }
+}
+
+fn directory_of(plants: [Plant]) -> Directory {
+  proved require has_rising_numbers(plants)
+  claim if succeeds {
+    is_directory_of(result, plants) and every plant in plants {
+      if plant.kind is :line(line) { line.is_well_named() }
+    }
+  }
+
+  claim every was: Register {
+    if was.plants == plants { succeeds }
+  }
+
   var directory = Directory.new()
   for id, plant in plants {
     invariant is_directory_of(directory, plants[..id])
+    invariant every done in plants[..id] {
+      if done.kind is :line(line) { line.is_well_named() }
+    }
 
     match plant.kind {
       :line(line) => {
@@ -197,10 +266,7 @@ pub fn Register.restore(
     }
   }
 
-  origins = parents.map(named => named.resolve(directory))
-  check_pairings(plants, origins)
-  tree = Lineage.of(origins) catch found { fail loop_refusal(plants, found) }
-  Register { plants, last_number, lineage: tree, directory }
+  directory
 }
 
 fn check_pairings(plants: [Plant], origins: [Origin]) {
@@ -215,15 +281,16 @@ fn check_pairings(plants: [Plant], origins: [Origin]) {
 }
 
 fn check_numbers(plants: [Plant], last_number: Int) {
-  claim if succeeds {
-    last_number >= 0
-      and has_distinct_numbers(plants)
-      and every plant in plants { (plant.number() else 0) <= last_number }
-  }
+  claim succeeds
+    == (last_number >= 0
+      and has_rising_numbers(plants)
+      and every plant in plants { (plant.number() else 0) <= last_number })
 
   var previous = 0
   for id, plant in plants {
-    invariant has_distinct_numbers(plants[..id])
+    invariant has_rising_numbers(plants[..id])
+    invariant every done in plants[..id] { (done.number() else 0) <= previous }
+    invariant previous == 0 or any done in plants[..id] { done.number() == previous }
 
     number = plant.number() else continue
     if number <= previous { fail Refusal.number_out_of_order(number) }
@@ -233,10 +300,10 @@ fn check_numbers(plants: [Plant], last_number: Int) {
   if previous > last_number { fail Refusal.number_out_of_order(previous) }
 }
 
-spec fn has_distinct_numbers(plants: [Plant]) -> Bool {
+spec fn has_rising_numbers(plants: [Plant]) -> Bool {
   every i in 0..plants.size {
     every j in 0..i {
-      plants[i].number() is none or plants[i].number() != plants[j].number()
+      plants[i].number() is none or (plants[j].number() else 0) < (plants[i].number() else 0)
     }
   }
 }
@@ -281,7 +348,11 @@ fn enter_line(edit directory: Directory, line: Line, id: Id) {
   }
 }
 
-pub fn Register.name(self, id: Id) -> Text { @plants[id].name() }
+pub fn Register.name(self, id: Id) -> Text {
+  claim @directory.find(result) == id
+
+  @plants[id].name()
+}
 
 // Returns the plant that has this name, nickname or cross number.
 pub fn Register.find(self, name: Str) -> Id? {

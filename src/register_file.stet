@@ -32,6 +32,8 @@ pub fn encode(register: Register) -> Text {
 }
 
 fn row_of(register: Register, id: Id) -> Row {
+  claim result.describes(register, id)
+
   withdrawn = register.plants[id].is_withdrawn
   match (register.plants[id].kind, register.origin(id)) {
     (:line(Line { name, nicknames }), :founder) =>
@@ -102,6 +104,16 @@ spec fn Row.describes(self, register: Register, id: Id) -> Bool {
 
 fn Saved.register(self) -> Register {
   claim if succeeds { @describes(result) }
+
+  // **The rows that were saved always load,** with the same plants, numbers and parents.
+  claim every was: Register {
+    if @describes(was) {
+      succeeds
+        and result.plants == was.plants
+        and result.lineage.origins == was.lineage.origins
+        and result.last_number == was.last_number
+    }
+  }
 
   Register.restore(@plants.map(row => row.plant()), @plants.map(row => row.parents()), @last_number)
 }

@@ -93,3 +93,12 @@ test "after any edits, the register reads back, and each name finds its own line
     if plant.kind is :line(line) { expect line.nicknames.all(name => edited.find(name) == id) }
   }
 }
+
+test "any date that can be typed reads back" (year: u16, month: u8, of_month: u8) {
+  typed =
+    "{(year % 10_000).zero_pad(4)}-{(month % 12 + 1).zero_pad(2)}-{(of_month % 31 + 1).zero_pad(2)}"
+  date = Date.parse(each(typed, "0000-01-01", "9999-12-31")) else return
+  var edited = decode(example)
+  _ = edited.add_cross(Pair { seed: 0, pollen: 1 }, date)
+  expect decode(encode(edited)).plants == edited.plants
+}

@@ -12,6 +12,9 @@ import ./app { App }
 import ./store { Store }
 import ./view
 
+// Nothing writes a file except a change to the store, which first checks what the file holds.
+claim never uses files except [files.read, Store.change]
+
 // Registers rice crosses in FILE, which is created at the first save.
 data Options { file: cli.File }
 

@@ -50,6 +50,11 @@ data Stale { contents: List<u8>? }
 // changed meanwhile, this only reloads it, so that the user can see a repeat that someone else has
 // just registered, and can't undo their correction without knowing.
 pub fn Store.change(edit self, apply: pure fn(edit Register) -> Id fails Refusal) -> Id {
+  // **A change only counts once it's on the disk,** and it's written in one step or not at all.
+  claim if succeeds { io.update returned _ }
+  claim if fails Refusal(_) or fails Trouble(_) { identical(self, old self) }
+  claim never uses files except [io.update]
+
   var changed = copy @register.value
   id = apply(edit changed)
   contents = register_file.encode(changed).into_bytes()

@@ -117,6 +117,32 @@ test "a line that another copy has renamed isn't a loss" {
   expect first.cross(0) == "#2" and first.register.name(3) == "E"
 }
 
+type Addition = founder | cross
+
+test "a row that's deleted is noticed, whatever another copy has added" (
+  addition: Addition,
+  more: List<Addition>,
+) {
+  var first = open_five_rows(), second = Store.open("rice.json")
+  for at, added in [addition] + more.first_items(3) {
+    match added {
+      :founder =>
+        _ = second.change((edit register) => register.add_line(Line { name: "New {at}" }, :founder))
+      :cross => _ = second.cross(0)
+    }
+  }
+
+  rows = io.read_text("rice.json")
+  lost = each(`"number":1,`, `"name":"C"`)
+  without = rows.lines().filter(row => not row.contains(lost)).join("\n")
+  io.save("rice.json", without)
+  for _ in 0..2 {
+    expect first.cross(0) fails Trouble { message: "the file has lost records since it was opened" }
+  }
+
+  expect Fs.files["rice.json"] == without
+}
+
 // Where a breeder writes down each number that's issued. It outlasts a crash.
 port Notebook {
   write(name: Str, seed: Id)

@@ -1,4 +1,5 @@
-import ./families { crossed, pair_in }
+import ./families { crossed, day, pair_in, pick }
+import ./lineage { Origin }
 import ./register { Line }
 
 fn as_text(rows: [Row]) -> Text {
@@ -60,4 +61,106 @@ test "the notices name the earlier crosses, and a withdrawn cross has no tag" {
   expect notices(register, pair_in(register, "#4", "B"), none)
     == ["Cross back to an ancestor: #4 ← #1 ← B."]
   expect tag.text(register, register.resolve("#3")) is none
+}
+
+// The claims stop before the figures are put into words. So this reads them back from the rows,
+// and compares them with what's found by trying every way in which a gene could be passed down.
+type Addition = cross(u8, u8) | line(u8?, u8?) | selection(u8)
+
+fn with_additions(additions: [Addition]) -> Register {
+  var register = crossed("")
+  for addition in additions.first_items(5) {
+    count = register.plants.size
+    line = Line { name: "L{count}" }
+    _ = match addition {
+      :cross(seed, pollen) => register.add_cross(
+        Pair { seed: pick(seed, count), pollen: pick(pollen, count) },
+        day,
+      ) catch _ {
+        continue
+      }
+      :line(seed, pollen) => register.add_line(
+        line,
+        Origin.bred(seed.map(n => pick(n, count)), pollen.map(n => pick(n, count))),
+      )
+      :selection(source) => register.add_line(line, :selected(pick(source, count)))
+    }
+  }
+
+  register
+}
+
+// Returns the two genes of each plant, when the bits of `tosses` choose what's passed on. A gene is
+// known by the plant that first had it, and is negative if it came from an unknown parent.
+fn drop_genes(register: Register, tosses: Int) -> List<[Int; 2]> {
+  var genes = List<[Int; 2]>(), left = tosses
+  for id, plant in register.plants {
+    (seed, pollen): (Id?, Id?) = match register.origin(id) {
+      :founder => {
+        genes.push([id, id])
+        continue
+      }
+      :selected(source) => (source, source)
+      :bred(seed, pollen) => (seed, pollen)
+    }
+
+    (first, second) = (left % 2, left / 2 % 2)
+    left /= 4
+    if plant.kind is :cross(_) {
+      genes.push([gene_from(genes, seed, first), gene_from(genes, pollen, second)])
+    } else {
+      fixed = gene_from(genes, if first == 0 { seed } else { pollen }, second)
+      genes.push([fixed, fixed])
+    }
+  }
+
+  genes
+}
+
+fn gene_from(genes: [[Int; 2]], parent: Id?, toss: Int) -> Int {
+  if parent is some(id) { genes[id][toss] } else { -genes.size }
+}
+
+fn in_lowest_terms(count: Int, out_of: Int) -> Text {
+  common = count.gcd(out_of)
+  if common == out_of { "{count / common}" } else { "{count / common}/{out_of / common}" }
+}
+
+test "the figures that are shown are those of every way to pass a gene down" (
+  additions: List<Addition>,
+  a: u8,
+  b: u8,
+) {
+  register = with_additions(additions)
+  pair = Pair { seed: pick(a, register.plants.size), pollen: pick(b, register.plants.size) }
+  ways = Int(4).pow(register.plants.size - 4)
+  var matches = 0, sources = Map<Text, Int>()
+  for tosses in 0..ways {
+    genes = drop_genes(register, tosses)
+    for gene in genes[pair.seed] { matches += genes[pair.pollen].count(other => other == gene) }
+    for parent in [pair.seed, pair.pollen] {
+      for gene in genes[parent] {
+        sources.increment(if gene < 0 { "Unknown" } else { register.name(gene) })
+      }
+    }
+  }
+
+  rows = as_text(of_pairing(register, pair, none)).lines()
+  shared = rows.first_where(row => row.starts_with("Shared ancestry")) else panic("it has that row")
+  expect shared.contains(
+    if matches == 0 { "none" } else { "({in_lowest_terms(matches, 4 * ways)})" }
+  )
+  expect rows.any(row => row.contains("It may be more")) == sources.has("Unknown")
+
+  bars =
+    rows.filter(row => row.contains("%") and not row.contains("(")).map(row => row.words().list())
+  for name in ["A", "B", "C", "D", "Unknown", "Total"] {
+    count = if name == "Total" { 4 * ways } else { sources.get(name) else 0 }
+    shown = bars.filter(words => words[0] == name).map(words => words[words.size - 1])
+    if count == 0 and name != "Unknown" {
+      expect shown.is_empty()
+    } else {
+      expect shown == [in_lowest_terms(count, 4 * ways)]
+    }
+  }
 }

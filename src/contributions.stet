@@ -85,6 +85,8 @@ pub fn Contributions.of(tree: Lineage, seed: Id?, pollen: Id?) -> Contributions 
   while not tally.all((plant, _) => is_end(tree, plant)) {
     invariant total(tally) == power(2, generations)
     invariant generations >= 1
+
+    // Going back a generation doesn't change any source's share of the tally.
     invariant every source: Id? {
       every depth: Size {
         if depth >= generations {

@@ -75,7 +75,6 @@ fn between(tree: Lineage, is_hybrid: [Bool], first: Id, second: Id) -> Kinship {
 
   var coefficient = Fraction.zero(), meetings = List<Meeting>()
   for place in reverse 0..depth {
-    invariant walk.order == order
     invariant every later in place..depth { walk.chances[later].is_empty() }
     invariant coefficient.halvings <= depth
       and coefficient.parts(depth) == meetings.sum(met => met.chance.parts(depth))
@@ -83,11 +82,9 @@ fn between(tree: Lineage, is_hybrid: [Bool], first: Id, second: Id) -> Kinship {
       met.chance.halvings <= depth and order[place..].has(met.ancestor)
     }
 
-    invariant every i in 0..meetings.size {
-      every j in 0..i { meetings[i].ancestor != meetings[j].ancestor }
-    }
-
     invariant every id: Id { meetings.count(met => met.ancestor == id) <= 1 }
+
+    // What's been found, plus what's pending, is the whole coefficient.
     invariant every through: Id? {
       family = Family { tree, is_hybrid, through }
       walk.pending(family) + meetings.sum(met => met.counted(family, depth)) * family.whole()

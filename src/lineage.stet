@@ -180,15 +180,11 @@ pub fn Lineage.of(origins: [Origin]) -> Lineage {
   var tree = Lineage.new()
   for id, origin in origins {
     invariant tree.origins.size == id
-    invariant every done in 0..id {
-      tree.origins[done] == if origins[done].is_within(done) { origins[done] } else { :founder }
-    }
 
     tree.add(if origin.is_within(id) { origin } else { :founder })
   }
 
   for id, origin in origins {
-    invariant tree.origins.size == origins.size
     invariant every each in 0..origins.size {
       tree.origins[each]
         == if each < id or origins[each].is_within(each) { origins[each] } else { :founder }
@@ -263,7 +259,6 @@ fn Lineage.search_for_loop(self, plant: Id, origin: Origin, edit ancestors: Set<
 
   parents = origin.parents()
   for at, parent in parents {
-    invariant @is_closed(ancestors) and not ancestors.has(plant)
     invariant every done in parents[..at] { ancestors.has(done) }
 
     if @climb(parent, plant, edit ancestors) is some(chain) {

@@ -97,7 +97,6 @@ pub proof fn with_itself(family: Family, plant: Id) {
     family.coefficient(plant, plant) == own
   }
 
-  parents_are_lower(family, plant)
   no_path_is_missed(family, family.seed(plant), family.pollen(plant), full_depth(family.tree) - 1)
 }
 
@@ -111,22 +110,13 @@ pub proof fn mean_of_parents(family: Family, plant: Id, other: Id) {
       + family.coefficient(family.pollen(plant), other)
 
   depth = full_depth(family.tree)
-  parents_are_lower(family, plant)
   either_may_go_first(family, plant, other, depth)
+
+  // One step back leaves one less to spare on each side, which is still enough.
   no_path_is_missed(family, family.seed(plant), other, depth - 1)
+
+  // The same goes for the pollen parent.
   no_path_is_missed(family, family.pollen(plant), other, depth - 1)
-}
-
-proof fn parents_are_lower(family: Family, plant: Id) {
-  require plant < family.tree.origins.size
-
-  spec tree = family.tree
-  claim every parent in [family.seed(plant), family.pollen(plant)] {
-    0 <= tree.height(parent) < tree.height(plant)
-      and if parent is some(id) {
-        id < tree.origins.size and tree.origins[plant].has_parent(id)
-      }
-  }
 }
 
 proof fn is_symmetric(family: Family, first: Id?, second: Id?, depth: Int) {
@@ -149,8 +139,6 @@ proof fn no_path_is_missed(family: Family, first: Id?, second: Id?, depth: Int) 
 
   (some(a), some(b)) = (first, second) else return
   if a >= family.tree.origins.size or b >= family.tree.origins.size { return }
-  parents_are_lower(family, a)
-  parents_are_lower(family, b)
   if a == b {
     no_path_is_missed(family, family.seed(a), family.pollen(a), depth - 1)
   } else if family.is_later(a, b) {
@@ -177,8 +165,6 @@ proof fn either_may_go_first(family: Family, plant: Id, other: Id?, depth: Int) 
 
   id = other else return
   if depth < 0 or family.is_later(plant, id) { return }
-  parents_are_lower(family, plant)
-  parents_are_lower(family, id)
   either_may_go_first(family, plant, family.seed(id), depth - 1)
   either_may_go_first(family, plant, family.pollen(id), depth - 1)
 }

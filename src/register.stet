@@ -287,11 +287,7 @@ fn check_numbers(plants: [Plant], last_number: Int) {
       and every plant in plants { (plant.number() else 0) <= last_number })
 
   var previous = 0
-  for id, plant in plants {
-    invariant has_rising_numbers(plants[..id])
-    invariant every done in plants[..id] { (done.number() else 0) <= previous }
-    invariant previous == 0 or any done in plants[..id] { done.number() == previous }
-
+  for plant in plants {
     number = plant.number() else continue
     if number <= previous { fail Refusal.number_out_of_order(number) }
     previous = number

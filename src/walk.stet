@@ -24,12 +24,7 @@ fn Walk.new(take order: List<Id>) -> Walk {
   claim result.order == order and every pairs in result.chances { pairs.is_empty() }
 
   var places = Map<Id, Size>()
-  for place, id in order {
-    invariant every done in 0..place { places.get(order[done]) == done }
-    invariant every key, done in places { done < place and order[done] == key }
-
-    places[id] = place
-  }
+  for place, id in order { places[id] = place }
 
   Walk { chances: List.filled(order.size, Map<Id, Fraction>()), order, places }
 }
@@ -119,7 +114,6 @@ fn Walk.step_back(edit self, tree: Lineage, plant: Id, other: Id, chance: Fracti
     }
   } by {
     malecot.mean_of_parents(family, plant, other)
-    malecot.unknown_is_unrelated(family, other)
   }
 
   match tree.origins[plant] {
@@ -161,8 +155,6 @@ fn Walk.meet(edit self, tree: Lineage, is_hybrid: [Bool], plant: Id, chance: Fra
   } by {
     family = Family { tree, is_hybrid, through }
     malecot.with_itself(family, plant)
-    malecot.unknown_is_unrelated(family, family.seed(plant))
-    malecot.unknown_is_unrelated(family, family.pollen(plant))
   }
 
   if not is_hybrid[plant] { return Meeting { ancestor: plant, chance } }
@@ -210,9 +202,7 @@ fn add_chance(edit pairs: Map<Id, Fraction>, other: Id, chance: Fraction, depth:
 
   at = pairs.position_or_insert(other, Fraction.zero())
   spec before = pairs.entry_list()
-  prove adds_to_weight((old pairs).entry_list(), before, other, 0, depth) by {
-    cases (old pairs).has(other)
-  }
+  prove adds_to_weight((old pairs).entry_list(), before, other, 0, depth)
 
   edit sum = pairs.value_at(at)
   sum = sum.add(chance)

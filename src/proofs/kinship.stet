@@ -115,9 +115,6 @@ proof fn only_one_counts(meetings: [Meeting], at: Int, family: Family, depth: In
   }
 
   claim meetings.sum(met => met.counted(family, depth)) == meetings[at].chance.parts(depth)
-
-  sum_without(meetings, at, met => met.counted(family, depth))
-  prove every met in meetings.without(at) { met.counted(family, depth) == 0 }
 }
 
 proof fn from_parts(part: Fraction, depth: Int, family: Family, first: Id, second: Id) {

@@ -1,5 +1,7 @@
 // Which plants came from which. Names and numbers are kept elsewhere, so that only this small
 // module can change a parent.
+part proofs/lineage
+
 import ./names { Id }
 
 pub type Origin =
@@ -86,26 +88,6 @@ pub spec fn Lineage.height(self, plant: Id?) -> Int {
 // Whether these parents would make a plant its own ancestor.
 pub spec fn Lineage.would_loop(self, plant: Id, origin: Origin) -> Bool {
   any parent in 0..@origins.size { origin.has_parent(parent) and @descends(parent, plant) }
-}
-
-proof fn chain_descends(tree: Lineage, chain: [Id]) {
-  require chain.size > 0, tree.is_descent(chain)
-  claim tree.descends(chain[0], chain[chain.size - 1])
-
-  if chain.size > 1 { chain_descends(tree, chain[1..]) }
-}
-
-proof fn ancestors_stay_inside(tree: Lineage, plants: Set<Id>, plant: Id, outsider: Id) {
-  require tree.is_closed(plants), plants.has(plant), not plants.has(outsider)
-  claim not tree.descends(plant, outsider)
-  decreases tree.height(plant)
-
-  if plant >= tree.origins.size { return }
-  prove every parent in 0..tree.origins.size {
-    if tree.origins[plant].has_parent(parent) { not tree.descends(parent, outsider) }
-  } by {
-    ancestors_stay_inside(tree, plants, parent, outsider)
-  }
 }
 
 pub fn Lineage.new() -> Lineage { Lineage {} }
@@ -202,36 +184,6 @@ pub fn Lineage.of(origins: [Origin]) -> Lineage {
   tree
 }
 
-// Whether it has some of another's parents, and founders in place of the rest.
-spec fn Lineage.is_part_of(self, whole: Lineage) -> Bool {
-  @origins.size == whole.origins.size
-    and every id, origin in @origins { origin is :founder or origin == whole.origins[id] }
-}
-
-proof fn no_loop_in_part(whole: Lineage, part: Lineage, plant: Id) {
-  require part.is_part_of(whole), plant < whole.origins.size
-  claim not part.would_loop(plant, whole.origins[plant])
-
-  prove every parent in 0..whole.origins.size {
-    if whole.origins[plant].has_parent(parent) { not part.descends(parent, plant) }
-  } by {
-    ancestors_are_lower(whole, part, parent, plant)
-  }
-}
-
-proof fn ancestors_are_lower(whole: Lineage, part: Lineage, plant: Id, higher: Id) {
-  require part.is_part_of(whole), whole.height(plant) < whole.height(higher)
-  claim not part.descends(plant, higher)
-  decreases whole.height(plant)
-
-  if plant >= part.origins.size { return }
-  prove every parent in 0..part.origins.size {
-    if part.origins[plant].has_parent(parent) { not part.descends(parent, higher) }
-  } by {
-    ancestors_are_lower(whole, part, parent, higher)
-  }
-}
-
 // Returns the loop for which `correct` would refuse these parents, if there is one.
 pub fn Lineage.find_loop(self, plant: Id, origin: Origin) -> Loop? {
   require origin.is_within(@origins.size)
@@ -289,18 +241,6 @@ pub spec fn Lineage.has_parents_first(self, plants: [Id]) -> Bool {
     child < @origins.size and every parent in 0..@origins.size {
       if @origins[child].has_parent(parent) { plants[..at].has(parent) }
     }
-  }
-}
-
-// In such a list, a plant doesn't descend from one that only comes after it.
-pub proof fn ancestors_come_first(tree: Lineage, plants: [Id], at: Int, later: Id) {
-  require tree.has_parents_first(plants), 0 <= at < plants.size
-  require every before in 0..=at { plants[before] != later }
-  claim not tree.descends(plants[at], later)
-  decreases at
-
-  prove every before in 0..at { not tree.descends(plants[before], later) } by {
-    ancestors_come_first(tree, plants, before, later)
   }
 }
 

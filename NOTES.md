@@ -9,6 +9,9 @@ SPEC.md is a short brief, so these were decided without the owner.
 - **Which notation?** Purdy's, with the seed parent first, as in `IR8/TKM6//Jaya`.
 - **What does a cross number look like?** `#12`. Letters were avoided, because `X21`, `Rc18` and
   `CR1009` are all names of rice varieties.
+- **What counts as a lost record?** Rows have no identity but their names and numbers, so a line's
+  row that's overwritten by hand looks just like a correction. It's taken as one, as the last rules
+  below say.
 
 ## Rules that must always hold
 1. No correction makes a plant its own ancestor.
@@ -20,6 +23,7 @@ SPEC.md is a short brief, so these were decided without the owner.
 6. The shared ancestry that I'm shown is right for the family trees as they're recorded.
 7. Once I've been given a cross number, that cross is on the disk, and no crash or second copy of
    the program loses it.
+8. A cross has two different parents, and both are known.
 
 ## Other rules
 - Case, spaces, dashes, dots and underscores don't make a different name, except between two digits:

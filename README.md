@@ -32,24 +32,50 @@ Besides the sample's kinds of row, there's `{"type":"selection","name":"S1","fro
 has the finer rules.
 
 ## What's proved
-- No plant is its own ancestor, whatever is corrected or loaded. A change of parents is only refused
-  as a loop if there really is one.
-- The founders' shares and the unknown share add up to exactly one, only founders are listed as
-  founders, and reducing a share to its lowest terms doesn't change it. That each founder gets the
-  right share is only tested, and so is writing the shares on the screen.
-- No two crosses in a register have the same number, and no change removes a cross or alters its
-  number. Any two different plants that aren't withdrawn can be crossed, in either direction, and
-  that makes a new cross with the next number and the parents in the roles given. That numbers
-  survive saving and reloading is only tested.
-- The search for repeats finds exactly the other crosses that have the same parents in the same roles.
+The proofs are about calls that return, so they don't rule out a panic or running out of memory.
+
+- **Family trees.** No plant is its own ancestor, whatever is corrected or loaded. A change of
+  parents is refused as a loop exactly when it would make one. A cross always has two different,
+  known parents.
+- **Founders' shares.** Each founder, and unknown ancestry, gets exactly the mean of its shares in
+  the two parents. Each founder is listed once, nothing else is listed as one, and the shares add up
+  to one. Putting them on the screen is only tested.
+- **Shared ancestry.** The figure is exactly the coefficient of parentage by Malécot's recursion,
+  with named lines inbred and numbered crosses F1s. So is the part through each shared ancestor, and
+  none of those is left out of the working. Putting the figure and its three largest parts on the
+  screen is only tested.
+- **Numbers.** No two crosses in a register have the same number, and no change removes a cross or
+  alters its number. While numbers last, any two different plants that aren't withdrawn can be
+  crossed, in either direction, and that makes a new cross with the next number and the parents in
+  the roles given.
+- **Names.** A name, a nickname or a cross number finds the one plant that has it now, and no other.
+  Which spellings count as the same name, and which names are well formed, are only tested.
+- **Changes.** Adding a line, correcting a line or a cross, and withdrawing a plant each record just
+  what they're given, and leave every other plant alone. One that's refused changes nothing. A line
+  is only refused for a bad or taken name, or a loop. Reading the line form's fields is only tested.
+- **The cross form** only describes a cross, or asks to confirm it, if the register accepts it at
+  that moment, and it asks about the parents that were typed. That it offers every such cross, and
+  drops what it showed when the register changes, is only tested.
+- **The file's rows.** A loaded register has the plants, numbers and parents that the rows gave. The
+  row that's made for each plant describes it, and such rows always load as the same register.
+  Joining the rows into the file's text, and that this text reads back as them, are only tested.
+- **Saving.** A change only counts once the library's all-or-nothing write has succeeded, and nothing
+  else writes a file. An open program never loses a cross number or lowers its count, whatever it
+  finds in the file. That the write holds the changed register, and noticing a lost line, are only
+  tested.
+- **Repeats.** The search finds exactly the other crosses that have the same parents in the same roles.
 
 ## What's only tested, or checked as it runs
-- Shared ancestry and the founders' shares are compared with the textbook's recursions on generated
-  family trees, and with exact arithmetic in Python on one of 40 generations, among 100,000 crosses.
-- Generated pedigrees are read back into the same family tree.
-- Saving is simulated with crashes, power cuts, a failing disk and two copies at once.
-- Matching names, recognizing reversals and backcrosses, the tags and the screens have ordinary tests.
-- That a name stands for just one line is checked each time one is entered or loaded.
+- The figures in a report are compared with every way of passing a gene down small generated family
+  trees. The built program's are compared with exact arithmetic in Python on a tree of 40
+  generations, among 100,000 crosses.
+- Generated pedigrees are read back into the same family tree, and generated registers from their file.
+- Saving is simulated with crashes, power cuts, a failing disk and two copies at once. It's also tried
+  on files whose rows have been deleted, replaced or moved.
+- Generated sessions check that a cross is described just when it's offered, and is saved whenever
+  it's confirmed.
+- Recognizing reversals and backcrosses, searching, the tags and the screens have ordinary tests.
+- That a line which is being corrected really is a line, and a cross a cross, is checked on each call.
 
 The time to compare two parents depends on how many ancestors they have. A thousand take a few
 hundredths of a second, and 40 generations of 200 interbred lines take half a second. With 1,000 lines
@@ -58,8 +84,9 @@ in each of 30 generations, the screen waits for about 14 seconds.
 ## The code
 | In src/ | What it has |
 |-|-|
-| names, lineage, register | Names, family trees and cross numbers, with their rules |
-| fraction, contributions, kinship | The genetics, in exact fractions |
+| names, lineage, register, restore | Names, family trees and cross numbers, with their rules |
+| fraction, contributions, kinship, walk | The genetics, in exact fractions |
+| malecot, proofs/ | The textbook's definition of shared ancestry, and lemmas. None of it is built |
 | pairing, pedigree, family_tree, tag, report | What's said about a cross |
 | register_file, store | The file, and saving to it |
 | app, cross_form, line_form | The state of the interface |

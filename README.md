@@ -51,8 +51,9 @@ The proofs are about calls that return, so they don't rule out a panic or runnin
 - **Names.** A name, a nickname or a cross number finds the one plant that has it now, and no other.
   Which spellings count as the same name, and which names are well formed, are only tested.
 - **Changes.** Adding a line, correcting a line or a cross, and withdrawing a plant each record just
-  what they're given, and leave every other plant alone. One that's refused changes nothing. A line
-  is only refused for a bad or taken name, or a loop. Reading the line form's fields is only tested.
+  what they're given, and leave every other plant alone. One that's refused changes nothing. The
+  register only refuses a line for a bad or taken name, or a loop. Reading the line form's fields,
+  which also refuses a parent that isn't in the collection, is only tested.
 - **The cross form** only describes a cross, or asks to confirm it, if the register accepts it at
   that moment, and it asks about the parents that were typed. That it offers every such cross, and
   drops what it showed when the register changes, is only tested.

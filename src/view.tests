@@ -71,3 +71,10 @@ test "the file's name and all the keys fit a screen of 80 columns" {
   expect rows[0].contains("rice.json")
   expect rows[23].starts_with("Enter open") and rows[23].ends_with("q quit")
 }
+
+test "a name that's pasted with an invisible character or a minus sign isn't a second line" {
+  var desk = Desk.new()
+  pasted = each("IR\u{200b}8", "\u{feff}IR8", "IR\u{ad}8", "IR\u{2212}8")
+  expect desk.press("aIR8\ra{pasted}\r").contains("already stands for IR8.")
+  expect desk.app.store.register.plants.size == 1
+}

@@ -18,3 +18,29 @@ test "a name can't be blank, or look like a pedigree or a cross number" {
 test "a cross number has the same key however it's typed" (number: u64) {
   expect key(each("#{number}", " # {number} ", "＃{number}")) == "#{number}"
 }
+
+// Returns every character that has this property in Unicode's tables.
+fn chars_that_are(property: Str) -> List<Char> {
+  ranges = unicode.property_ranges(property) else panic("Unicode has {property}")
+  var chars = List<Char>()
+  for range in ranges.chunks(2) {
+    for code in range[0]..=range[1] {
+      chars.push(Char.of(u32(code)) else panic("no surrogate is {property}"))
+    }
+  }
+
+  chars
+}
+
+test "no invisible character makes a different name, or a name by itself" {
+  for char in chars_that_are("Default_Ignorable_Code_Point") {
+    expect key("{char}Me{char}\u{301}{char}6{char}4{char}") == key("Mé64")
+    expect check("{char}") fails :blank
+  }
+}
+
+test "every dash and space is a break, which only counts between digits" {
+  for char in chars_that_are(each("Dash", "White_Space")) {
+    expect key("{char}IR{char}8{char}1{char}") == key("IR8-1")
+  }
+}

@@ -27,7 +27,9 @@ SPEC.md is a short brief, so these were decided without the owner.
 
 ## Other rules
 - Case, spaces, dashes, dots and underscores don't make a different name, except between two digits:
-  `IR 64` is `IR64`, but `IR8-1-23` isn't `IR8-12-3`.
+  `IR 64` is `IR64`, but `IR8-1-23` isn't `IR8-12-3`. A character that can't be seen, such as a
+  zero-width space, never does. A file that has two spellings of one name on different rows is
+  refused until one is renamed.
 - A name can't have `/`, `*`, `,` or `?` in it, or begin with `#`.
 - A line is a founder only if it's marked as one. A line with no known parents is unknown ancestry.
 - Founders and unknown parents count as unrelated. So the form says that the shared ancestry may be

@@ -11,8 +11,8 @@ pub fn key(name: Str) -> Text {
 
   if is_cross_number(name) { return name }
   var kept = "", is_after_digit = false, is_after_break = false
-  for char in unicode.name_key(unicode.nfkc(name)).chars {
-    if char.is_space() or char is '-' | '_' | '.' | '‐'..='―' {
+  for char in unicode.name_key(unicode.nfkc(visible_part(name))).chars {
+    if char.is_space() or is_dash(char) or char is '_' | '.' {
       is_after_break = true
       continue
     }
@@ -24,6 +24,21 @@ pub fn key(name: Str) -> Text {
   }
 
   kept
+}
+
+// A name that's pasted may have characters that can't be seen, such as a zero-width space.
+fn visible_part(name: Str) -> Text {
+  var visible = ""
+  for char in name.chars {
+    if not unicode.is_default_ignorable(char) { visible.push_char(char) }
+  }
+
+  visible
+}
+
+// Unicode puts the minus sign and the swung dash in other categories.
+fn is_dash(char: Char) -> Bool {
+  unicode.category(char) is :dash_punctuation or char is '\u{2212}' | '\u{2053}'
 }
 
 // Whether it's written just as a cross's number is, so that there's nothing to leave out of its

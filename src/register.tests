@@ -99,3 +99,10 @@ test "a correction can't take another line's name, or a cross's number" {
   )
   expect register.plants == before.plants and register.find("TN1") == 1
 }
+
+test "a selection that's numbered in Bengali digits isn't taken for another" {
+  var register = Register.new()
+  _ = register.add_line(Line { name: "ধান১-২৩" }, :founder)
+  expect register.find("ধান১২-৩") is none
+  expect register.add_line(Line { name: "ধান১২-৩" }, :founder) == 1
+}

@@ -44,3 +44,10 @@ test "every dash and space is a break, which only counts between digits" {
     expect key("{char}IR{char}8{char}1{char}") == key("IR8-1")
   }
 }
+
+test "a break between two digits counts in every script" {
+  for digit in chars_that_are("Decimal_Number") {
+    expect key("S{digit}-{digit}{digit}") != key("S{digit}{digit}-{digit}")
+    expect key("S {digit} {digit}") == key("S{digit}-{digit}")
+  }
+}

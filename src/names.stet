@@ -17,9 +17,10 @@ pub fn key(name: Str) -> Text {
       continue
     }
 
-    if is_after_digit and is_after_break and char.is_digit() { kept.push('-') }
+    is_digit = unicode.is_digit(char)
+    if is_after_digit and is_after_break and is_digit { kept.push('-') }
     kept.push_char(char)
-    is_after_digit = char.is_digit()
+    is_after_digit = is_digit
     is_after_break = false
   }
 

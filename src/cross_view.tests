@@ -203,3 +203,10 @@ test "a cross is described just when it's offered, and saved whenever it's confi
     }
   }
 }
+
+test "a typed date stays for the next new cross, even if one is corrected in between" {
+  var desk = Desk.new()
+  _ = desk.press("IR8\rIR5\t2026-12-30\ry")
+  expect desk.press("c{clear}Peta\r\ry").contains("Cross #3 BC1F1 2026-12-30")
+  expect desk.press("nIR8\rTN1\ry").contains("Cross #4 F1 2026-12-30")
+}

@@ -210,3 +210,50 @@ test "a typed date stays for the next new cross, even if one is corrected in bet
   expect desk.press("c{clear}Peta\r\ry").contains("Cross #3 BC1F1 2026-12-30")
   expect desk.press("nIR8\rTN1\ry").contains("Cross #4 F1 2026-12-30")
 }
+
+type Outcome = saved | canceled | overtaken
+
+// What a breeder might leave a new cross for.
+type Errand =
+  | correct_cross(u8, Outcome)
+  | correct_line(u8, Outcome)
+  | add_line(Outcome)
+  | withdraw(u8)
+
+// Starts and ends in the collection. `name` is one that no line has yet.
+fn run_errand(edit desk: Desk, errand: Errand, name: Str) {
+  founders: List<Text> = ["Cina", "Latisail", "DGWG"]
+  (typed, outcome): (Text, Outcome) = match errand {
+    :correct_cross(seed, outcome) => ("/#1\rc{clear}{founders[seed % 3]}\r", outcome)
+    :correct_line(seed, outcome) => ("/IR8\rc\t\t\t{clear}{founders[seed % 3]}", outcome)
+    :add_line(outcome) => ("a{name}", outcome)
+    :withdraw(plant) => ("/{parents[plant % 4]}\rw", :canceled)
+  }
+
+  _ = desk.press(typed)
+  if outcome is :overtaken {
+    var other = Desk.new()
+    _ = other.press(escape)
+    _ = other.press("aOther {name}\r")
+  }
+
+  if outcome is not :canceled {
+    screen = desk.press(if errand is :correct_cross(_, _) { "\ry" } else { "\r" })
+    expect screen.contains("Not saved") == (outcome is :overtaken)
+  }
+
+  for _ in 0..2 { _ = desk.press(escape) }
+}
+
+test "after any errands, a new cross is as it was typed, and is described by the current records" (
+  errands: List<Errand>,
+) {
+  typed = "IR5\r#1\t2026-12-30{escape}"
+  var desk = Desk.new()
+  _ = desk.press(typed)
+  for at, errand in errands.first_items(4) { run_errand(edit desk, errand, "New {at}") }
+
+  var fresh = Desk.new()
+  _ = fresh.press(typed)
+  expect desk.press("n") == fresh.press("n")
+}

@@ -47,6 +47,7 @@ SPEC.md is a short brief, so these were decided without the owner.
   it gives the reason in their place.
 - Pedigrees and tags follow the current records, so a correction also changes those of descendants.
 - A cross's date is today's unless another is typed. A typed date stays for the next new cross.
+- A half-entered cross stays in the form while lines are added or records are corrected.
 - If something else has changed the file, a save only reloads it and says so. A new entry stays in
   the form, and a correction has to be started again.
 - Nothing is saved over a file that has become invalid, or has lost records, since it was opened. It

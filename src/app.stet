@@ -14,7 +14,9 @@ pub type Screen = cross_form | collection | record(Id) | line_form
 pub data App {
   store: Store,
   screen: Screen,
-  cross_form: CrossForm = CrossForm {},
+  // A correction has a form of its own, so that it leaves a half-entered cross as it was.
+  new_cross: CrossForm = CrossForm {},
+  cross_correction: CrossForm? = none,
   search: Text = "",
   is_searching: Bool = false,
   // The plants that match the search, and which row of them is selected.
@@ -51,20 +53,26 @@ pub fn App.open(edit self, id: Id) {
   @screen = :record(id)
 }
 
+// The form that the screen :cross_form shows.
+pub fn App.cross_form(self) -> edit CrossForm {
+  if edit @cross_correction is some(form) { form } else { @new_cross }
+}
+
 // What was typed before is still there, so a missing parent can be added halfway through.
 pub fn App.start_cross(edit self) {
-  if @cross_form.correcting is not none { @cross_form = CrossForm {} }
+  @cross_correction = none
   @screen = :cross_form
 }
 
 pub fn App.ask_to_save_cross(edit self, today: Date) {
-  @cross_form.ask(@store.register, today) catch problem { @warning = problem.reason }
+  register = copy @store.register
+  @cross_form().ask(register, today) catch problem { @warning = problem.reason }
 }
 
 // A new cross's date stays in the form, since crosses are often entered a day's worth at a time.
 pub fn App.save_cross(edit self, entry: Entry) {
   id = @save((edit register) => entry.apply(edit register)) else return
-  @cross_form = CrossForm { date: if entry.correcting is none { @cross_form.date } else { "" } }
+  if entry.correcting is none { @new_cross = CrossForm { date: @new_cross.date } }
   @saved_crosses.push_unique(@store.register.name(id))
   @select(id)
   @open(id)
@@ -87,7 +95,7 @@ pub fn App.start_correction(edit self, id: Id) {
       @screen = :line_form
     }
     :cross(cross) => {
-      @cross_form = CrossForm.to_correct(@store.register, id, cross.date)
+      @cross_correction = CrossForm.to_correct(@store.register, id, cross.date)
       @screen = :cross_form
     }
   }
@@ -112,7 +120,8 @@ pub fn App.save_line(edit self) {
 
 // Saves a change, and returns the plant that it's about. Otherwise it tells the user why not.
 fn App.save(edit self, apply: pure fn(edit Register) -> Id fails Refusal) -> Id? {
-  @cross_form.forget_results()
+  @new_cross.forget_results()
+  if edit @cross_correction is some(form) { form.forget_results() }
   @store.change(apply) catch problem {
     match problem {
       Refusal(refusal) => @warning = refusal.message()
@@ -132,7 +141,7 @@ fn App.start_over(edit self) {
   if was_selected is some(id) and @listed.find(id) is some(row) { @selected = row }
 
   is_new_entry = match @screen {
-    :cross_form => @cross_form.correcting is none
+    :cross_form => @cross_correction is none
     :line_form => @line_form.correcting is none
     :collection | :record(_) => false
   }

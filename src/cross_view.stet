@@ -9,15 +9,15 @@ import ./widgets { field, muted, plant_field, plant_table, report_rows }
 
 pub fn show(edit app: App, today: Date) {
   var is_entered = false
-  title = if app.cross_form.correcting is some(id) {
+  title = if app.cross_form().correcting is some(id) {
     "Correct {app.store.register.name(id)}"
   } else {
     "New cross"
   }
 
   ui.panel(title, height: :fill, padding: (1, 0), () => {
-    edit form = app.cross_form
-    register = app.store.register
+    register = copy app.store.register
+    edit form = app.cross_form()
     for role in Role.all {
       if parent_field(edit form, register, role) { is_entered = true }
     }
@@ -30,7 +30,7 @@ pub fn show(edit app: App, today: Date) {
 
   if is_entered { app.ask_to_save_cross(today) }
   if ui.is_pressed(:escape) { app.screen = :collection }
-  if copy app.cross_form.confirmation is some(asked) { confirmation_dialog(edit app, asked) }
+  if copy app.cross_form().confirmation is some(asked) { confirmation_dialog(edit app, asked) }
 }
 
 // Enter finishes a half-typed name, and moves on from the seed parent. Returns true if it was
@@ -78,6 +78,6 @@ fn confirmation_dialog(edit app: App, asked: Confirmation) {
     ui.label("")
     ui.label("y yes · n no", style: muted)
     if ui.is_pressed(:char('y')) { app.save_cross(asked.entry) }
-    if ui.is_pressed(:char('n')) or ui.is_pressed(:escape) { app.cross_form.confirmation = none }
+    if ui.is_pressed(:char('n')) or ui.is_pressed(:escape) { app.cross_form().confirmation = none }
   })
 }

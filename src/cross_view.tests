@@ -85,7 +85,7 @@ test "a corrected cross keeps its number, and its offspring's pedigrees follow" 
   expect desk.press("y").contains("Cross #2 F1 2026-09-15")
   _ = desk.press(escape)
   expect desk.press("/#3\r\r").contains("Peta/Taichung Native 1//IR8")
-  expect desk.press("n").contains("today, 2027-01-07") and desk.app.cross_form.seed.is_empty()
+  expect desk.press("n").contains("today, 2027-01-07") and desk.app.cross_form().seed.is_empty()
 }
 
 test "a cross can't be corrected into its own ancestor" {

@@ -140,6 +140,15 @@ test "after a reload, the same plant is still selected" {
   expect bo.press("w").contains("#1 (withdrawn)")
 }
 
+test "trying again after a row was put in by hand withdraws the same plant" {
+  var desk = Desk.new()
+  _ = desk.press(escape)
+  expect desk.press("{down}{down}{down}\r").contains("Also known as Miracle Rice")
+  Fs.files["rice.json"] = collection.replace("[\n", `[{"type":"founder","name":"Bala"},`)
+  expect desk.press("w").contains("Not saved")
+  expect desk.press("w").contains("IR8 (withdrawn)")
+}
+
 const keys: List<Text> = [
   "\r",
   "\t",

@@ -149,6 +149,42 @@ test "trying again after a row was put in by hand withdraws the same plant" {
   expect desk.press("w").contains("IR8 (withdrawn)")
 }
 
+// What someone else might do to the file, short of losing a record.
+type Upheaval = insert(u8) | move(u8, u8) | rename(u8) | drop_nickname(u8)
+
+fn file_of(rows: [Text]) -> List<u8> {
+  copy "\{\"last_number\":0,\"plants\":[{rows.join(",")}]}".bytes
+}
+
+test "whatever a reload finds, the plant that was selected still is" (
+  upheaval: Upheaval,
+  choice: u8,
+  is_searched: Bool,
+) {
+  var rows =
+    List.filled_by(4, n => "\{\"type\":\"founder\",\"name\":\"L{n}\",\"nicknames\":[\"tall {n}\"]}")
+  Fs.files["rice.json"] = file_of(rows)
+  var desk = Desk.new()
+  _ = desk.press(escape)
+  if is_searched { _ = desk.press("/tall\r") }
+  _ = desk.press(down.repeat(choice % 4))
+
+  match upheaval {
+    :insert(at) => rows.insert(at % 5, `{"type":"founder","name":"Tall Bala"}`)
+    :move(from, to) => {
+      moved = rows.remove(from % 4)
+      rows.insert(to % 4, moved)
+    }
+    :rename(at) => rows[at % 4] = rows[at % 4].replace(`"L`, `"New L`)
+    :drop_nickname(at) => rows[at % 4] = rows[at % 4].replace("\"tall {at % 4}\"", "")
+  }
+
+  Fs.files["rice.json"] = file_of(rows) + [' ']
+  expect desk.press("w").contains("Not saved")
+  screen = desk.press("w")
+  expect screen.contains("L{3 - choice % 4} (withdrawn)") and screen.count("(withdrawn)") == 1
+}
+
 const keys: List<Text> = [
   "\r",
   "\t",

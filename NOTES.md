@@ -49,7 +49,7 @@ SPEC.md is a short brief, so these were decided without the owner.
 - A cross's date is today's unless another is typed. A typed date stays for the next new cross.
 - A half-entered cross stays in the form while lines are added or records are corrected.
 - If something else has changed the file, a save only reloads it and says so. A new entry stays in
-  the form, and a correction has to be started again.
+  the form, a correction has to be started again, and the same plant stays selected.
 - Nothing is saved over a file that has become invalid, or has lost records, since it was opened. It
   has lost one if `last_number` is lower, a cross number is gone, or a line's name is gone and its
   row doesn't have a new name in its place. Restarting the program takes the file as it is.

@@ -122,11 +122,12 @@ pub fn App.save_line(edit self) {
 fn App.save(edit self, apply: pure fn(edit Register) -> Id fails Refusal) -> Id? {
   @new_cross.forget_results()
   if edit @cross_correction is some(form) { form.forget_results() }
+  before = copy @store.register
   @store.change(apply) catch problem {
     match problem {
       Refusal(refusal) => @warning = refusal.message()
       store.Trouble(trouble) => @warning = "Couldn't save: {trouble.message}"
-      store.Reloaded(_) => @start_over()
+      store.Reloaded(_) => @start_over(before)
     }
 
     none
@@ -134,11 +135,15 @@ fn App.save(edit self, apply: pure fn(edit Register) -> Id fails Refusal) -> Id?
 }
 
 // A new entry stays as it was typed. A correction is dropped, since it began from the old record.
-fn App.start_over(edit self) {
+fn App.start_over(edit self, before: Register) {
   @warning = "Not saved, because the file had changed. It's been reloaded, so check and try again."
   was_selected = copy @listed.get(@selected)
   @run_search()
-  if was_selected is some(id) and @listed.find(id) is some(row) { @selected = row }
+  if was_selected is some(old_id) {
+    // Its row may have moved. If its name is gone, it has been renamed in place.
+    id = @store.register.find(before.name(old_id)) else old_id
+    if @listed.find(id) is some(row) { @selected = row } else { @select(id) }
+  }
 
   is_new_entry = match @screen {
     :cross_form => @cross_correction is none

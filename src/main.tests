@@ -1,7 +1,9 @@
 // These tests run the real main on a fake terminal. Time is simulated, so waiting takes no time.
 import sockets { FakeSignals }
 import system { FakeDisk, FakeEnv, FakeLog, FakeStdin, FakeStdout }
+import tasks
 import unix { FakeTerminal }
+import ./desk { Desk, escape }
 
 with Env = FakeEnv { vars: Map(), arguments: ["rice.json"] },
   Fs, Disk, FileInfo, FileControl = FakeDisk.new(),
@@ -67,4 +69,33 @@ test "the tags of the crosses that were saved are printed at the end, even after
 
 
     """)
+}
+
+// Registers #1 = A × B and #2 = #1 × B, and quits once `meanwhile` has run. Returns the exit code.
+fn run_beside(meanwhile: concurrent fn()) -> u8 {
+  Fs.files["rice.json"] = copy two_founders.bytes
+  Stdin.after(1s, "A\rB\t2027-01-07\ryn#1\rB\ry")
+  Stdin.after(3s, "q")
+  (code, _) = tasks.all(
+    () => main(),
+    () => {
+      _ = tasks.sleep(2s)
+      meanwhile()
+    },
+  )
+
+  code
+}
+
+// Types at the collection in a second copy of the program.
+fn in_other_copy(keys: Str) {
+  var other = Desk.new() catch trouble { panic("{trouble.message}") }
+  _ = other.press(escape)
+  _ = other.press(keys)
+}
+
+test "no tag is printed for a cross that another copy has withdrawn" {
+  run_as_written()
+  expect run_beside(() => in_other_copy("w")) == 0
+  expect Stdout.out.ends_with("Pollen: B\nA/B\n\n")
 }

@@ -3,7 +3,8 @@ import sockets { FakeSignals }
 import system { FakeDisk, FakeEnv, FakeLog, FakeStdin, FakeStdout }
 import tasks
 import unix { FakeTerminal }
-import ./desk { Desk, escape }
+import ./desk { Desk, clear, down, escape }
+import ./tag
 
 with Env = FakeEnv { vars: Map(), arguments: ["rice.json"] },
   Fs, Disk, FileInfo, FileControl = FakeDisk.new(),
@@ -98,4 +99,34 @@ test "no tag is printed for a cross that another copy has withdrawn" {
   run_as_written()
   expect run_beside(() => in_other_copy("w")) == 0
   expect Stdout.out.ends_with("Pollen: B\nA/B\n\n")
+}
+
+// Each starts with #2 selected, above #1, B and A.
+const other_changes: List<Text> = [
+  "",
+  "aC\r",
+  "nB\rA\ry",
+  "{down}w",
+  "c{clear}A\r\ry",
+  "c\t\t{clear}2026-12-30\ry",
+  "{down}c{clear}B\r{clear}A\ry",
+  "{down}{down}c{clear}Bala\r",
+]
+
+// What's printed from the first tag on, once the terminal has left the full screen.
+fn printed_tags() -> Text {
+  (_, some(printed)) = Stdout.out.cut_bytes("\x1b[?1049l") else panic("it leaves the full screen")
+  printed[(printed.find_bytes("Cross #") else printed.size)..].utf8_lossy()
+}
+
+fn tags_in_file() -> Text {
+  register = Store.open("rice.json").register
+  ["#1", "#2"].filter_map(name => tag.text(register, try register.find(name))).join("\n\n")
+}
+
+test "the tags that are printed are those in the file, whatever another copy has done" {
+  run_as_written()
+  keys = each(other_changes)
+  expect run_beside(() => in_other_copy(keys)) == 0
+  expect printed_tags() == "{tags_in_file()}\n\n"
 }

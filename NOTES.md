@@ -46,6 +46,9 @@ SPEC.md is a short brief, so these were decided without the owner.
 - The form only describes a cross, or asks to confirm it, if the register would accept it. Otherwise
   it gives the reason in their place.
 - Pedigrees and tags follow the current records, so a correction also changes those of descendants.
+- The tags that are printed at the end are read from the file, with a warning if someone else has
+  changed them. If it can't be read or has lost records, they're printed as last seen, with a
+  warning, and quitting exits with 1.
 - A cross's date is today's unless another is typed. A typed date stays for the next new cross.
 - A half-entered cross stays in the form while lines are added or records are corrected.
 - If something else has changed the file, a save only reloads it and says so. A new entry stays in

@@ -38,6 +38,27 @@ fn run_on_screen(edit app: App, local: Zone) -> ui.Ending {
   ending
 }
 
+// Prints the tags of this run's crosses as the file has them now, since another copy may have
+// changed them. Returns false if they had to be printed as they were last seen.
+fn print_tags(take app: App) -> Bool {
+  if app.saved_crosses.is_empty() { return true }
+  last_seen = app.new_tags()
+  var is_checked = true
+  app.store.refresh() catch trouble {
+    reason = system.unquoted_line(trouble.message)
+    Log.line("ricecross: these tags couldn't be checked against the file: {reason}")
+    is_checked = false
+  }
+
+  tags = app.new_tags()
+  if tags != last_seen {
+    Log.line("ricecross: someone else has changed these crosses or their tags")
+  }
+
+  for text in tags { Console.print("{text}\n") }
+  is_checked
+}
+
 fn main() -> u8 {
   options = cli.read<Options>("ricecross") catch e { return cli.report(e) }
   opened = Store.open(options.file.path()) catch trouble {
@@ -53,9 +74,9 @@ fn main() -> u8 {
     return io.report(1, "ricecross: can't use the terminal: {e}")
   }
 
-  for text in app.new_tags() { Console.print("{text}\n") }
+  is_checked = print_tags(app)
   match ending {
-    :quit => 0
+    :quit => if is_checked { 0 } else { 1 }
     :interrupted => 130  // as a shell reports Ctrl-C
   }
 }

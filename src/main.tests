@@ -101,6 +101,20 @@ test "no tag is printed for a cross that another copy has withdrawn" {
   expect Stdout.out.ends_with("Pollen: B\nA/B\n\n")
 }
 
+const tags_as_saved = """
+  Cross #1  F1  2027-01-07
+  Seed:   A
+  Pollen: B
+  A/B
+
+  Cross #2  BC1F1  2027-01-07
+  Seed:   #1
+  Pollen: B
+  A/2*B
+
+
+  """
+
 // Each starts with #2 selected, above #1, B and A.
 const other_changes: List<Text> = [
   "",
@@ -129,4 +143,23 @@ test "the tags that are printed are those in the file, whatever another copy has
   keys = each(other_changes)
   expect run_beside(() => in_other_copy(keys)) == 0
   expect printed_tags() == "{tags_in_file()}\n\n"
+  expect Log.lines.any(line => line.contains("someone else")) == (printed_tags() != tags_as_saved)
+}
+
+test "if the file has gone back, gone missing or been damaged, the tags come with a warning" {
+  run_as_written()
+  contents = each<Text?>(two_founders, "shopping list", none)
+  expect run_beside(() => replace_file(contents)) == 1
+  expect printed_tags() == tags_as_saved
+  expect Log.lines.any(line => line.contains("couldn't be checked"))
+}
+
+fn replace_file(contents: Text?) {
+  (if contents is some(text) {
+    io.save("rice.json", text)
+  } else {
+    io.remove("rice.json")
+  }) catch e {
+    panic("{e}")
+  }
 }

@@ -27,12 +27,21 @@ pub data Trouble { message: Text }
 
 // A file that's missing is made at the first change.
 pub fn Store.open(path: Path) -> Store {
-  contents: List<u8>? = io.read(path) catch e {
+  contents = contents_of(path)
+  Store { path, register: Frozen.of(read(contents)), contents: Frozen.of(contents) }
+}
+
+// Takes in whatever something else has changed, or else fails and leaves the register as it was.
+pub fn Store.refresh(edit self) {
+  contents = contents_of(@path)
+  if contents != @contents.value { @reload(contents) }
+}
+
+fn contents_of(path: Path) -> List<u8>? {
+  io.read(path) catch e {
     if e.reason is not :missing { fail Trouble { message: "{e}" } }
     none
   }
-
-  Store { path, register: Frozen.of(read(contents)), contents: Frozen.of(contents) }
 }
 
 fn read(contents: List<u8>?) -> Register {

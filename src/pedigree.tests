@@ -87,3 +87,13 @@ test "a pedigree reads back as the same family tree, with each parent in its rol
     expect read_back(register, write(register, pair)) == spelled_out(register, id)
   }
 }
+
+test "a line that's called 3 isn't confused with the mark of a third cross" {
+  var register = crossed("A B, #1 C")
+  _ = register.add_line(Line { name: "3" }, :founder)
+  _ = register.add_cross(pair_in(register, "C", "3"), day)
+  _ = register.add_cross(pair_in(register, "#1", "#3"), day)
+  _ = register.add_cross(pair_in(register, "3", "D"), day)
+  expect write(register, pair_in(register, "#4", "D"))
+    != write(register, pair_in(register, "#2", "#5"))
+}

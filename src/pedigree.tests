@@ -97,3 +97,29 @@ test "a line that's called 3 isn't confused with the mark of a third cross" {
   expect write(register, pair_in(register, "#4", "D"))
     != write(register, pair_in(register, "#2", "#5"))
 }
+
+test "no two small family trees are written alike, whatever their lines are called" {
+  (first, second) =
+    each<(Text, Text)>(("A", "3"), ("2", "3"), ("4", "9311"), ("3", `"3"`), ("3", "(3)"))
+  var register = Register.new(), seen = Set<Text>()
+  lines = [first, second].map(name => register.add_line(Line { name }, :founder))
+
+  // It has every tree with one leaf, then every tree with two, and so on.
+  var trees: List<List<Id>> = [lines]
+  for crosses in 1..=6 {
+    var made = List<Id>()
+    for on_seed_side in 0..crosses {
+      for seed in trees[on_seed_side] {
+        for pollen in trees[crosses - 1 - on_seed_side] {
+          if seed == pollen { continue }
+          written = write(register, Pair { seed, pollen })
+          expect not seen.has(written)
+          seen.add(written)
+          made.push(register.add_cross(Pair { seed, pollen }, day))
+        }
+      }
+    }
+
+    trees.push(made)
+  }
+}

@@ -39,6 +39,7 @@ SPEC.md is a short brief, so these were decided without the owner.
   but can't be a cross's new parent. A withdrawn cross has no tag.
 - A pedigree names a line, and writes out a parent that's a cross. If that parent's own pedigree has
   over 60 characters, it's written as its number.
+- A name that's just one or two digits is in quotes in a pedigree, so that it isn't read as `/3/`.
 - `A*2/B` and `A/2*B` are only written while the recurrent parent keeps its side, so that the
   direction of each cross can be read. (A × B) × A is `A/B//A`.
 - A backcross is a cross to a parent's own parent. Its count, as in BC2F1, is of the crosses in a row

@@ -59,8 +59,15 @@ fn join(register: Register, crosses: Map<Id, Written>, pair: Pair) -> Written {
 }
 
 fn side(register: Register, crosses: Map<Id, Written>, parent: Id) -> Side {
-  written = crosses.get(parent) else return Side { text: register.name(parent) }
+  written = crosses.get(parent) else return Side { text: quoted_if_needed(register.name(parent)) }
   Side { text: written.text(), level: written.level() }
+}
+
+// Between slashes, a line called 3 would read as the mark /3/. No mark has three digits, so 9311 is
+// left as it is. A name that has those quotes already gets another pair.
+fn quoted_if_needed(name: Str) -> Text {
+  bare = name.trim_chars("\"")
+  if bare.size <= 2 and bare.bytes.all(byte => byte.is_digit()) { "\"{name}\"" } else { name }
 }
 
 // Doses on both sides wouldn't say which parent was used last.

@@ -98,6 +98,13 @@ test "a line that's called 3 isn't confused with the mark of a third cross" {
     != write(register, pair_in(register, "#2", "#5"))
 }
 
+test "only a name that could be a mark is put in quotes" {
+  var register = crossed("")
+  for name in ["12", "9311", "T1"] { _ = register.add_line(Line { name }, :founder) }
+  expect write(register, pair_in(register, "12", "9311")) == `"12"/9311`
+  expect write(register, pair_in(register, "T1", "A")) == "T1/A"
+}
+
 test "no two small family trees are written alike, whatever their lines are called" {
   (first, second) =
     each<(Text, Text)>(("A", "3"), ("2", "3"), ("4", "9311"), ("3", `"3"`), ("3", "(3)"))

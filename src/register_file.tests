@@ -102,3 +102,17 @@ test "any date that can be typed reads back" (year: u16, month: u8, of_month: u8
   _ = edited.add_cross(Pair { seed: 0, pollen: 1 }, date)
   expect decode(encode(edited)).plants == edited.plants
 }
+
+// This is only about time: it runs into the test's limit if each row's ancestors are searched.
+test "a large file that lists its lines before its crosses loads in time" {
+  cycles = 40_000
+  var lines = `{"type":"founder","name":"A"},{"type":"founder","name":"S0"}`, crosses = ""
+  for n in 1..=cycles {
+    lines.add(",\{\"type\":\"selection\",\"name\":\"S{n}\",\"from\":\"#{n}\"}")
+    crosses.add(",\{\"type\":\"cross\",\"number\":{n},\"date\":\"{day}\",")
+    crosses.add("\"seed\":\"S{n - 1}\",\"pollen\":\"A\"}")
+  }
+
+  loaded = decode("\{\"last_number\":{cycles},\"plants\":[{lines}{crosses}]}")
+  expect loaded.origin(loaded.resolve("S{cycles}")) == :selected(loaded.resolve("#{cycles}"))
+}

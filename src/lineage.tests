@@ -39,3 +39,17 @@ test "a loop is found through 100,000 generations" {
   for id in 0..100_000 { tree.add(:bred(id, id)) }
   expect tree.correct(0, :selected(100_000)) fails Loop { .. }
 }
+
+// A search of each plant's ancestors would run into the test's time limit.
+test "100,000 generations are loaded in time, in whatever order they're listed" {
+  count = 100_003  // It's prime, so each stride gives an order.
+  stride = each(1, 2, 317, 50_002, count - 2, count - 1)
+  var origins = List.filled(count, Origin.founder)
+  for generation in 2..count {
+    [own, seed, pollen] =
+      [0, 1, 2].map(back => Id((generation - back) * stride % count)) else panic("there are three")
+    origins[own] = :bred(seed, pollen)
+  }
+
+  expect Lineage.of(origins).origins == origins
+}

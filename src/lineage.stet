@@ -158,30 +158,66 @@ pub fn Lineage.of(origins: [Origin]) -> Lineage {
     if known.origins == origins { succeeds }
   }
 
-  // Only a parent that comes later can close a loop, so the rest need no search.
   var tree = Lineage.new()
-  for id, origin in origins {
-    invariant tree.origins.size == id
+  for id in 0..origins.size {
+    invariant tree.origins.size == id and every origin in tree.origins { origin is :founder }
 
-    tree.add(if origin.is_within(id) { origin } else { :founder })
+    tree.add(:founder)
   }
 
-  for id, origin in origins {
-    invariant every each in 0..origins.size {
-      tree.origins[each]
-        == if each < id or origins[each].is_within(each) { origins[each] } else { :founder }
-    }
+  // Any order would be right. In this one, a plant is given its parents while they still have none
+  // of their own, so the search for a loop ends at once.
+  order = offspring_first(origins)
+  for at, id in order {
+    invariant tree.origins.size == origins.size
+    invariant every each, origin in tree.origins { origin is :founder or origin == origins[each] }
+    invariant every done in order[..at] { tree.origins[done] == origins[done] }
 
     prove every known: Lineage {
-      if known.origins == origins { not tree.would_loop(id, origin) }
+      if known.origins == origins { not tree.would_loop(id, origins[id]) }
     } by {
       no_loop_in_part(known, tree, id)
     }
 
-    if not origin.is_within(id) { tree.correct(id, origin) }
+    tree.correct(id, origins[id])
   }
 
   tree
+}
+
+// Returns every plant, each before its parents. A loop and its ancestors have no such order, so
+// they come last.
+fn offspring_first(origins: [Origin]) -> List<Id> {
+  claim every id: Id { result.has(id) == (id < origins.size) }
+
+  var offspring_left = List.filled(origins.size, 0)
+  for origin in origins {
+    for parent in origin.parents() { offspring_left[parent] += 1 }
+  }
+
+  var ready = List<Id>(), order = Set<Id>()
+  for id, count in offspring_left {
+    if count == 0 { ready.push(id) }
+  }
+
+  while ready.pop() is some(id) {
+    invariant every done in order { done < origins.size }
+
+    for parent in origins[id].parents() {
+      offspring_left[parent] -= 1
+      if offspring_left[parent] == 0 { ready.push(parent) }
+    }
+
+    order.add(id)
+  }
+
+  for id in reverse 0..origins.size {
+    invariant every done in order { done < origins.size }
+
+    order.add(id)
+  }
+
+  order.keys()
 }
 
 // Returns the loop for which `correct` would refuse these parents, if there is one.

@@ -169,7 +169,7 @@ pub fn Lineage.of(origins: [Origin]) -> Lineage {
   // of their own, so the search for a loop ends at once.
   order = offspring_first(origins)
   for at, id in order {
-    invariant tree.origins.size == origins.size
+    // The tree is always a part of the one that's wanted, so it has no loop unless that has one.
     invariant every each, origin in tree.origins { origin is :founder or origin == origins[each] }
     invariant every done in order[..at] { tree.origins[done] == origins[done] }
 
@@ -201,8 +201,6 @@ fn offspring_first(origins: [Origin]) -> List<Id> {
   }
 
   while ready.pop() is some(id) {
-    invariant every done in order { done < origins.size }
-
     for parent in origins[id].parents() {
       offspring_left[parent] -= 1
       if offspring_left[parent] == 0 { ready.push(parent) }

@@ -1,5 +1,6 @@
 // What has been typed into the form for a cross, and what the form shows in answer.
 import time { Date }
+import ./lineage { Origin }
 import ./names { Id }
 import ./register { Pair, Register }
 import ./report { Row }
@@ -14,6 +15,14 @@ pub data Entry { correcting: Id?, pair: Pair, date: Date }
 
 pub fn Entry.apply(self, edit register: Register) -> Id {
   claim succeeds == (old register).accepts(@pair, @correcting)
+
+  // **What's recorded is what was confirmed,** with each parent in its role.
+  claim if succeeds {
+    result == (@correcting else old register.plants.size)
+      and register.lineage.origins[result] == Origin.bred(@pair.seed, @pair.pollen)
+      and register.plants[result].kind is :cross(cross)
+      and cross.date == @date
+  }
 
   id = @correcting else return register.add_cross(@pair, @date)
   register.correct_cross(id, @pair, @date)

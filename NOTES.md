@@ -9,9 +9,25 @@ SPEC.md is a short brief, so these were decided without the owner.
 - **Which notation?** Purdy's, with the seed parent first, as in `IR8/TKM6//Jaya`.
 - **What does a cross number look like?** `#12`. Letters were avoided, because `X21`, `Rc18` and
   `CR1009` are all names of rice varieties.
-- **What counts as a lost record?** Rows have no identity but their names and numbers, so a line's
-  row that's overwritten by hand looks just like a correction. It's taken as one, as the last rules
-  below say.
+- **Should each row have a permanent id?** Rows have no identity but their names and numbers. So a
+  row that's overwritten by another line, or by another cross with the same number, is taken as a
+  correction, and an issued #3 can come to mean other parents. And if another copy renames a line to
+  a name that a second line had, that's taken as a loss until the program is restarted. Ids would
+  tell these apart, but would change the file's format.
+- **Should the last number also be kept outside the file?** An old backup that's put back between
+  runs can't be noticed, and its missing numbers are issued again. For now, raise its `last_number`
+  by hand. A copy of the file, or a hard link to it, also numbers its crosses on its own.
+- **Should an open screen follow other copies?** It only reads the file again at a save, and before
+  it prints the tags. Until then it shows the old trees and figures, and lacks newly added lines.
+- **Should a correction keep what it replaced?** It may change both parents and the date of a cross,
+  and there's no history.
+- **Should unlikely dates be refused?** Any real date is taken, even one in the future, or one before
+  the date of a parent cross.
+- **Do named lines count in repeats and backcrosses?** Peta × Dee-geo-woo-gen isn't called a repeat
+  of the line IR8, but IR8 × Peta is tagged BC1F1. A line may also have one plant as both parents,
+  and crossing it to that plant is then tagged BC1F1, where a selection would give F1.
+- **Is a frozen screen acceptable for tens of thousands of ancestors?** README.md has the times. The
+  comparison could run in the background instead.
 
 ## Rules that must always hold
 1. No correction makes a plant its own ancestor.
@@ -57,6 +73,3 @@ SPEC.md is a short brief, so these were decided without the owner.
 - Nothing is saved over a file that has become invalid, or has lost records, since it was opened. It
   has lost one if `last_number` is lower, a cross number is gone, or a line's name is gone and its
   row doesn't have a new name in its place. Restarting the program takes the file as it is.
-- A row that's overwritten by another line, or by a cross with the same number, counts as a
-  correction. A line that another copy renames to a name that a second line had counts as a loss.
-- An old backup that's put back between runs can't be noticed, so raise its `last_number` by hand.

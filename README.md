@@ -55,15 +55,16 @@ The proofs are about calls that return, so they don't rule out a panic or runnin
   register only refuses a line for a bad or taken name, or a loop. Reading the line form's fields,
   which also refuses a parent that isn't in the collection, is only tested.
 - **The cross form** only describes a cross, or asks to confirm it, if the register accepts it at
-  that moment, and it asks about the parents that were typed. That it offers every such cross, and
-  drops what it showed when the register changes, is only tested.
+  that moment, and it asks about the parents that were typed. Confirming records those parents in
+  their roles, with the date that was asked about. Reading the typed date, offering every such cross,
+  and dropping what was shown when the register changes are only tested.
 - **The file's rows.** A loaded register has the plants, numbers and parents that the rows gave. The
   row that's made for each plant describes it, and such rows always load as the same register.
   Joining the rows into the file's text, and that this text reads back as them, are only tested.
 - **Saving.** A change only counts once the library's all-or-nothing write has succeeded, and nothing
   else writes a file. An open program never loses a cross number or lowers its count, whatever it
-  finds in the file. That the write holds the changed register, and noticing a lost line, are only
-  tested.
+  finds in the file, but it does take the file's word for that cross's parents. That the write holds
+  the changed register, and noticing a lost line, are only tested.
 - **Repeats.** The search finds exactly the other crosses that have the same parents in the same roles.
 
 ## What's only tested, or checked as it runs
@@ -71,16 +72,21 @@ The proofs are about calls that return, so they don't rule out a panic or runnin
   trees. The built program's are compared with exact arithmetic in Python on a tree of 40
   generations, among 100,000 crosses.
 - Generated pedigrees are read back into the same family tree, and generated registers from their file.
+  Small trees are checked for distinct pedigrees, with names that look like the notation.
+- Names are tried with every dash, space, digit and invisible character in Unicode.
 - Saving is simulated with crashes, power cuts, a failing disk and two copies at once. It's also tried
   on files whose rows have been deleted, replaced or moved.
 - Generated sessions check that a cross is described just when it's offered, and is saved whenever
-  it's confirmed.
+  it's confirmed. Others check that a half-entered cross outlasts corrections, and that a reload keeps
+  the same plant selected.
+- The tags that are printed at the end are compared with the file, after another copy has changed it.
 - Recognizing reversals and backcrosses, searching, the tags and the screens have ordinary tests.
 - That a line which is being corrected really is a line, and a cross a cross, is checked on each call.
 
 The time to compare two parents depends on how many ancestors they have. A thousand take a few
 hundredths of a second, and 40 generations of 200 interbred lines take half a second. With 1,000 lines
-in each of 30 generations, the screen waits for about 14 seconds.
+in each of 30 generations, the screen waits for about 14 seconds. It does so again after saving, and
+for each line whose whole name is passed in typing, as `G30-1` is on the way to `G30-12`.
 
 ## The code
 | In src/ | What it has |

@@ -1,33 +1,7 @@
 # Notes
 
 ## Open questions
-SPEC.md is a short brief, so these were decided without the owner.
-
-- **Which measure of shared ancestry?** The coefficient of parentage, as is usual for a crop that
-  pollinates itself. A named line counts as fully inbred, and a numbered cross as an F1.
-- **Does a repeat get a new number?** Yes, after a warning, since it's a new lot of seed.
-- **Which notation?** Purdy's, with the seed parent first, as in `IR8/TKM6//Jaya`.
-- **What does a cross number look like?** `#12`. Letters were avoided, because `X21`, `Rc18` and
-  `CR1009` are all names of rice varieties.
-- **Should each row have a permanent id?** Rows have no identity but their names and numbers. So a
-  row that's overwritten by another line, or by another cross with the same number, is taken as a
-  correction, and an issued #3 can come to mean other parents. And if another copy renames a line to
-  a name that a second line had, that's taken as a loss until the program is restarted. Ids would
-  tell these apart, but would change the file's format.
-- **Should the last number also be kept outside the file?** An old backup that's put back between
-  runs can't be noticed, and its missing numbers are issued again. For now, raise its `last_number`
-  by hand. A copy of the file, or a hard link to it, also numbers its crosses on its own.
-- **Should an open screen follow other copies?** It only reads the file again at a save, and before
-  it prints the tags. Until then it shows the old trees and figures, and lacks newly added lines.
-- **Should a correction keep what it replaced?** It may change both parents and the date of a cross,
-  and there's no history.
-- **Should unlikely dates be refused?** Any real date is taken, even one in the future, or one before
-  the date of a parent cross.
-- **Do named lines count in repeats and backcrosses?** Peta × Dee-geo-woo-gen isn't called a repeat
-  of the line IR8, but IR8 × Peta is tagged BC1F1. A line may also have one plant as both parents,
-  and crossing it to that plant is then tagged BC1F1, where a selection would give F1.
-- **Is a frozen screen acceptable for tens of thousands of ancestors?** README.md has the times. The
-  comparison could run in the background instead.
+There are none.
 
 ## Rules that must always hold
 1. No correction makes a plant its own ancestor.
@@ -42,6 +16,10 @@ SPEC.md is a short brief, so these were decided without the owner.
 8. A cross has two different parents, and both are known.
 
 ## Other rules
+- Shared ancestry is the coefficient of parentage. A named line counts as fully inbred, and a
+  numbered cross as an F1.
+- A cross number is written like `#12`. A repeat gets a new one, since it's a new lot of seed.
+- Pedigrees are in Purdy's notation, with the seed parent first, as in `IR8/TKM6//Jaya`.
 - Case, spaces, dashes, dots and underscores don't make a different name, except between two digits:
   `IR 64` is `IR64`, but `IR8-1-23` isn't `IR8-12-3`. A character that can't be seen, such as a
   zero-width space, never does. A file that has two spellings of one name on different rows is
@@ -59,9 +37,16 @@ SPEC.md is a short brief, so these were decided without the owner.
 - `A*2/B` and `A/2*B` are only written while the recurrent parent keeps its side, so that the
   direction of each cross can be read. (A × B) × A is `A/B//A`.
 - A backcross is a cross to a parent's own parent. Its count, as in BC2F1, is of the crosses in a row
-  to that parent, with any selections between them.
+  to that parent, with any selections between them. A named line's parents count too, so IR8 × Peta
+  is BC1F1.
 - The form only describes a cross, or asks to confirm it, if the register would accept it. Otherwise
   it gives the reason in their place.
+- A correction may change both parents and the date of a cross, and keeps no history.
+- Rows have no ids. One that's overwritten by hand with another line, or with another cross of the
+  same number, is taken as a correction. If another copy renames a line to a name that a second line
+  had, that's taken as a loss until the program is restarted.
+- An open screen doesn't follow other copies. It reads the file again at a save, and before it prints
+  the tags.
 - Pedigrees and tags follow the current records, so a correction also changes those of descendants.
 - The tags that are printed at the end are read from the file, with a warning if someone else has
   changed them. If it can't be read or has lost records, they're printed as last seen, with a

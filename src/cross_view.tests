@@ -302,3 +302,19 @@ test "after any errands, a new cross is as it was typed, and is described by the
   _ = fresh.press(typed)
   expect desk.press("n") == fresh.press("n")
 }
+
+test "after an old backup is put back, numbering goes on above all that were issued" {
+  var first = Desk.new()
+  expect first.press("IR8\rTN1\rynIR5\rJaya\ry").contains("Cross #4")
+  Fs.files["rice.json"] = copy collection
+
+  var desk = Desk.new()
+  opening = desk.press("")
+  expect desk.press("Peta\rJaya\ry").contains("Cross #5")
+  expect opening.contains("Numbers up to #4 were issued, but this file stops at #2.")
+  expect opening.contains("It may be an old backup")
+
+  desk = Desk.new()
+  expect not desk.press("").contains("backup")
+  expect desk.press("Cina\rJaya\ry").contains("Cross #6")
+}

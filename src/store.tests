@@ -1,3 +1,4 @@
+import file_details
 import sim
 import system { FakeDisk }
 import tasks
@@ -143,6 +144,48 @@ test "a row that's deleted is noticed, whatever another copy has added" (
   expect Fs.files["rice.json"] == without
 }
 
+// Opens the register by its own name, or by a symbolic link in another folder.
+fn open_by(is_linked: Bool) -> Store {
+  Store.open(if is_linked { "desk/link.json" } else { "rice.json" })
+}
+
+// Each Bool says which of two copies it's about: the one that uses the link, or the other.
+type Event = cross(Bool) | restart(Bool) | back_up | put_back(u8) | start_empty
+
+test "whatever is done to the file, each number that's issued is the next above all before it" (
+  events: List<Event>,
+) {
+  io.make_folders("desk")
+  file_details.make_symlink("../rice.json", "desk/link.json")
+  var copies = [open_by(false), open_by(true)], issued = 0
+  var backups: List<List<u8>> = [io.read("rice.json")]
+  for event in events.first_items(12) + [:restart(false), :cross(false)] {
+    match event {
+      :cross(is_linked) => {
+        edit store = copies[if is_linked { 1 } else { 0 }]
+        is_current = store.contents.value == io.read("rice.json")
+        name = store.cross(0) catch _ {
+          expect not is_current
+          continue
+        }
+
+        issued += 1
+        expect name == "#{issued}"
+      }
+      :restart(is_linked) => copies[if is_linked { 1 } else { 0 }] = open_by(is_linked)
+      :back_up => backups.push(io.read("rice.json"))
+      :put_back(choice) => io.save("rice.json", backups[choice % backups.size])
+      :start_empty => {
+        io.remove("rice.json")
+        var fresh = open_by(true)
+        for name in ["A", "B"] {
+          _ = fresh.change((edit register) => register.add_line(Line { name }, :founder))
+        }
+      }
+    }
+  }
+}
+
 // Where a breeder writes down each number that's issued. It outlasts a crash.
 port Notebook {
   write(name: Str, seed: Id)
@@ -182,4 +225,18 @@ test "copies that save at the same time lose no cross and share no number"
 test "a number that was issued outlasts crashes and a power cut" with Notebook = Paper {} {
   simulate(() => sim.with_crashes(() => register_some(0)))
   expect_all_kept(Notebook.notes)
+}
+
+test "after crashes, a power cut and an old backup, no number that could be seen is issued again"
+    with Notebook = Paper {} {
+  simulate(() => sim.with_crashes(() => register_some(0)))
+  Disk.restart(Sim.below(9))
+
+  // A save that seemed to fail may have left its cross in the file, to be seen at the next start.
+  highest_seen = Store.open("rice.json").register.last_number
+  io.update("rice.json", _ => copy two_founders.bytes)
+  var store = Store.open("rice.json")
+  name = store.cross(0)
+  expect store.register.last_number > highest_seen
+  expect Notebook.notes.all(((issued, _)) => issued != name)
 }

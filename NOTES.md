@@ -7,12 +7,13 @@ There are none.
 1. No correction makes a plant its own ancestor.
 2. The founders' contributions are exact fractions. With the unknown share, which is shown
    separately, they add up to one.
-3. A cross number is never given out twice, and never moves to another cross.
+3. A cross number is never given out twice for one register, even after an older copy of its file is
+   put back. It never moves to another cross.
 4. A reversed pairing is its own cross, with its own number and its own pedigree.
 5. A name or a nickname stands for just one line.
 6. The shared ancestry that I'm shown is right for the family trees as they're recorded.
-7. Once I've been given a cross number, that cross is on the disk, and no crash or second copy of
-   the program loses it.
+7. Once I've been given a cross number, that cross has been written to the disk, and no crash or
+   second copy of the program loses it.
 8. A cross has two different parents, and both are known.
 
 ## Other rules
@@ -58,3 +59,8 @@ There are none.
 - Nothing is saved over a file that has become invalid, or has lost records, since it was opened. It
   has lost one if `last_number` is lower, a cross number is gone, or a line's name is gone and its
   row doesn't have a new name in its place. Restarting the program takes the file as it is.
+- Only a new cross writes the tally, or needs it. If it's damaged or can't be read, the opening screen
+  says so, and lines, corrections and withdrawals are still saved.
+- The warning of an old backup goes at the first key, and comes at each start until a cross is saved.
+- A save that's refused because the file had already changed uses up no number. Two copies that save
+  in the same instant may skip one.

@@ -31,6 +31,22 @@ The file is JSON with a row for each plant, so a script can make one from an exi
 Besides the sample's kinds of row, there's `{"type":"selection","name":"S1","from":"#1"}`. NOTES.md
 has the finer rules.
 
+## Backups and cross numbers
+Saving a new cross also writes its number in a small file beside the register, the *tally*. For
+rice.json that's rice.json.issued, and symbolic links to the register share it. If the register is
+then replaced by an old backup, or deleted, the opening screen says so, and numbering goes on above
+the tally. A crash or a failed save may skip a number, and brings the same warning until the next cross.
+
+- **Restore only the register,** and leave the tally alone. Restoring the whole folder, or using a
+  copy or a hard link under another name, can't be noticed, and may give a number out twice. If you
+  move or rename the register, do the same to its tally.
+- A register with no tally is taken as it is, and isn't protected until its next new cross.
+- Everyone who saves crosses has to be able to write both files, and their folder.
+- **If the tally is damaged,** no new cross can be saved. Write the highest number that's on any of
+  your tags in it, as in `{"highest_issued":12}`.
+- **To start numbering afresh,** quit and delete the tally. Numbers then go on from the register's
+  own `last_number`, or from #1 if you delete the register too.
+
 ## What's proved
 The proofs are about calls that return, so they don't rule out a panic or running out of memory.
 
@@ -48,6 +64,9 @@ The proofs are about calls that return, so they don't rule out a panic or runnin
   alters its number. While numbers last, any two different plants that aren't withdrawn can be
   crossed, in either direction, and that makes a new cross with the next number and the parents in
   the roles given.
+- **The tally.** A new cross is only written once its number has been set aside in the tally, and
+  that number is above the one that the tally had. Where the tally is kept, that the write holds its
+  new number, and the warning of a backup are only tested.
 - **Names.** A name, a nickname or a cross number finds the one plant that has it now, and no other.
   Which spellings count as the same name, and which names are well formed, are only tested.
 - **Changes.** Adding a line, correcting a line or a cross, and withdrawing a plant each record just
@@ -62,9 +81,9 @@ The proofs are about calls that return, so they don't rule out a panic or runnin
   row that's made for each plant describes it, and such rows always load as the same register.
   Joining the rows into the file's text, and that this text reads back as them, are only tested.
 - **Saving.** A change only counts once the library's all-or-nothing write has succeeded, and nothing
-  else writes a file. An open program never loses a cross number or lowers its count, whatever it
-  finds in the file, but it does take the file's word for that cross's parents. That the write holds
-  the changed register, and noticing a lost line, are only tested.
+  is written but the register and its tally. An open program never loses a cross number or lowers its
+  count, whatever it finds in the file, but it does take the file's word for that cross's parents.
+  That the write holds the changed register, and noticing a lost line, are only tested.
 - **Repeats.** The search finds exactly the other crosses that have the same parents in the same roles.
 
 ## What's only tested, or checked as it runs
@@ -75,7 +94,8 @@ The proofs are about calls that return, so they don't rule out a panic or runnin
   Small trees are checked for distinct pedigrees, with names that look like the notation.
 - Names are tried with every dash, space, digit and invisible character in Unicode.
 - Saving is simulated with crashes, power cuts, a failing disk and two copies at once. It's also tried
-  on files whose rows have been deleted, replaced or moved.
+  on files whose rows have been deleted, replaced or moved, and with generated runs of backups,
+  restores and deletions, by two copies of which one uses a symbolic link.
 - Generated sessions check that a cross is described just when it's offered, and is saved whenever
   it's confirmed. Others check that a half-entered cross outlasts corrections, and that a reload keeps
   the same plant selected.
@@ -95,6 +115,6 @@ for each line whose whole name is passed in typing, as `G30-1` is on the way to 
 | fraction, contributions, kinship, walk | The genetics, in exact fractions |
 | malecot, proofs/ | The textbook's definition of shared ancestry, and lemmas. None of it is built |
 | pairing, pedigree, family_tree, tag, report | What's said about a cross |
-| register_file, store | The file, and saving to it |
+| register_file, tally, store | The two files, and saving to them |
 | app, cross_form, line_form | The state of the interface |
 | view, cross_view, widgets, main | The screens and their keys |

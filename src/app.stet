@@ -4,7 +4,7 @@ import time { Date }
 import ./cross_form { CrossForm, Entry }
 import ./line_form { LineForm }
 import ./names { Id }
-import ./register { Refusal, Register }
+import ./register { Refusal, Register, cross_name }
 import ./report { Row }
 import ./store { Store }
 import ./tag
@@ -27,14 +27,28 @@ pub data App {
   report: Frozen<List<Row>> = Frozen.of([]),
   // The numbers of the crosses that were registered or corrected in this run.
   saved_crosses: List<Text> = [],
-  // Why the last key did nothing. The next key clears it.
+  // Why the last key did nothing, or what was amiss at the start. The next key clears it.
   warning: Text = "",
 }
 
 // It opens on the form, once there are two plants to cross.
 pub fn App.new(take store: Store) -> App {
   screen: Screen = if store.register.plants.size >= 2 { :cross_form } else { :collection }
-  App { screen, listed: Frozen.of(store.register.search("")), store }
+  warning = opening_warning(store)
+  App { screen, listed: Frozen.of(store.register.search("")), warning, store }
+}
+
+fn opening_warning(store: Store) -> Text {
+  last = store.register.last_number
+  match store.tally_at_start {
+    :highest(issued) if issued > last => """
+      Numbers up to {cross_name(issued)} were issued, but this file stops at {cross_name(last)}.
+      It may be an old backup, or a save may have failed.
+      The next cross gets a number above both.
+      """
+    :highest(_) => ""
+    :unusable(trouble) => "No new cross can be saved: {trouble.message}"
+  }
 }
 
 pub fn App.run_search(edit self) {

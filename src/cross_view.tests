@@ -1,3 +1,4 @@
+import io
 import system { FakeDisk }
 import ./desk { Desk, clear, down, escape }
 
@@ -317,4 +318,63 @@ test "after an old backup is put back, numbering goes on above all that were iss
   desk = Desk.new()
   expect not desk.press("").contains("backup")
   expect desk.press("Cina\rJaya\ry").contains("Cross #6")
+}
+
+test "a backup that's put back while the program is open is refused, and uses up no number" {
+  var desk = Desk.new()
+  _ = desk.press("IR8\rTN1\ry")
+  Fs.files["rice.json"] = copy collection
+  expect desk.press("nIR5\rJaya\ry").contains("the file has lost records")
+
+  desk = Desk.new()
+  expect desk.press("IR5\rJaya\ry").contains("Cross #4")
+}
+
+test "the warning of a backup comes at each start until a cross is saved, even with no file" {
+  var desk = Desk.new()
+  _ = desk.press("IR8\rTN1\ry")
+  io.remove("rice.json")
+  for name in ["A", "B"] {
+    desk = Desk.new()
+    expect desk.press("").contains("Numbers up to #3 were issued, but this file stops at #0.")
+    expect not desk.press("a{name}\r").contains("backup")
+  }
+
+  expect desk.press("nA\rB\ry").contains("Cross #4")
+}
+
+test "looking at the collection writes nothing" {
+  before = copy Fs.files
+  var desk = Desk.new()
+  _ = desk.press("IR8\rTN1\rn{escape}")
+  expect desk.press("\r").contains("Field tag")
+  expect Fs.files == before and Fs.changes_tried == 0
+}
+
+test "with a tally that's damaged or can't be read, everything works but saving a new cross" {
+  var desk = Desk.new()
+  _ = desk.press("IR8\rTN1\ry")
+  whole = io.read_text("rice.json.issued")
+  if each<Text?>("oops", "", whole[..whole.size - 1], whole.replace("3", "-3"), none)
+      is some(text) {
+    io.save("rice.json.issued", text)
+  } else {
+    Fs.denied = ["rice.json.issued"]
+  }
+
+  if each(true, false) {
+    desk = Desk.new()
+    expect desk.press("").contains("No new cross can be saved: \"rice.json.issued\"")
+  } else {
+    _ = desk.press("n")
+  }
+
+  before = copy Fs.files
+  expect desk.press("IR5\rJaya\ry").contains("Couldn't save: \"rice.json.issued\"")
+  expect Fs.files == before
+
+  _ = desk.press(escape)
+  expect desk.press("c{clear}IR5\r\ry").contains("Cross #3")
+  _ = desk.press(escape)
+  expect desk.press("aBala\r").contains("Bala parents unknown")
 }

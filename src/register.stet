@@ -86,12 +86,22 @@ pub type Register {
     if plant.kind is :line(line) { line.is_well_named() }
   }
 
-  // Every plant stays, with the number that it had, and the count never goes back.
+  // Every plant stays, with the number that it had, and the count never goes back. A new cross is
+  // numbered above the count, even if that has skipped some.
   claim every method {
     @last_number >= old @last_number
       and @plants.size >= old @plants.size
       and every id in 0..old @plants.size { @plants[id].number() == (old @plants)[id].number() }
   }
+
+  claim every method { @numbers_above(old @plants.size, old @last_number) }
+
+// Whether the crosses from this row on all have higher numbers than `count`.
+pub spec fn Register.numbers_above(self, first: Size, count: Int) -> Bool {
+  every id in first..@plants.size {
+    if @plants[id].number() is some(number) { number > count }
+  }
+}
 
 spec fn is_directory_of(directory: Directory, plants: [Plant]) -> Bool {
   (every id, plant in plants {
@@ -329,6 +339,14 @@ pub fn Register.add_cross(edit self, pair: Pair, date: Date) -> Id {
   @plants.push(Plant { kind: :cross(Cross { number, date }) })
   @last_number = number
   id
+}
+
+// Counts the numbers up to this one as issued, though the register has no crosses for them.
+pub fn Register.skip_numbers(edit self, last: Int) {
+  require last >= @last_number
+  claim identical(self, Register { ..old self, last_number: last })
+
+  @last_number = last
 }
 
 pub fn Register.correct_cross(edit self, id: Id, pair: Pair, date: Date) {

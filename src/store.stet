@@ -1,14 +1,17 @@
 // Keeps the register in its file. A change only counts once it's on the disk.
+import file_details
 import io
 import ./names { Id }
 import ./register { Refusal, Register }
 import ./register_file
+import ./tally
 
 pub type Store {
   pub readonly path: Path,
   pub readonly register: Frozen<Register>,
   // What the file held when it was last read or written, or none if there was no file.
   contents: Frozen<List<u8>?>,
+  pub readonly tally_at_start: TallyReading,
 }
   // **No cross is lost while the program is open,** whatever it finds in the file.
   claim every method { keeps_numbers(old @register.value, @register.value) }
@@ -25,10 +28,13 @@ pub data Reloaded {}
 
 pub data Trouble { message: Text }
 
-// A file that's missing is made at the first change.
+pub type TallyReading = highest(Int) | unusable(Trouble)
+
+// A file that's missing is made at the first change. Only a new cross needs the tally.
 pub fn Store.open(path: Path) -> Store {
+  tally_at_start = TallyReading.highest(read_tally(path)) catch trouble { :unusable(trouble) }
   contents = contents_of(path)
-  Store { path, register: Frozen.of(read(contents)), contents: Frozen.of(contents) }
+  Store { path, register: Frozen.of(read(contents)), contents: Frozen.of(contents), tally_at_start }
 }
 
 // Takes in whatever something else has changed, or else fails and leaves the register as it was.
@@ -50,6 +56,46 @@ fn read(contents: List<u8>?) -> Register {
   }
 }
 
+// The tally is beside the register itself, so that every symbolic link to that shares it.
+fn tally_path(register_path: Path) -> Path {
+  target = file_details.resolve_link(register_path) catch e { fail Trouble { message: "{e}" } }
+  "{target}.issued"
+}
+
+fn read_tally(register_path: Path) -> Int {
+  path = tally_path(register_path)
+  contents = contents_of(path)
+  tally.highest(contents) catch problem { fail tally_trouble(path, problem) }
+}
+
+fn advance_tally(register_path: Path, after: Int, last: Int) {
+  claim if succeeds {
+    io.update returned _
+      and any tally.advanced(_, from, to) returned _ { from == after and to == last }
+  }
+
+  claim before io.update(path: written) {
+    any tally_path(of) returned beside { of == register_path and beside == written }
+  }
+
+  claim never uses files except [files.read, io.update]
+
+  path = tally_path(register_path)
+  io.update(path, wait: time_to_wait, found => tally.advanced(found, after, last)) catch e {
+    match e {
+      io.Error(reason) => fail Trouble { message: "{reason}" }
+      tally.Problem(problem) => fail tally_trouble(path, problem)
+    }
+  }
+}
+
+fn tally_trouble(path: Path, problem: tally.Problem) -> Trouble {
+  match problem {
+    :damaged => Trouble { message: "\"{path.display()}\", which has the last number, is damaged" }
+    :taken => Trouble { message: "another copy is saving a cross, so try again" }
+  }
+}
+
 // The screen is frozen while this program waits for another copy to finish saving.
 const time_to_wait = 10s
 
@@ -60,12 +106,58 @@ data Stale { contents: List<u8>? }
 // just registered, and can't undo their correction without knowing.
 pub fn Store.change(edit self, apply: pure fn(edit Register) -> Id fails Refusal) -> Id {
   // **A change only counts once it's on the disk,** and it's written in one step or not at all.
-  claim if succeeds { io.update returned _ }
+  claim if succeeds { Store.write returned _ }
   claim if fails Refusal(_) or fails Trouble(_) { identical(self, old self) }
-  claim never uses files except [io.update]
+  claim never uses files except [files.read, advance_tally, Store.write]
+
+  // **A new number is set aside in the tally before it's written in the register.**
+  claim before Store.write(store, written) {
+    written.last_number == store.register.last_number
+      or any advance_tally(path, after, last) returned _ {
+        path == store.path
+          and last == written.last_number
+          and written.numbers_above(store.register.plants.size, after)
+      }
+  }
 
   var changed = copy @register.value
-  id = apply(edit changed)
+  var id = apply(edit changed)
+  if changed.last_number > @register.last_number {
+    // A save that's going to be refused mustn't use up a number.
+    found = contents_of(@path)
+    if found != @contents.value {
+      @reload(found)
+      fail Reloaded {}
+    }
+
+    issued = @highest_issued()
+    if issued > @register.last_number {
+      changed = copy @register.value
+      changed.skip_numbers(issued)
+      id = apply(edit changed)
+    }
+
+    advance_tally(@path, issued, changed.last_number)
+  }
+
+  @write(changed)
+  id
+}
+
+// What the tally had at the start still counts if it has since been removed.
+fn Store.highest_issued(self) -> Int {
+  known = max(@register.last_number, read_tally(@path))
+  if @tally_at_start is :highest(earlier) { max(known, earlier) } else { known }
+}
+
+// Fails if the file isn't as it was last seen.
+fn Store.write(edit self, take changed: Register) {
+  proved require keeps_numbers(@register.value, changed)
+  claim if succeeds { io.update returned _ }
+  claim if fails Trouble(_) { identical(self, old self) }
+  claim before io.update(path: written) { written == old @path }
+  claim never uses files except [io.update]
+
   contents = register_file.encode(changed).into_bytes()
   io.update(@path, wait: time_to_wait, found => {
     if found != @contents.value { fail Stale { contents: found.map(bytes => copy bytes) } }
@@ -82,7 +174,6 @@ pub fn Store.change(edit self, apply: pure fn(edit Register) -> Id fails Refusal
 
   @register = Frozen.of(changed)
   @contents = Frozen.of(contents)
-  id
 }
 
 fn Store.reload(edit self, take contents: List<u8>?) {

@@ -144,6 +144,42 @@ test "a row that's deleted is noticed, whatever another copy has added" (
   expect Fs.files["rice.json"] == without
 }
 
+test "a save that's cut off between the two files skips its number" {
+  var store = Store.open("rice.json")
+  Fs.free_bytes = 100
+  expect store.cross(0) fails Trouble { .. }
+  Fs.free_bytes = 1_000_000
+  expect Fs.files["rice.json"] == two_founders and store.cross(0) == "#2"
+}
+
+test "a number that another copy has just set aside isn't taken too" {
+  advance_tally("rice.json", 0, 1)
+  expect advance_tally("rice.json", 0, 1) fails Trouble { .. }
+  expect read_tally("rice.json") == 1
+}
+
+test "removing the tally starts the numbering afresh, but only at the next start" {
+  advance_tally("rice.json", 0, 7)
+  var store = Store.open("rice.json")
+  io.remove("rice.json.issued")
+  is_restarted = each(false, true)
+  if is_restarted { store = Store.open("rice.json") }
+  expect store.cross(0) == if is_restarted { "#1" } else { "#8" }
+}
+
+test "a tally that's behind the register doesn't lower its count" {
+  advance_tally("rice.json", 0, 2)
+  edit_by_hand(`"last_number":0`, `"last_number":5`)
+  var store = Store.open("rice.json")
+  expect store.cross(0) == "#6" and read_tally("rice.json") == 6
+}
+
+test "a tally that has used every number refuses a new cross" {
+  advance_tally("rice.json", 0, Int.max_value())
+  var store = Store.open("rice.json")
+  expect store.cross(0) fails Refusal.out_of_numbers
+}
+
 // Opens the register by its own name, or by a symbolic link in another folder.
 fn open_by(is_linked: Bool) -> Store {
   Store.open(if is_linked { "desk/link.json" } else { "rice.json" })

@@ -378,3 +378,12 @@ test "with a tally that's damaged or can't be read, everything works but saving 
   _ = desk.press(escape)
   expect desk.press("aBala\r").contains("Bala parents unknown")
 }
+
+test "a pairing that gave a named line is a repeat of it, or a reversal" {
+  var desk = Desk.new()
+  expect desk.press("DGWG\rPeta").contains("Reversed pairing of IR8.")
+  expect desk.press("\t\t{clear}Peta\r{clear}DGWG").contains("Repeat: same parents as IR8.")
+  expect desk.press("\ry").contains("Cross #3 F1")
+  expect desk.press("nPeta\rDGWG").contains("Repeat: same parents as IR8, #3.")
+  expect desk.press("\r").contains("Repeat: same parents as IR8, #3.")
+}

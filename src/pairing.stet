@@ -9,7 +9,6 @@ pub fn repeats(register: Register, pair: Pair, except: Id?) -> List<Id> {
     result.has(id)
       == (id < register.plants.size
         and except != id
-        and register.plants[id].kind is :cross(_)
         and register.lineage.origins[id] == Origin.bred(pair.seed, pair.pollen))
   }
 
@@ -24,6 +23,13 @@ pub fn repeats(register: Register, pair: Pair, except: Id?) -> List<Id> {
 }
 
 pub fn reversals(register: Register, pair: Pair, except: Id?) -> List<Id> {
+  claim every id: Id {
+    result.has(id)
+      == (id < register.plants.size
+        and except != id
+        and register.lineage.origins[id] == Origin.bred(pair.pollen, pair.seed))
+  }
+
   repeats(register, Pair { seed: pair.pollen, pollen: pair.seed }, except)
 }
 

@@ -37,6 +37,7 @@ There are none.
 - A name that's just one or two digits is in quotes in a pedigree, so that it isn't read as `/3/`.
 - `A*2/B` and `A/2*B` are only written while the recurrent parent keeps its side, so that the
   direction of each cross can be read. (A × B) × A is `A/B//A`.
+- Notices of repeats and of reversed pairings name lines too, if both of their parents are known.
 - A backcross is a cross to a parent's own parent. Its count, as in BC2F1, is of the crosses in a row
   to that parent, with any selections between them. A named line's parents count too, so IR8 × Peta
   is BC1F1.

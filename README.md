@@ -84,7 +84,8 @@ The proofs are about calls that return, so they don't rule out a panic or runnin
   is written but the register and its tally. An open program never loses a cross number or lowers its
   count, whatever it finds in the file, but it does take the file's word for that cross's parents.
   That the write holds the changed register, and noticing a lost line, are only tested.
-- **Repeats.** The search finds exactly the other crosses that have the same parents in the same roles.
+- **Repeats.** The search finds exactly the lines and the other crosses that have the same two parents
+  in the same roles, or for a reversed pairing, in the opposite ones. Naming them is only tested.
 
 ## What's only tested, or checked as it runs
 - The figures in a report are compared with every way of passing a gene down small generated family
@@ -100,7 +101,7 @@ The proofs are about calls that return, so they don't rule out a panic or runnin
   it's confirmed. Others check that a half-entered cross outlasts corrections, and that a reload keeps
   the same plant selected.
 - The tags that are printed at the end are compared with the file, after another copy has changed it.
-- Recognizing reversals and backcrosses, searching, the tags and the screens have ordinary tests.
+- Recognizing backcrosses, searching, the tags and the screens have ordinary tests.
 - That a line which is being corrected really is a line, and a cross a cross, is checked on each call.
 
 The time to compare two parents depends on how many ancestors they have. A thousand take a few

@@ -3,7 +3,7 @@ import ./lineage { Lineage, Origin }
 import ./names { Id }
 import ./register { Pair, Register }
 
-// Returns the crosses that have these parents in these roles, apart from the one being looked at.
+// Returns the lines and crosses that have these parents in these roles, apart from `except`.
 pub fn repeats(register: Register, pair: Pair, except: Id?) -> List<Id> {
   claim every id: Id {
     result.has(id)
@@ -13,10 +13,8 @@ pub fn repeats(register: Register, pair: Pair, except: Id?) -> List<Id> {
   }
 
   var found = List<Id>()
-  for id, plant in register.plants {
-    if except != id and plant.kind is :cross(_) and register.origin(id) == pair.origin() {
-      found.push(id)
-    }
+  for id, origin in register.lineage.origins {
+    if except != id and origin == pair.origin() { found.push(id) }
   }
 
   found

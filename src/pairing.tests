@@ -1,4 +1,5 @@
 import ./families { crossed, lineage_of, pair_in }
+import ./register { Line }
 
 test "a reversed pairing is told apart from a repeat, and a cross doesn't repeat itself" {
   register = crossed("A B, B A, A C, A B")
@@ -6,6 +7,17 @@ test "a reversed pairing is told apart from a repeat, and a cross doesn't repeat
   expect repeats(register, pair, none).map(id => register.name(id)) == ["#1", "#4"]
   expect repeats(register, pair, register.find("#4")).map(id => register.name(id)) == ["#1"]
   expect reversals(register, pair, none).map(id => register.name(id)) == ["#2"]
+}
+
+test "a line only counts if both of its parents are known" {
+  var register = crossed("A B")
+  for origin in [Origin.bred(0, none), :bred(none, 1), :selected(0), :selected(4), :bred(0, 1)] {
+    _ = register.add_line(Line { name: "L{register.plants.size}" }, origin)
+  }
+
+  pair = pair_in(register, "A", "B")
+  expect repeats(register, pair, none).map(id => register.name(id)) == ["#1", "L9"]
+  expect reversals(register, pair, none).is_empty()
 }
 
 fn generation_of(crosses: Str, seed: Str, pollen: Str) -> Text {

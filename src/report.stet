@@ -101,8 +101,8 @@ pub fn notices(register: Register, pair: Pair, own: Id?) -> List<Text> {
   found
 }
 
-fn listed(register: Register, crosses: [Id]) -> Text {
-  crosses.map(id => marked_name(register, id)).join(", ")
+fn listed(register: Register, plants: [Id]) -> Text {
+  plants.map(id => marked_name(register, id)).join(", ")
 }
 
 pub fn marked_name(register: Register, id: Id) -> Text {

@@ -1,7 +1,9 @@
 # Notes
 
 ## Open questions
-There are none.
+- **How should a long list of repeats be shortened?** The owner asked for lines to be shortened "in the
+  same way" as crosses, but that list had always been given in full. For now, a notice names the first
+  five lines and the latest five crosses, and counts the rest, as in "and 12 others".
 
 ## Rules that must always hold
 1. No correction makes a plant its own ancestor.

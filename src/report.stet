@@ -19,6 +19,7 @@ const notice = Style { color: :yellow, bold: true }
 const bar_cells = 20
 const max_name_columns = 28
 const max_meetings_shown = 3
+const max_listed_of_a_kind = 5
 
 fn plain(text: Str, style: Style = Style {}) -> Row { [Run { text, style }] }
 
@@ -101,8 +102,14 @@ pub fn notices(register: Register, pair: Pair, own: Id?) -> List<Text> {
   found
 }
 
+// Lines and crosses are cut short separately, so that many lines can't hide a recent cross.
 fn listed(register: Register, plants: [Id]) -> Text {
-  plants.map(id => marked_name(register, id)).join(", ")
+  lines = plants.filter(id => register.plants[id].kind is :line(_))
+  crosses = plants.filter(id => register.plants[id].kind is :cross(_))
+  shown = lines.first_items(max_listed_of_a_kind) + crosses.last_items(max_listed_of_a_kind)
+  named = shown.map(id => marked_name(register, id)).join(", ")
+  rest = plants.size - shown.size
+  if rest == 0 { named } else { "{named} and {rest.with_noun("other", "others")}" }
 }
 
 pub fn marked_name(register: Register, id: Id) -> Text {

@@ -63,6 +63,23 @@ test "the notices name the earlier crosses, and a withdrawn cross has no tag" {
   expect tag.text(register, register.resolve("#3")) is none
 }
 
+test "a long list has the first lines and the latest crosses, and counts the rest" {
+  var register = crossed("A B, ".repeat(5))
+  for n in 1..=5 { _ = register.add_line(Line { name: "L{n}" }, :bred(0, 1)) }
+  pair = pair_in(register, "A", "B")
+  expect notices(register, pair, none)
+    == ["Repeat: same parents as L1, L2, L3, L4, L5, #1, #2, #3, #4, #5."]
+
+  _ = register.add_line(Line { name: "L6" }, :bred(0, 1))
+  expect notices(register, pair, none)
+    == ["Repeat: same parents as L1, L2, L3, L4, L5, #1, #2, #3, #4, #5 and 1 other."]
+
+  for _ in 0..2 { _ = register.add_cross(pair, day) }
+  expect notices(register, pair_in(register, "B", "A"), none) == [
+    "Reversed pairing of L1, L2, L3, L4, L5, #3, #4, #5, #6, #7 and 3 others. It's a cross of its own.",
+  ]
+}
+
 // The claims stop before the figures are put into words. So this reads them back from the rows,
 // and compares them with what's found by trying every way in which a gene could be passed down.
 type Addition = cross(u8, u8) | line(u8?, u8?) | selection(u8)

@@ -1,6 +1,6 @@
 import io
 import system { FakeDisk }
-import ./desk { Desk, clear, down, escape }
+import ./desk { Desk, clear, down, escape, right }
 
 const collection: [u8] = embed "../examples/collection.json"
 
@@ -386,4 +386,31 @@ test "a pairing that gave a named line is a repeat of it, or a reversal" {
   expect desk.press("\ry").contains("Cross #3 F1")
   expect desk.press("nPeta\rDGWG").contains("Repeat: same parents as IR8, #3.")
   expect desk.press("\r").contains("Repeat: same parents as IR8, #3.")
+}
+
+test "a date before that of an ancestor is pointed out, and can still be saved" {
+  var desk = Desk.new()
+  _ = desk.press(escape)
+  expect desk.press("aS1\t\t{right}\t#1\r").contains("S1 selected from #1")
+  expect not desk.press("nS1\rIR5\t2026-09-14\r").contains("This date")
+  expect desk.press("n{clear}2026-09-13\r")
+    .contains("This date is before its ancestor #1 of 2026-09-14.")
+  expect desk.press("y").contains("Cross #3 F1 2026-09-13")
+
+  screen = desk.press("n#1\r#2\t{clear}2026-09-01\r")
+  expect screen.contains("This date is before its ancestor #2 of 2026-09-15.")
+  expect screen.count("This date") == 1
+}
+
+test "a date after today is pointed out, and can still be saved" {
+  var desk = Desk.new()
+  expect not desk.press("IR8\rIR5\t{each("", "2027-01-07")}\r").contains("This date")
+  expect desk.press("n{clear}2099-01-07\r").contains("This date is after today, 2027-01-07.")
+  expect desk.press("y").contains("Cross #3 F1 2099-01-07")
+
+  desk = Desk.new()
+  _ = desk.press(escape)
+  screen = desk.press("/#2\rc\t\t{clear}2099-01-07\r")
+  expect screen.contains("Change #2 to this?") and screen.contains("This date is after today")
+  expect desk.press("y").contains("Cross #2 F1 2099-01-07")
 }

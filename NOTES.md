@@ -56,6 +56,9 @@
   changed them. If it can't be read or has lost records, they're printed as last seen, with a
   warning, and quitting exits with 1.
 - A cross's date is today's unless another is typed. A typed date stays for the next new cross.
+- Confirming a new or corrected cross warns if its date is after today, or before that of a cross among
+  its ancestors, even a withdrawn one. It names the latest, and of several on one day the highest
+  number. Any real date can still be saved or loaded. A correction isn't compared with its descendants.
 - A half-entered cross stays in the form while lines are added or records are corrected.
 - If something else has changed the file, a save only reloads it and says so. A new entry stays in
   the form, a correction has to be started again, and the same plant stays selected.

@@ -2,8 +2,8 @@
 A full-screen terminal form for rice breeders. Choose a seed parent and a pollen parent, by name,
 nickname or cross number. The form shows how much ancestry they share and through whom, each
 founding variety's expected contribution, and both family trees. It points out repeats, reversed
-pairings and crosses back to an earlier parent. Saving issues a cross number, a written pedigree and
-the text for a field tag.
+pairings, crosses back to an earlier parent and unlikely dates. Saving issues a cross number, a
+written pedigree and the text for a field tag.
 
 ## Running it
 Build it with `stet build`, and give it the file to keep the register in. A new file is created at
@@ -86,6 +86,8 @@ The proofs are about calls that return, so they don't rule out a panic or runnin
   That the write holds the changed register, and noticing a lost line, are only tested.
 - **Repeats.** The search finds exactly the lines and the other crosses that have the same two parents
   in the same roles, or for a reversed pairing, in the opposite ones. Naming them is only tested.
+- **Dates.** No cross among the ancestors is later than the one that a date is compared with. That this
+  one is itself an ancestor, and the warnings, are only tested, on generated family trees.
 
 ## What's only tested, or checked as it runs
 - The figures in a report are compared with every way of passing a gene down small generated family

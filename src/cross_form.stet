@@ -135,7 +135,8 @@ pub fn CrossForm.ask(edit self, register: Register, today: Date) {
   date = typed_date else fail NotReady { reason: "Write a real date, in the form {today}." }
   @confirmation = Confirmation {
     entry: Entry { correcting: @correcting, pair, date },
-    notices: report.notices(register, pair, @correcting),
+    notices: report.date_warnings(register, pair, date, today)
+      + report.notices(register, pair, @correcting),
   }
 }
 

@@ -1,7 +1,7 @@
 // Recognizes a pairing that has been made before, or that goes back to an earlier parent.
 import ./lineage { Lineage, Origin }
 import ./names { Id }
-import ./register { Pair, Register }
+import ./register { Cross, Pair, Register }
 
 // Returns the lines and crosses that have these parents in these roles, apart from `except`.
 pub fn repeats(register: Register, pair: Pair, except: Id?) -> List<Id> {
@@ -29,6 +29,32 @@ pub fn reversals(register: Register, pair: Pair, except: Id?) -> List<Id> {
   }
 
   repeats(register, Pair { seed: pair.pollen, pollen: pair.seed }, except)
+}
+
+// Returns the cross with the latest date among these parents and their ancestors. If several were
+// made on that day, it's the one with the highest number.
+pub fn latest_ancestor(register: Register, pair: Pair) -> Cross? {
+  // No ancestor was made later, however far back it is.
+  claim every id, plant in register.plants {
+    if plant.kind is :cross(cross)
+        and (register.lineage.descends(pair.seed, id)
+          or register.lineage.descends(pair.pollen, id)) {
+      result is some(latest) and latest.date >= cross.date
+    }
+  }
+
+  ancestors = register.lineage.ancestors(pair.origin())
+  prove every id: Id {
+    every at in 0..ancestors.size {
+      if not ancestors.has(id) { not register.lineage.descends(ancestors[at], id) }
+    }
+  } by {
+    lineage.ancestors_come_first(register.lineage, ancestors, at, id)
+  }
+
+  crosses =
+    ancestors.filter_map(id => if register.plants[id].kind is :cross(cross) { cross } else { none })
+  crosses.max_by(cross => (cross.date, cross.number))
 }
 
 pub type CrossBack =

@@ -1,4 +1,5 @@
 // Puts what's known about a pairing or a plant into words, as rows of styled text.
+import time { Date }
 import unicode
 import extra/tui { Run, Style }
 import ./contributions { Contributions, Share }
@@ -8,7 +9,7 @@ import ./kinship
 import ./names { Id }
 import ./pairing
 import ./pedigree
-import ./register { Pair, Refusal, Register }
+import ./register { Pair, Refusal, Register, cross_name }
 import ./tag
 
 pub type Row = List<Run>
@@ -77,6 +78,17 @@ pub fn parentage(register: Register, id: Id) -> Text {
     :bred(seed, pollen) => "{register.parent_name(seed)} × {register.parent_name(pollen)}"
     :selected(source) => "selected from {register.name(source)}"
   }
+}
+
+// Says why a date may have been mistyped. It's still allowed, since tags can be written ahead.
+pub fn date_warnings(register: Register, pair: Pair, date: Date, today: Date) -> List<Text> {
+  var found = List<Text>()
+  if date > today { found.push("This date is after today, {today}.") }
+  if pairing.latest_ancestor(register, pair) is some(cross) and date < cross.date {
+    found.push("This date is before its ancestor {cross_name(cross.number)} of {cross.date}.")
+  }
+
+  found
 }
 
 // Says what a breeder should notice before registering this pairing.

@@ -414,3 +414,16 @@ test "a date after today is pointed out, and can still be saved" {
   expect screen.contains("Change #2 to this?") and screen.contains("This date is after today")
   expect desk.press("y").contains("Cross #2 F1 2099-01-07")
 }
+
+test "a line with one plant as both parents is crossed back as a selection from it would be" {
+  var desk = Desk.new()
+  _ = desk.press(escape)
+  expect desk.press("aP2\t\t\tPeta\tPeta\r").contains("P2 Peta × Peta")
+  screen = desk.press("nP2\rPeta")
+  expect not screen.contains("Backcross") and screen.contains("Shared ancestry 100.0% (1)")
+  expect desk.press("\ry").contains("Cross #3 F1")
+
+  _ = desk.press(escape)
+  expect desk.press("aF2A\t\t\t#1\t#1\r").contains("F2A #1 × #1")
+  expect desk.press("nF2A\rIR8\ry").contains("Cross #4 BC1F1")
+}

@@ -1,4 +1,4 @@
-import ./families { crossed, lineage_of, pair_in }
+import ./families { Step, crossed, generated, lineage_of, pair_in }
 import ./register { Line }
 
 test "a reversed pairing is told apart from a repeat, and a cross doesn't repeat itself" {
@@ -42,4 +42,24 @@ test "a cross to a more distant ancestor says how they're related" {
   expect cross_back(tree, Pair { seed: 1, pollen: 3 }) == :to_ancestor([3, 2, 1])
   expect cross_back(tree, Pair { seed: 4, pollen: 0 }) == :to_ancestor([4, 0])
   expect cross_back(tree, Pair { seed: 4, pollen: 3 }) is none
+}
+
+test "it makes no difference to any cross back which way selfing is recorded" (steps: List<Step>) {
+  origins = copy generated(steps).origins
+  as_selections = Lineage.of(origins.map(origin => match origin {
+    :bred(some(seed), some(pollen)) if seed == pollen => Origin.selected(seed)
+    else => origin
+  }))
+
+  as_bred = Lineage.of(origins.map(origin => match origin {
+    :selected(source) => Origin.bred(source, source)
+    else => origin
+  }))
+
+  for seed in 0..origins.size {
+    for pollen in 0..origins.size {
+      pair = Pair { seed, pollen }
+      expect cross_back(as_bred, pair) == cross_back(as_selections, pair)
+    }
+  }
 }

@@ -42,7 +42,7 @@
 - Notices of repeats and of reversed pairings name lines too, if both of their parents are known.
 - A backcross is a cross to a parent's own parent. Its count, as in BC2F1, is of the crosses in a row
   to that parent, with any selections between them. A named line's parents count too, so IR8 × Peta
-  is BC1F1.
+  is BC1F1. A line with one plant as both parents counts as a selection from that plant.
 - The form only describes a cross, or asks to confirm it, if the register would accept it. Otherwise
   it gives the reason in their place.
 - A correction may change both parents and the date of a cross, and keeps no history.

@@ -103,6 +103,7 @@ The proofs are about calls that return, so they don't rule out a panic or runnin
   it's confirmed. Others check that a half-entered cross outlasts corrections, and that a reload keeps
   the same plant selected.
 - The tags that are printed at the end are compared with the file, after another copy has changed it.
+- Generated family trees give the same backcrosses whichever way their selfing is recorded.
 - Recognizing backcrosses, searching, the tags and the screens have ordinary tests.
 - That a line which is being corrected really is a line, and a cross a cross, is checked on each call.
 

@@ -73,13 +73,14 @@ fn back_to(tree: Lineage, earlier: Id, later: Id) -> CrossBack? {
   if times > 0 { :backcross(earlier, times) } else { :to_ancestor(chain) }
 }
 
-// Counts the crosses in a row, going back from a plant, that had this parent. Selecting between
-// them doesn't break the row.
+// Counts the crosses in a row, going back from a plant, that had this parent. Selfing between
+// them doesn't break the row, whether it's recorded as a selection or as one plant on both sides.
 fn times_crossed(tree: Lineage, recurrent: Id, plant: Id) -> Int {
   var times = 0, next: Id? = plant
   while next is some(id) {
     match tree.origins[id] {
       :selected(source) => next = source
+      :bred(seed, pollen) if seed == pollen => next = seed
       :bred(seed, pollen) if seed == recurrent or pollen == recurrent => {
         times += 1
         next = if seed == recurrent { pollen } else { seed }

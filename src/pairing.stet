@@ -44,6 +44,8 @@ pub fn latest_ancestor(register: Register, pair: Pair) -> Cross? {
   }
 
   ancestors = register.lineage.ancestors(pair.origin())
+
+  // The list has the parents of all its members, so none of them descends from a plant outside it.
   prove every id: Id {
     every at in 0..ancestors.size {
       if not ancestors.has(id) { not register.lineage.descends(ancestors[at], id) }

@@ -64,7 +64,8 @@
   the form, a correction has to be started again, and the same plant stays selected.
 - Nothing is saved over a file that has become invalid, or has lost records, since it was opened. It
   has lost one if `last_number` is lower, a cross number is gone, or a line's name is gone and its
-  row doesn't have a new name in its place. Restarting the program takes the file as it is.
+  row doesn't have a new name in its place. Restarting the program takes the file as it is, but
+  numbers go on above the tally, which README.md describes.
 - Only a new cross writes the tally, or needs it. If it's damaged or can't be read, the opening screen
   says so, and lines, corrections and withdrawals are still saved.
 - The warning of an old backup goes at the first key, and comes at each start until a cross is saved.

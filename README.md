@@ -64,9 +64,10 @@ The proofs are about calls that return, so they don't rule out a panic or runnin
   alters its number. While numbers last, any two different plants that aren't withdrawn can be
   crossed, in either direction, and that makes a new cross with the next number and the parents in
   the roles given.
-- **The tally.** A new cross is only written once its number has been set aside in the tally, and
-  that number is above the one that the tally had. Where the tally is kept, that the write holds its
-  new number, and the warning of a backup are only tested.
+- **The tally.** A new cross is only written after a successful update of the tally, for a range of
+  numbers that includes its own. A range is refused unless it's above the tally's number. Where the
+  tally is kept, that the update reads and writes the right bytes, noticing damage, and the warning of
+  a backup are only tested.
 - **Names.** A name, a nickname or a cross number finds the one plant that has it now, and no other.
   Which spellings count as the same name, and which names are well formed, are only tested.
 - **Changes.** Adding a line, correcting a line or a cross, and withdrawing a plant each record just
@@ -86,8 +87,8 @@ The proofs are about calls that return, so they don't rule out a panic or runnin
   That the write holds the changed register, and noticing a lost line, are only tested.
 - **Repeats.** The search finds exactly the lines and the other crosses that have the same two parents
   in the same roles, or for a reversed pairing, in the opposite ones. Naming them is only tested.
-- **Dates.** No cross among the ancestors is later than the one that a date is compared with. That this
-  one is itself an ancestor, and the warnings, are only tested, on generated family trees.
+- **Dates.** The search for the latest cross among the ancestors misses none that's later. That what
+  it finds is an ancestor, and the warnings themselves, are only tested, on generated family trees.
 
 ## What's only tested, or checked as it runs
 - The figures in a report are compared with every way of passing a gene down small generated family

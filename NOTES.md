@@ -1,9 +1,10 @@
 # Notes
 
 ## Open questions
-- **How should a long list of repeats be shortened?** The owner asked for lines to be shortened "in the
-  same way" as crosses, but that list had always been given in full. For now, a notice names the first
-  five lines and the latest five crosses, and counts the rest, as in "and 12 others".
+- **Does a bulk of a bulk come from one plant or from many?** The ticket says that each selection from
+  a bulk uses a different plant of it, and also that a bulk is the seed of many plants. For now it's
+  many, so two plants from #1-B-B are no closer than two from #1. In the sample they share 9/16, where
+  one plant would give 25/32.
 
 ## Rules that must always hold
 1. No correction makes a plant its own ancestor.
@@ -12,34 +13,47 @@
 3. A cross number is never given out twice for one register, even after an older copy of its file is
    put back. It never moves to another cross.
 4. A reversed pairing is its own cross, with its own number and its own pedigree.
-5. A name or a nickname stands for just one line.
-6. The shared ancestry that I'm shown is right for the family trees as they're recorded.
-7. Once I've been given a cross number, that cross has been written to the disk, and no crash or
-   second copy of the program loses it.
+5. A name or a nickname stands for just one plant.
+6. The shared ancestry that I'm shown is right for the family trees as they're recorded, with
+   selections and bulks.
+7. Once I've been given a cross's or a selection's number, it has been written to the disk, and no
+   crash or second copy of the program loses it. A batch is saved whole or not at all.
 8. A cross has two different parents, and both are known.
+9. A selection's number is never given out twice under one source, even after an old backup is put
+   back, and never moves to another plant.
 
 ## Other rules
 - Shared ancestry is the coefficient of parentage. A named line counts as fully inbred, and a
-  numbered cross as an F1.
+  numbered cross as an F1. A cross's inbreeding F is its parents' shared ancestry, and a numbered
+  selection's is (1 + F)/2 of its source's F. It has its source's founder shares.
+- Each selection, line or cross that comes from a bulk uses a different plant of it. A bulk still can't
+  be crossed with itself.
 - A cross number is written like `#12`. A repeat gets a new one, since it's a new lot of seed.
+- A numbered selection's source is a cross or another numbered selection, and isn't withdrawn. A batch
+  is 1 to 500 plants, or the source's one bulk, which counts even if it's withdrawn.
+- Each step of selection adds one to the generation of the cross as it's recorded now, as in BC2F3.
+- A correction changes only a numbered selection's nicknames, which follow the rules for a line's.
+- A source's record lists its direct numbered selections, the bulk first. It doesn't list named lines.
 - Pedigrees are in Purdy's notation, with the seed parent first, as in `IR8/TKM6//Jaya`.
 - Case, spaces, dashes, dots and underscores don't make a different name, except between two digits:
   `IR 64` is `IR64`, but `IR8-1-23` isn't `IR8-12-3`. A character that can't be seen, such as a
   zero-width space, never does. A file that has two spellings of one name on different rows is
   refused until one is renamed.
-- A name can't have `/`, `*`, `,` or `?` in it, or begin with `#`.
+- A line's name or a nickname can't have `/`, `*`, `,` or `?` in it, or begin with `#`.
 - A line is a founder only if it's marked as one. A line with no known parents is unknown ancestry.
 - Founders and unknown parents count as unrelated. So the form says that the shared ancestry may be
-  more whenever some ancestry is unknown.
-- A plant can't be crossed with itself. Selfing is recorded as a line that's a selection.
+  more whenever some ancestry is unknown, and a selection's record says the same of its inbreeding.
+- A plant can't be crossed with itself. Selfing is recorded as a numbered selection, or as a line
+  that's a selection.
 - Nothing is deleted. A withdrawn plant keeps its names, its number and its place in family trees,
-  but can't be a cross's new parent. A withdrawn cross has no tag.
-- A pedigree names a line, and writes out a parent that's a cross. If that parent's own pedigree has
-  over 60 characters, it's written as its number.
+  but can't be a source or a cross's new parent. It has no tag, but its selections keep theirs.
+- A pedigree names a line or a selection, and writes out a parent that's a cross. If that parent's own
+  pedigree has over 60 characters, it's written as its number.
 - A name that's just one or two digits is in quotes in a pedigree, so that it isn't read as `/3/`.
 - `A*2/B` and `A/2*B` are only written while the recurrent parent keeps its side, so that the
   direction of each cross can be read. (A × B) × A is `A/B//A`.
-- Notices of repeats and of reversed pairings name lines too, if both of their parents are known.
+- Notices of repeats and of reversed pairings name lines too, if both of their parents are known. A
+  notice names the first five lines and the latest five crosses, and counts the rest.
 - A backcross is a cross to a parent's own parent. Its count, as in BC2F1, is of the crosses in a row
   to that parent, with any selections between them. A named line's parents count too, so IR8 × Peta
   is BC1F1. A line with one plant as both parents counts as a selection from that plant.
@@ -52,6 +66,7 @@
 - An open screen doesn't follow other copies. It reads the file again at a save, and before it prints
   the tags.
 - Pedigrees and tags follow the current records, so a correction also changes those of descendants.
+- A tag is printed at the end for each cross or selection that was made or corrected in that run.
 - The tags that are printed at the end are read from the file, with a warning if someone else has
   changed them. If it can't be read or has lost records, they're printed as last seen, with a
   warning, and quitting exits with 1.
@@ -63,11 +78,13 @@
 - If something else has changed the file, a save only reloads it and says so. A new entry stays in
   the form, a correction has to be started again, and the same plant stays selected.
 - Nothing is saved over a file that has become invalid, or has lost records, since it was opened. It
-  has lost one if `last_number` is lower, a cross number is gone, or a line's name is gone and its
-  row doesn't have a new name in its place. Restarting the program takes the file as it is, but
-  numbers go on above the tally, which README.md describes.
-- Only a new cross writes the tally, or needs it. If it's damaged or can't be read, the opening screen
-  says so, and lines, corrections and withdrawals are still saved.
+  has lost one if `last_number` is lower, a cross or a numbered selection is gone, or a line's name is
+  gone and its row doesn't have a new name in its place. Restarting the program takes the file as it
+  is, but numbers go on above the tally, which README.md describes.
+- Only a new cross or a batch of plants writes the tally, or needs it. If it's damaged or can't be read,
+  the opening screen says so, and lines, bulks, corrections and withdrawals are still saved.
 - The warning of an old backup goes at the first key, and comes at each start until a cross is saved.
+  It's only about crosses. Skipped selection numbers are named when their source's next batch is confirmed.
+- A batch is saved under the names that were confirmed. If one has been taken since, nothing is saved.
 - A save that's refused because the file had already changed uses up no number. Two copies that save
   in the same instant may skip one.

@@ -12,6 +12,14 @@ import ./malecot { Family }
 import ./names { Id }
 import ./register { Pair, Register }
 
+pub type Makeup =
+  // It has two copies of the same gene.
+  | inbred
+  // It has a gene from each of its parents, or two from the plant that was selfed to give it.
+  | hybrid
+  // It's many such plants, and each use of it takes a different one.
+  | bulk
+
 // The part of the coefficient for which this is the nearest ancestor that had the gene.
 pub data Meeting { ancestor: Id, chance: Fraction }
 
@@ -23,15 +31,15 @@ pub data Kinship { coefficient: Fraction, meetings: List<Meeting> }
 pub spec fn Kinship.is_right(
   self,
   tree: Lineage,
-  is_hybrid: [Bool],
+  makeups: [Makeup],
   first: Id,
   second: Id,
 ) -> Bool {
-  is_coefficient(@coefficient, Family { tree, is_hybrid, through: none }, first, second)
+  is_coefficient(@coefficient, Family { tree, makeups, through: none }, first, second)
     and every meeting in @meetings {
       is_coefficient(
         meeting.chance,
-        Family { tree, is_hybrid, through: meeting.ancestor },
+        Family { tree, makeups, through: meeting.ancestor },
         first,
         second,
       )
@@ -39,7 +47,7 @@ pub spec fn Kinship.is_right(
     and every id: Id {
       times = @meetings.count(meeting => meeting.ancestor == id)
       times == 1
-        or (times == 0 and Family { tree, is_hybrid, through: id }.coefficient(first, second) == 0)
+        or (times == 0 and Family { tree, makeups, through: id }.coefficient(first, second) == 0)
     }
 }
 
@@ -53,19 +61,20 @@ pub fn of_pair(register: Register, pair: Pair) -> Kinship {
   // **The shared ancestry is right for the family trees as they're recorded.**
   claim result.is_right(
     register.lineage,
-    register.plants.map(plant => plant.kind is :cross(_)),
+    register.plants.map(plant => if plant.kind is :cross(_) { Makeup.hybrid } else { :inbred }),
     pair.seed,
     pair.pollen,
   )
 
-  is_hybrid = register.plants.map(plant => plant.kind is :cross(_))
-  between(register.lineage, is_hybrid, pair.seed, pair.pollen)
+  makeups =
+    register.plants.map(plant => if plant.kind is :cross(_) { Makeup.hybrid } else { :inbred })
+  between(register.lineage, makeups, pair.seed, pair.pollen)
 }
 
-// An inbred plant has two copies of the same gene. A hybrid has one from each parent.
-fn between(tree: Lineage, is_hybrid: [Bool], first: Id, second: Id) -> Kinship {
-  proved require are_bred(is_hybrid, tree)
-  claim result.is_right(tree, is_hybrid, first, second)
+// A bulk that's given twice stands for one plant of it.
+fn between(tree: Lineage, makeups: [Makeup], first: Id, second: Id) -> Kinship {
+  proved require makeups.size == tree.origins.size
+  claim result.is_right(tree, makeups, first, second)
 
   var walk = Walk.new(tree.ancestors(:bred(first, second)))
   depth = walk.order.size
@@ -86,28 +95,28 @@ fn between(tree: Lineage, is_hybrid: [Bool], first: Id, second: Id) -> Kinship {
 
     // What's been found, plus what's pending, is the whole coefficient.
     invariant every through: Id? {
-      family = Family { tree, is_hybrid, through }
+      family = Family { tree, makeups, through }
       walk.pending(family) + meetings.sum(met => met.counted(family, depth)) * family.whole()
         == power(2, depth) * family.coefficient(first, second)
     }
 
-    meeting = walk.leave(tree, is_hybrid, place) else continue
+    meeting = walk.leave(tree, makeups, place) else continue
     coefficient = coefficient.add(meeting.chance)
     meetings.push(meeting)
   }
 
   prove every family: Family { walk.pending(family) == 0 }
-  proof from_parts(coefficient, depth, Family { tree, is_hybrid, through: none }, first, second)
+  proof from_parts(coefficient, depth, Family { tree, makeups, through: none }, first, second)
   prove every at, met in meetings {
-    is_coefficient(met.chance, Family { tree, is_hybrid, through: met.ancestor }, first, second)
+    is_coefficient(met.chance, Family { tree, makeups, through: met.ancestor }, first, second)
   } by {
-    family = Family { tree, is_hybrid, through: met.ancestor }
+    family = Family { tree, makeups, through: met.ancestor }
     only_one_counts(meetings, at, family, depth)
     from_parts(met.chance, depth, family, first, second)
   }
 
   prove every id: Id {
-    family = Family { tree, is_hybrid, through: id }
+    family = Family { tree, makeups, through: id }
     meetings.count(met => met.ancestor == id) > 0
       or (meetings.sum(met => met.counted(family, depth)) == 0
         and family.coefficient(first, second) == 0)

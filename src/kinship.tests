@@ -1,8 +1,10 @@
 import ./families { Step, generated, lineage_of, pick }
 
-// The plants in `hybrids` are F1s, and the rest are inbred.
+// The plants in `hybrids` are F1s or selfed plants, and the rest are inbred.
 fn compare(tree: Lineage, first: Id, second: Id, hybrids: [Id] = []) -> Kinship {
-  between(tree, List.filled_by(tree.origins.size, id => hybrids.has(id)), first, second)
+  makeups =
+    List.filled_by(tree.origins.size, id => if hybrids.has(id) { Makeup.hybrid } else { :inbred })
+  between(tree, makeups, first, second)
 }
 
 fn exact(tree: Lineage, first: Id, second: Id, hybrids: [Id] = []) -> Text {
@@ -23,6 +25,20 @@ test "two selections share half their genes if they come from an F1, and all if 
   tree = lineage_of([:founder, :founder, :bred(0, 1), :selected(2), :selected(2)])
   expect exact(tree, 3, 4, hybrids: [2]) == "1/2"
   expect exact(tree, 3, 4) == "1"
+}
+
+test "two F3 sisters share three quarters of their genes" {
+  tree = lineage_of([:founder, :founder, :bred(0, 1), :selected(2), :selected(3), :selected(3)])
+  expect exact(tree, 4, 5, hybrids: [2, 3, 4, 5]) == "3/4"
+}
+
+test "plants of a bulk can't meet in it, but the two genes of one of them can" {
+  tree = lineage_of([:founder, :founder, :bred(0, 1), :selected(2), :selected(3), :selected(3)])
+  makeups: List<Makeup> = [:inbred, :inbred, :hybrid, :bulk, :hybrid, :hybrid]
+  expect between(tree, makeups, 4, each(3, 5)).coefficient.exact() == "1/2"
+  found = between(tree, makeups, 4, 4).meetings
+  expect found.map(meeting => "{meeting.ancestor}: {meeting.chance.exact()}")
+    == ["4: 1/2", "3: 1/4", "2: 1/8"]
 }
 
 test "unknown parents aren't related, but a line that has them can still be shared" {

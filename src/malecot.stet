@@ -1,18 +1,42 @@
 // The textbook's definition of the coefficient of parentage, by Malécot's recursion. It's only for
 // claims, and takes time that doubles with each generation. The public lemmas are its equations.
 import big { power }
+import ./kinship { Makeup }
 import ./lineage { Lineage }
 import ./names { Id }
 
-// A hybrid has a gene from each of its parents, and any other plant has two copies of one gene.
 // With `through`, genes only count if that plant is the nearest ancestor that they share.
-pub spec data Family { tree: Lineage, is_hybrid: List<Bool>, through: Id? }
+pub spec data Family { tree: Lineage, makeups: List<Makeup>, through: Id? }
 
-// The coefficient of parentage, in parts out of `whole()`. A plant that's none is unknown.
+// The coefficient of parentage, in parts out of `whole()`. A plant that's none is unknown. A bulk
+// that's given twice stands for one plant of it.
 pub spec fn Family.coefficient(self, first: Id?, second: Id?) -> Int {
   opaque
 
   @within(first, second, full_depth(@tree))
+}
+
+// The same for two separate uses, which take different plants of a bulk.
+pub spec fn Family.apart(self, first: Id?, second: Id?) -> Int {
+  @coefficient(@beside(first, second), @beside(second, first))
+}
+
+// What a plant counts as, beside a separate use of another one or of itself.
+spec fn Family.beside(self, plant: Id?, other: Id?) -> Id? {
+  if plant is some(id) and other == id { @stock(id) } else { plant }
+}
+
+// Two plants of a bulk are related as two selections from its source are. So this goes back through
+// bulks to the one plant that they came from.
+pub spec fn Family.stock(self, plant: Id) -> Id {
+  claim @tree.height(result) <= @tree.height(plant)
+  decreases @tree.height(plant)
+
+  if @makeups.get(plant) is some(:bulk) and @tree.origins.get(plant) is some(:selected(source)) {
+    @stock(source)
+  } else {
+    plant
+  }
 }
 
 pub spec fn Family.whole(self) -> Int { power(2, full_depth(@tree)) }
@@ -33,14 +57,16 @@ spec fn Family.within(self, first: Id?, second: Id?, depth: Int) -> Int {
   }
 
   if @is_later(a, b) {
-    @within(@seed(a), b, depth - 1) + @within(@pollen(a), b, depth - 1)
+    @within(@beside(@seed(a), b), @beside(b, @seed(a)), depth - 1)
+      + @within(@beside(@pollen(a), b), @beside(b, @pollen(a)), depth - 1)
   } else {
-    @within(a, @seed(b), depth - 1) + @within(a, @pollen(b), depth - 1)
+    @within(@beside(a, @seed(b)), @beside(@seed(b), a), depth - 1)
+      + @within(@beside(a, @pollen(b)), @beside(@pollen(b), a), depth - 1)
   }
 }
 
 pub spec fn Family.has_two_genes(self, plant: Id) -> Bool {
-  plant < @is_hybrid.size and @is_hybrid[plant]
+  plant < @makeups.size and @makeups[plant] is not :inbred
 }
 
 pub spec fn Family.counts(self, ancestor: Id) -> Bool { @through is none or @through == ancestor }
@@ -85,7 +111,8 @@ pub proof fn order_is_ignored(family: Family, first: Id?, second: Id?) {
   is_symmetric(family, first, second, full_depth(family.tree))
 }
 
-// f(A, A) is 1 for an inbred plant, and (1 + f(seed, pollen)) / 2 for a hybrid.
+// f(A, A) is 1 for an inbred plant, and (1 + f(seed, pollen)) / 2 for any other. That f is A's
+// inbreeding, so a selection's is (1 + F) / 2 if its source's is F.
 pub proof fn with_itself(family: Family, plant: Id) {
   require plant < family.tree.origins.size
 
@@ -101,13 +128,12 @@ pub proof fn with_itself(family: Family, plant: Id) {
 }
 
 // f(A, B) is the mean of f(A's seed parent, B) and f(A's pollen parent, B), whenever B isn't A and
-// doesn't descend from it.
+// doesn't descend from it. If that parent is the bulk B, then A came from another plant of it.
 pub proof fn mean_of_parents(family: Family, plant: Id, other: Id) {
   require plant < family.tree.origins.size, other < family.tree.origins.size
   require not family.tree.descends(other, plant)
   claim 2 * family.coefficient(plant, other)
-    == family.coefficient(family.seed(plant), other)
-      + family.coefficient(family.pollen(plant), other)
+    == family.apart(family.seed(plant), other) + family.apart(family.pollen(plant), other)
 
   depth = full_depth(family.tree)
   either_may_go_first(family, plant, other, depth)

@@ -2,7 +2,8 @@
 // still pending, is what was pending before.
 part of kinship
 
-// The chances that the two genes are in each pair of plants.
+// The chances that the two genes are in each pair of plants. If that's the same bulk twice, they're
+// in one plant of it.
 type Walk {
   // The plants that they could be in, with parents before their offspring.
   order: List<Id>,
@@ -32,15 +33,15 @@ fn Walk.new(take order: List<Id>) -> Walk {
 fn Walk.place(self, id: Id) -> Size { @places.get(id) else panic("only ancestors are visited") }
 
 // Moves every gene out of the plant at this place, and returns the chance that they meet in it.
-fn Walk.leave(edit self, tree: Lineage, is_hybrid: [Bool], place: Size) -> Meeting? {
-  proved require is_laid_out(@order, tree, is_hybrid) and place < @order.size
+fn Walk.leave(edit self, tree: Lineage, makeups: [Makeup], place: Size) -> Meeting? {
+  proved require is_laid_out(@order, tree, makeups) and place < @order.size
   claim @is_same_from(old self, place + 1) and @chances[place].is_empty()
   claim if result is some(met) {
     met.ancestor == @order[place] and met.chance.halvings <= @order.size
   }
 
   claim every through: Id? {
-    family = Family { tree, is_hybrid, through }
+    family = Family { tree, makeups, through }
     found = if result is some(met) { met.counted(family, @order.size) } else { 0 }
     @pending(family) + found * family.whole() == (old self).pending(family)
   }
@@ -58,16 +59,16 @@ fn Walk.leave(edit self, tree: Lineage, is_hybrid: [Bool], place: Size) -> Meeti
     }
 
     invariant every through: Id? {
-      family = Family { tree, is_hybrid, through }
+      family = Family { tree, makeups, through }
       found = if meeting is some(met) { met.counted(family, @order.size) } else { 0 }
       @pending(family) + found * family.whole()
         == emptied.pending(family) + weigh(family, plant, pairs.entry_list()[..done], @order.size)
     }
 
     if other == plant {
-      meeting = @meet(tree, is_hybrid, plant, chance)
+      meeting = @meet(tree, makeups, plant, chance)
     } else {
-      @step_back(tree, plant, other, chance)
+      @step_back(tree, makeups, plant, other, chance)
     }
 
     spec done += 1
@@ -92,12 +93,19 @@ fn Walk.take_pairs(edit self, place: Size) -> Map<Id, Fraction> {
 }
 
 // Moves the gene that's in `plant` to its parents, while the other gene stays where it is.
-fn Walk.step_back(edit self, tree: Lineage, plant: Id, other: Id, chance: Fraction) {
-  proved require tree.has_parents_first(@order) and @places.has(plant) and @places.has(other)
+fn Walk.step_back(
+  edit self,
+  tree: Lineage,
+  makeups: [Makeup],
+  plant: Id,
+  other: Id,
+  chance: Fraction,
+) {
+  proved require is_laid_out(@order, tree, makeups) and @places.has(plant) and @places.has(other)
   proved require @places[other] < @places[plant] and chance.halvings < @order.size - @places[plant]
   claim @is_same_from(old self, (old @places)[plant])
   claim every family: Family {
-    if identical(family.tree, tree) {
+    if identical(family.tree, tree) and family.makeups == makeups {
       @pending(family)
         == (old self).pending(family) + chance.parts(@order.size) * family.coefficient(plant, other)
     }
@@ -108,8 +116,7 @@ fn Walk.step_back(edit self, tree: Lineage, plant: Id, other: Id, chance: Fracti
   prove every family: Family {
     if identical(family.tree, tree) {
       2 * family.coefficient(plant, other)
-          == family.coefficient(family.seed(plant), other)
-            + family.coefficient(family.pollen(plant), other)
+          == family.apart(family.seed(plant), other) + family.apart(family.pollen(plant), other)
         and family.coefficient(none, other) == 0
     }
   } by {
@@ -118,49 +125,81 @@ fn Walk.step_back(edit self, tree: Lineage, plant: Id, other: Id, chance: Fracti
 
   match tree.origins[plant] {
     :founder => {}
-    :selected(source) => @add(source, other, chance)
+    :selected(source) => @add_apart(tree, makeups, source, other, chance)
     :bred(seed, pollen) => {
       half = chance.half()
-      if seed is some(parent) { @add(parent, other, half) }
-      if pollen is some(parent) { @add(parent, other, half) }
+      if seed is some(parent) { @add_apart(tree, makeups, parent, other, half) }
+      if pollen is some(parent) { @add_apart(tree, makeups, parent, other, half) }
     }
   }
 }
 
-// Both genes are in this plant. Returns the chance that they're the same copy. In a hybrid, half
-// the time they're its two different copies, which lead on to its two parents.
-fn Walk.meet(edit self, tree: Lineage, is_hybrid: [Bool], plant: Id, chance: Fraction) -> Meeting {
-  proved require is_laid_out(@order, tree, is_hybrid)
+// Both genes are in this plant. Returns the chance that they're the same copy. Unless it's
+// inbred, half the time they're its two different copies. Those lead on to its two parents, or both
+// to the one plant that was selfed.
+fn Walk.meet(edit self, tree: Lineage, makeups: [Makeup], plant: Id, chance: Fraction) -> Meeting {
+  proved require is_laid_out(@order, tree, makeups)
   proved require @places.has(plant) and chance.halvings < @order.size - @places[plant]
   claim @is_same_from(old self, (old @places)[plant])
   claim result.ancestor == plant and result.chance.halvings <= @order.size
   claim every through: Id? {
-    family = Family { tree, is_hybrid, through }
+    family = Family { tree, makeups, through }
     @pending(family) + result.counted(family, @order.size) * family.whole()
       == (old self).pending(family) + chance.parts(@order.size) * family.coefficient(plant, plant)
   }
 
   proof parents_come_earlier(self, tree, plant)
   prove every through: Id? {
-    family = Family { tree, is_hybrid, through }
+    family = Family { tree, makeups, through }
     own = if family.counts(plant) { family.whole() } else { 0 }
     family.coefficient(none, family.pollen(plant)) == 0
       and family.coefficient(family.seed(plant), none) == 0
-      and if is_hybrid[plant] {
+      and if makeups[plant] is not :inbred {
         2 * family.coefficient(plant, plant)
           == own + family.coefficient(family.seed(plant), family.pollen(plant))
       } else {
         family.coefficient(plant, plant) == own
       }
   } by {
-    family = Family { tree, is_hybrid, through }
+    family = Family { tree, makeups, through }
     malecot.with_itself(family, plant)
   }
 
-  if not is_hybrid[plant] { return Meeting { ancestor: plant, chance } }
+  if makeups[plant] is :inbred { return Meeting { ancestor: plant, chance } }
   half = chance.half()
-  if tree.origins[plant] is :bred(some(seed), some(pollen)) { @add(seed, pollen, half) }
+  match tree.origins[plant] {
+    :bred(some(seed), some(pollen)) => @add(seed, pollen, half)
+    :selected(source) => @add(source, source, half)
+    :bred(_, _) | :founder => {}
+  }
+
   Meeting { ancestor: plant, chance: half }
+}
+
+// Adds genes that have come back by separate ways. If those lead to one bulk, the genes are in
+// different plants of it, and can't meet before the one plant that it came from.
+fn Walk.add_apart(
+  edit self,
+  tree: Lineage,
+  makeups: [Makeup],
+  first: Id,
+  second: Id,
+  chance: Fraction,
+) {
+  proved require is_laid_out(@order, tree, makeups) and @places.has(first) and @places.has(second)
+  proved require chance.halvings < @order.size - max(@places[first], @places[second])
+  claim @is_same_from(old self, max((old @places)[first], (old @places)[second]) + 1)
+  claim every family: Family {
+    if identical(family.tree, tree) and family.makeups == makeups {
+      @pending(family)
+        == (old self).pending(family) + chance.parts(@order.size) * family.apart(first, second)
+    }
+  }
+
+  if first != second { return @add(first, second, chance) }
+  var stock = first
+  while makeups[stock] is :bulk and tree.origins[stock] is :selected(source) { stock = source }
+  @add(stock, stock, chance)
 }
 
 fn Walk.add(edit self, first: Id, second: Id, chance: Fraction) {

@@ -50,14 +50,9 @@ spec fn Walk.is_same_from(self, was: Walk, place: Int) -> Bool {
     and every later in max(place, 0)..@order.size { identical(@chances[later], was.chances[later]) }
 }
 
-// Whether the walk is through all the ancestors of some plants, and only a bred plant is a hybrid.
-spec fn is_laid_out(order: [Id], tree: Lineage, is_hybrid: [Bool]) -> Bool {
-  tree.has_parents_first(order) and are_bred(is_hybrid, tree)
-}
-
-spec fn are_bred(is_hybrid: [Bool], tree: Lineage) -> Bool {
-  is_hybrid.size == tree.origins.size
-    and every id, origin in tree.origins { not is_hybrid[id] or origin is :bred(_, _) }
+// Whether the walk is through all the ancestors of some plants, and each plant has a makeup.
+spec fn is_laid_out(order: [Id], tree: Lineage, makeups: [Makeup]) -> Bool {
+  tree.has_parents_first(order) and makeups.size == tree.origins.size
 }
 
 proof fn parents_come_earlier(walk: Walk, tree: Lineage, plant: Id) {

@@ -112,6 +112,7 @@ pub fn App.start_correction(edit self, id: Id) {
       @cross_correction = CrossForm.to_correct(@store.register, id, cross.date)
       @screen = :cross_form
     }
+    :selection(_) => @warning = "A selection can't be corrected yet."
   }
 }
 

@@ -10,7 +10,7 @@ import ./fraction { Fraction }
 import ./lineage { Lineage }
 import ./malecot { Family }
 import ./names { Id }
-import ./register { Pair, Register }
+import ./register { Pair, Plant, Register }
 
 pub type Makeup =
   // It has two copies of the same gene.
@@ -56,19 +56,24 @@ spec fn is_coefficient(part: Fraction, family: Family, first: Id, second: Id) ->
     == family.coefficient(first, second) * power(2, part.halvings)
 }
 
-// A numbered cross is an F1, and a named line counts as fully inbred.
 pub fn of_pair(register: Register, pair: Pair) -> Kinship {
   // **The shared ancestry is right for the family trees as they're recorded.**
   claim result.is_right(
     register.lineage,
-    register.plants.map(plant => if plant.kind is :cross(_) { Makeup.hybrid } else { :inbred }),
+    register.plants.map(plant => malecot.makeup_of(plant)),
     pair.seed,
     pair.pollen,
   )
 
-  makeups =
-    register.plants.map(plant => if plant.kind is :cross(_) { Makeup.hybrid } else { :inbred })
-  between(register.lineage, makeups, pair.seed, pair.pollen)
+  between(register.lineage, register.plants.map(plant => makeup(plant)), pair.seed, pair.pollen)
+}
+
+fn makeup(plant: Plant) -> Makeup {
+  match plant.kind {
+    :line(_) => :inbred
+    :selection(selection) if selection.name.number is none => :bulk
+    :cross(_) | :selection(_) => :hybrid
+  }
 }
 
 // A bulk that's given twice stands for one plant of it.

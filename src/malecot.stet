@@ -4,6 +4,13 @@ import big { power }
 import ./kinship { Makeup }
 import ./lineage { Lineage }
 import ./names { Id }
+import ./register { Plant }
+
+// A named line counts as fully inbred. A cross is an F1, and a numbered selection is partly inbred.
+pub spec fn makeup_of(plant: Plant) -> Makeup {
+  if plant.kind is :line(_) { return :inbred }
+  if plant.selection_name() is some(name) and name.number is none { :bulk } else { :hybrid }
+}
 
 // With `through`, genes only count if that plant is the nearest ancestor that they share.
 pub spec data Family { tree: Lineage, makeups: List<Makeup>, through: Id? }

@@ -1,5 +1,6 @@
-// The breeder's collection: its lines, its numbered crosses, and where each came from.
-part restore
+// The breeder's collection: its lines, its numbered crosses and selections, and where each came
+// from.
+part restore, selections
 
 import time { Date }
 import ./lineage { Lineage, Loop, Origin }
@@ -21,10 +22,10 @@ pub type Number = Int where it >= 1
 // A cross stands for its F1 plants, which can be parents in turn.
 pub data Cross { number: Number, date: Date }
 
-pub type Kind = line(Line) | cross(Cross)
+pub type Kind = line(Line) | cross(Cross) | selection(Selection)
 
 // Nothing is ever deleted. A plant that's withdrawn keeps its names, its number and its place in
-// family trees, but can't be a parent of a new cross.
+// family trees, but can't be a parent of a new cross or the source of a new selection.
 pub data Plant { kind: Kind, is_withdrawn: Bool = false }
 
 pub fn Plant.number(self) -> Number? {
@@ -35,6 +36,15 @@ fn Plant.name(self) -> Text {
   match @kind {
     :line(line) => line.name
     :cross(cross) => cross_name(cross.number)
+    :selection(selection) => selection.name.text()
+  }
+}
+
+spec fn Plant.is_well_named(self) -> Bool {
+  match @kind {
+    :line(line) => line.is_well_named()
+    :cross(_) => true
+    :selection(selection) => selection.is_well_named()
   }
 }
 
@@ -42,6 +52,7 @@ pub spec fn Plant.answers_to(self, key: Str) -> Bool {
   match @kind {
     :line(line) => line.answers_to(key)
     :cross(cross) => cross_name(cross.number) == key
+    :selection(selection) => selection.as_line().answers_to(key)
   }
 }
 
@@ -78,13 +89,18 @@ pub type Register {
     if plant.kind is :cross(_) { is_pairing(@lineage.origins[id]) }
   }
 
+  // **A selection comes from the source that it's named after.**
+  claim every id, plant in @plants {
+    if plant.kind is :selection(selection) {
+      is_source(@plants, @lineage.origins[id], selection.name)
+    }
+  }
+
   // **A name stands for just one plant.** The directory gives each key one owner, and has just the
   // names that the plants have now.
   claim is_directory_of(@directory, @plants)
 
-  claim every plant in @plants {
-    if plant.kind is :line(line) { line.is_well_named() }
-  }
+  claim every plant in @plants { plant.is_well_named() }
 
   // Every plant stays, with the number that it had, and the count never goes back. A new cross is
   // numbered above the count, even if that has skipped some.
@@ -92,6 +108,13 @@ pub type Register {
     @last_number >= old @last_number
       and @plants.size >= old @plants.size
       and every id in 0..old @plants.size { @plants[id].number() == (old @plants)[id].number() }
+  }
+
+  // **A selection's name never moves to another plant.**
+  claim every method {
+    @plants.size >= old @plants.size and every id in 0..old @plants.size {
+      @plants[id].selection_name() == (old @plants)[id].selection_name()
+    }
   }
 
   claim every method { @numbers_above(old @plants.size, old @last_number) }
@@ -108,7 +131,7 @@ spec fn is_directory_of(directory: Directory, plants: [Plant]) -> Bool {
     every key: Text { plant.answers_to(key) == (directory.owners.get(key) == id) }
   })
     and every key, owner in directory.owners {
-      owner < plants.size and (plants[owner].kind is :cross(_) or not key.starts_with("#"))
+      owner < plants.size and (plants[owner].kind is :cross(_) or not names.is_cross_number(key))
     }
 }
 
@@ -128,6 +151,10 @@ pub type Refusal =
   | withdrawn(Text)
   | out_of_numbers
   | number_out_of_order(Int)
+  | line_as_source(Text)
+  | withdrawn_source(Text)
+  | selected_twice(SelectionName)
+  | source_misnamed(given: Text, own: Text)
 
 pub fn Refusal.message(self) -> Text {
   match self {
@@ -143,6 +170,14 @@ pub fn Refusal.message(self) -> Text {
     :withdrawn(name) => "{name} has been withdrawn, so it can't be a parent."
     :out_of_numbers => "There are no cross numbers left."
     :number_out_of_order(number) => "{cross_name(number)} is out of order, or hasn't been issued."
+    :line_as_source(name) =>
+      "{name} is a named line, so it's fully inbred. Select from a cross or a numbered selection."
+    :withdrawn_source(name) => "{name} has been withdrawn, so it can't be a source."
+    :selected_twice(name) if name.number is none =>
+      "{name.source} already has its bulk, {name.text()}."
+    :selected_twice(name) => "{name.text()} is already in the collection."
+    :source_misnamed(given, own) =>
+      "A selection's source goes by its own name, so write \"{given}\" as {own}."
   }
 }
 
@@ -172,7 +207,7 @@ spec fn Line.has_usable_names(self, directory: Directory, id: Id) -> Bool {
 
 // Whether no other plant has this key, and no later cross could.
 spec fn is_free(directory: Directory, key: Str, id: Id) -> Bool {
-  not key.starts_with("#") and (directory.owners.get(key) else id) == id
+  not names.is_cross_number(key) and (directory.owners.get(key) else id) == id
 }
 
 spec fn are_free(directory: Directory, line: Line, id: Id) -> Bool {
@@ -218,14 +253,14 @@ pub fn Register.resolve(self, name: Str) -> Id { look_up(@directory, name) }
 
 pub fn Register.origin(self, id: Id) -> Origin { @lineage.origins[id] }
 
-// Returns none for a line.
+// Returns none for a line or a selection.
 pub fn Register.cross_parents(self, id: Id) -> Pair? {
   require id < @plants.size
   claim never panics
   claim (result is not none) == (@plants[id].kind is :cross(_))
   claim if result is some(pair) { @lineage.origins[id] == Origin.bred(pair.seed, pair.pollen) }
 
-  if @plants[id].kind is :line(_) { return none }
+  if @plants[id].kind is not :cross(_) { return none }
   :bred(some(seed), some(pollen)) = @origin(id) else panic("a cross always has both of its parents")
   Pair { seed, pollen }
 }
@@ -384,8 +419,17 @@ fn check_names(directory: Directory, plants: [Plant], line: Line, id: Id) {
   claim if succeeds { are_free(directory, line, id) }
 
   check_name(directory, plants, line.name, id)
-  for at, nickname in line.nicknames {
-    invariant every done in line.nicknames[..at] {
+  check_nicknames(directory, plants, line.nicknames, id)
+}
+
+fn check_nicknames(directory: Directory, plants: [Plant], nicknames: [Text], id: Id) {
+  claim succeeds == every nickname in nicknames { is_usable(directory, nickname, id) }
+  claim if succeeds {
+    every nickname in nicknames { is_free(directory, names.key(nickname), id) }
+  }
+
+  for at, nickname in nicknames {
+    invariant every done in nicknames[..at] {
       is_usable(directory, done, id) and is_free(directory, names.key(done), id)
     }
 

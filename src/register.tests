@@ -106,3 +106,39 @@ test "a selection that's numbered in Bengali digits isn't taken for another" {
   expect register.find("ধান১২-৩") is none
   expect register.add_line(Line { name: "ধান১২-৩" }, :founder) == 1
 }
+
+// #1 is 2.
+fn with_cross() -> Register {
+  var register = with_two_lines()
+  _ = register.add_cross(Pair { seed: 0, pollen: 1 }, day)
+  register
+}
+
+test "a selection is named after its source, and is found by the usual spelling rules" {
+  var register = with_cross()
+  bulk = register.add_selection(2, none)
+  from_bulk = register.add_selection(bulk, 7)
+  sister = register.add_selection(register.add_selection(2, 2), 1)
+  other = register.add_selection(2, 21)
+  expect [bulk, from_bulk, sister, other].map(id => register.name(id))
+    == ["#1-B", "#1-B-7", "#1-2-1", "#1-21"]
+  expect register.find(each("#1-b-7", "#1B7", "＃1 b.7")) == from_bulk
+  expect register.find("#1 2 1") == sister and register.find("#121") is none
+  expect register.last_number == 1
+}
+
+test "a source has one bulk and one plant of each number, even if they're withdrawn" {
+  var register = with_cross()
+  number = each<Number?>(none, 1)
+  register.set_withdrawn(register.add_selection(2, number), each(false, true))
+  expect register.add_selection(2, number) fails :selected_twice(_)
+}
+
+test "a line or a withdrawn plant isn't a source, but a withdrawn plant's selections are" {
+  var register = with_cross()
+  plant = register.add_selection(2, 1)
+  register.set_withdrawn(2, true)
+  expect register.add_selection(0, 1) fails :line_as_source("Peta")
+  expect register.add_selection(2, 2) fails :withdrawn_source("#1")
+  expect register.add_selection(plant, 1) == 4
+}

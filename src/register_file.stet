@@ -3,15 +3,28 @@
 import json { Json }
 import time { Date }
 import ./names { Id }
-import ./register { Cross, Kind, Line, NamedOrigin, Number, Plant, Register }
+import ./register {
+  Cross, Kind, Line, NamedOrigin, Number, Plant, Register, Selection, SelectionName,
+}
 
 data Saved { last_number: Issued, plants: List<Row> }
 Saved is Json { is_saved = true }
 
 type Issued = Int where it >= 0
 
-type Row = founder(FounderRow) | line(LineRow) | selection(SelectionRow) | cross(CrossRow)
-Row is Json { tag = :member("type") }
+// A `selection` is a named line. The numbered ones are `single` and `bulk`.
+type Row =
+  | founder(FounderRow)
+  | line(LineRow)
+  | selection(SelectionRow)
+  | cross(CrossRow)
+  | single(SingleRow)
+  | bulk(BulkRow)
+
+Row is Json {
+  tag = :member("type")
+  single as "plant"
+}
 
 data FounderRow { name: Text, nicknames: List<Text> = [], withdrawn: Bool = false }
 
@@ -25,6 +38,8 @@ data LineRow {
 
 data SelectionRow { name: Text, nicknames: List<Text> = [], from: Text, withdrawn: Bool = false }
 data CrossRow { number: Number, date: Date, seed: Text, pollen: Text, withdrawn: Bool = false }
+data SingleRow { from: Text, number: Number, nicknames: List<Text> = [], withdrawn: Bool = false }
+data BulkRow { from: Text, nicknames: List<Text> = [], withdrawn: Bool = false }
 
 pub fn encode(register: Register) -> Text {
   rows = List.filled_by(register.plants.size, id => json.encode(row_of(register, id)))
@@ -56,6 +71,11 @@ fn row_of(register: Register, id: Id) -> Row {
       withdrawn,
     })
     (:cross(_), _) => panic("a cross always has both of its parents")
+    (:selection(Selection { name, nicknames }), _) => if name.number is some(number) {
+      :single(SingleRow { from: name.source, number, nicknames, withdrawn })
+    } else {
+      :bulk(BulkRow { from: name.source, nicknames, withdrawn })
+    }
   }
 }
 
@@ -96,6 +116,22 @@ spec fn Row.describes(self, register: Register, id: Id) -> Bool {
       row.withdrawn,
       :bred(row.seed, row.pollen),
     )
+    :single(row) => (
+      :selection(Selection {
+        name: SelectionName { source: row.from, number: row.number },
+        nicknames: row.nicknames,
+      }),
+      row.withdrawn,
+      :selected(row.from),
+    )
+    :bulk(row) => (
+      :selection(Selection {
+        name: SelectionName { source: row.from, number: none },
+        nicknames: row.nicknames,
+      }),
+      row.withdrawn,
+      :selected(row.from),
+    )
   }
 
   register.plants[id] == Plant { kind, is_withdrawn }
@@ -128,6 +164,14 @@ fn Row.plant(self) -> Plant {
     :cross(CrossRow { number, date, withdrawn, .. }) => {
       Plant { kind: :cross(Cross { number, date }), is_withdrawn: withdrawn }
     }
+    :single(SingleRow { from, number, nicknames, withdrawn }) => {
+      name = SelectionName { source: from, number }
+      Plant { kind: :selection(Selection { name, nicknames }), is_withdrawn: withdrawn }
+    }
+    :bulk(BulkRow { from, nicknames, withdrawn }) => {
+      name = SelectionName { source: from, number: none }
+      Plant { kind: :selection(Selection { name, nicknames }), is_withdrawn: withdrawn }
+    }
   }
 }
 
@@ -136,6 +180,8 @@ fn Row.parents(self) -> NamedOrigin {
     :founder(_) => :founder
     :line(row) => :bred(row.seed, row.pollen)
     :selection(row) => :selected(row.from)
+    :single(row) => :selected(row.from)
+    :bulk(row) => :selected(row.from)
     :cross(row) => :bred(row.seed, row.pollen)
   }
 }

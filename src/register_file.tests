@@ -38,8 +38,47 @@ test "a file that breaks a rule is refused" {
   expect reason_after("withdrawn", "withdrown").starts_with(`"plants[3].*": isn't known`)
 }
 
+const with_selections = example.replace(
+  "\n]}",
+  """
+    ,
+    \{"type":"plant","from":"#2-B","number":7,"nicknames":["Tall One"]},
+    \{"type":"bulk","from":"#2","withdrawn":true},
+    \{"type":"plant","from":"#2-B-7","number":1},
+    \{"type":"selection","name":"Asha","from":"tall one"}
+    ]}
+    """,
+)
+
+test "a file may have plants and bulks, before or after their sources" {
+  loaded = decode(with_selections)
+  expect [5, 6, 7].map(id => loaded.name(Id(id))) == ["#2-B-7", "#2-B", "#2-B-7-1"]
+  expect loaded.lineage.origins[5..] == [:selected(6), :selected(2), :selected(5), :selected(5)]
+  expect loaded.plants[6].is_withdrawn
+}
+
+fn reason_with(row: Str) -> Text {
+  _ = decode(with_selections.replace("\n]}", ",{row}]}")) catch invalid { return invalid.reason }
+  "accepted"
+}
+
+test "a file is refused if a selection is there twice, or its source is missing or is a line" {
+  expect reason_with(`{"type":"plant","from":"#2-B","number":7}`)
+    == "#2-B-7 is already in the collection."
+  expect reason_with(`{"type":"bulk","from":"#2"}`) == "#2 already has its bulk, #2-B."
+  expect reason_with(`{"type":"bulk","from":"#2-1"}`) == `"#2-1" isn't in the collection.`
+  expect reason_with(`{"type":"plant","from":"#","number":8}`) == `"#" isn't in the collection.`
+  expect reason_with(`{"type":"bulk","from":"Asha"}`).starts_with("Asha is a named line")
+  expect reason_with(`{"type":"bulk","from":"Tall One"}`).ends_with(`"Tall One" as #2-B-7.`)
+  expect reason_with(`{"type":"bulk","from":"#2-b"}`)
+    == "A selection's source goes by its own name, so write \"#2-b\" as #2-B."
+  expect reason_with(`{"type":"bulk","from":"#5","nicknames":["peta"]}`)
+    == `"peta" already stands for Peta.`
+  expect reason_with(`{"type":"plant","from":"#5","number":0}`).contains("number")
+}
+
 test "a damaged file is read or refused, with no panic" (position: u16, new_byte: u8?) {
-  var contents = copy example.bytes
+  var contents = copy with_selections.bytes
   at = Int(position) % contents.size
   if new_byte is some(byte) { contents[at] = byte } else { contents.truncate(at) }
   _ = decode(contents) catch _ { return }
@@ -48,6 +87,7 @@ test "a damaged file is read or refused, with no panic" (position: u16, new_byte
 type Edit =
   | add_line(Text, u8?, u8?)
   | add_selection(u8)
+  | add_numbered(u8, u8?)
   | correct(u8, Text, u8, u8)
   | cross(u8, u8)
   | withdraw(u8)
@@ -62,12 +102,16 @@ fn apply(edit register: Register, change: Edit) {
     :add_selection(source) => {
       _ = register.add_line(Line { name: "S{count}" }, :selected(pick(source, count)))
     }
+    :add_numbered(source, number) => {
+      _ = register.add_selection(pick(source, count), number.map(n => Number(Int(n) + 1)))
+    }
     :correct(plant, name, seed, pollen) => {
       id = pick(plant, count)
       pair = Pair { seed: pick(seed, count), pollen: pick(pollen, count) }
       match register.plants[id].kind {
         :line(_) => register.correct_line(id, Line { name }, pair.origin())
         :cross(_) => register.correct_cross(id, pair, day)
+        :selection(_) => {}
       }
     }
     :cross(seed, pollen) => {

@@ -75,6 +75,7 @@ pub fn Register.restore(
 
   origins = parents.map(named => named.resolve(directory))
   check_pairings(plants, origins)
+  check_sources(plants, origins)
   tree = Lineage.of(origins) catch found { fail loop_refusal(plants, found) }
   Register { plants, last_number, lineage: tree, directory }
 }
@@ -110,9 +111,7 @@ fn check_numbers(plants: [Plant], last_number: Int) {
 fn directory_of(plants: [Plant]) -> Directory {
   proved require has_rising_numbers(plants)
   claim if succeeds {
-    is_directory_of(result, plants) and every plant in plants {
-      if plant.kind is :line(line) { line.is_well_named() }
-    }
+    is_directory_of(result, plants) and every plant in plants { plant.is_well_named() }
   }
 
   claim every was: Register {
@@ -122,9 +121,7 @@ fn directory_of(plants: [Plant]) -> Directory {
   var directory = Directory.new()
   for id, plant in plants {
     invariant is_directory_of(directory, plants[..id])
-    invariant every done in plants[..id] {
-      if done.kind is :line(line) { line.is_well_named() }
-    }
+    invariant every done in plants[..id] { done.is_well_named() }
 
     match plant.kind {
       :line(line) => {
@@ -132,6 +129,10 @@ fn directory_of(plants: [Plant]) -> Directory {
         enter_line(edit directory, line, id)
       }
       :cross(cross) => directory.add(cross_name(cross.number), id)
+      :selection(selection) => {
+        check_selection_names(directory, plants, selection, id)
+        enter_line(edit directory, selection.as_line(), id)
+      }
     }
   }
 
@@ -148,11 +149,27 @@ proof fn directories_agree(plants: [Plant], first: Directory, second: Directory)
 
 fn check_pairings(plants: [Plant], origins: [Origin]) {
   require plants.size == origins.size
-  claim succeeds == every id, plant in plants { plant.kind is :line(_) or is_pairing(origins[id]) }
+  claim succeeds
+    == every id, plant in plants { plant.kind is not :cross(_) or is_pairing(origins[id]) }
 
   for id, plant in plants {
-    if plant.kind is :line(_) { continue }
+    if plant.kind is not :cross(_) { continue }
     :bred(some(seed), some(pollen)) = origins[id] else fail Refusal.parent_missing(plant.name())
     if seed == pollen { fail Refusal.same_parent(plants[seed].name()) }
+  }
+}
+
+fn check_sources(plants: [Plant], origins: [Origin]) {
+  require plants.size == origins.size
+  claim succeeds == every id, plant in plants {
+    if plant.kind is :selection(selection) { is_source(plants, origins[id], selection.name) }
+  }
+
+  for id, plant in plants {
+    :selection(selection) = plant.kind else continue
+    :selected(source) = origins[id] else fail Refusal.no_source
+    own = plants[source].name()
+    if plants[source].kind is :line(_) { fail Refusal.line_as_source(own) }
+    if own != selection.name.source { fail Refusal.source_misnamed(selection.name.source, own) }
   }
 }

@@ -32,6 +32,7 @@ fn cell(register: Register, id: Id, column: Size) -> Text {
     1 => match register.plants[id].kind {
       :line(line) => line.nicknames.join(", ")
       :cross(cross) => "crossed {cross.date}"
+      :selection(selection) => selection.nicknames.join(", ")
     }
     else => parentage(register, id)
   }

@@ -1,0 +1,77 @@
+// Numbered selections, which are the plants and bulks that are selfed from a cross, step by step.
+part of register
+
+// `source` is the source's own name, which can't change. A bulk has no number.
+pub data SelectionName { source: Text, number: Number? }
+
+pub fn SelectionName.text(self) -> Text {
+  if @number is some(number) { "{@source}-{number}" } else { "{@source}-B" }
+}
+
+pub data Selection { name: SelectionName, nicknames: List<Text> = [] }
+
+// Its names go in the directory as a line's do.
+fn Selection.as_line(self) -> Line { Line { name: @name.text(), nicknames: @nicknames } }
+
+spec fn Selection.is_well_named(self) -> Bool {
+  not names.is_cross_number(names.key(@name.text()))
+    and every nickname in @nicknames { names.check(nickname) succeeds }
+}
+
+pub fn Plant.selection_name(self) -> SelectionName? {
+  if @kind is :selection(selection) { selection.name } else { none }
+}
+
+// Whether the origin is the cross or the numbered selection that the name gives.
+spec fn is_source(plants: [Plant], origin: Origin, name: SelectionName) -> Bool {
+  origin is :selected(source)
+    and source < plants.size
+    and plants[source].kind is not :line(_)
+    and plants[source].name() == name.source
+}
+
+// Says why nothing can be selected from this plant.
+pub fn Register.source_refusal(self, source: Id) -> Refusal? {
+  claim (result is none)
+    == (@plants[source].kind is not :line(_) and not @plants[source].is_withdrawn)
+
+  if @plants[source].kind is :line(line) { return :line_as_source(line.name) }
+  if @plants[source].is_withdrawn { :withdrawn_source(@name(source)) } else { none }
+}
+
+// Enters a plant with this number under its source, or else the source's bulk.
+pub fn Register.add_selection(edit self, source: Id, number: Number?) -> Id {
+  require source < @plants.size
+
+  spec name = SelectionName { source: (old @plants)[source].name(), number }
+  claim if succeeds {
+    result == old @plants.size
+      and (old self).source_refusal(source) is none
+      and @plants == old @plants + [Plant { kind: :selection(Selection { name }) }]
+      and @lineage.origins == old @lineage.origins + [Origin.selected(source)]
+      and @last_number == old @last_number
+  }
+
+  claim if fails { identical(self, old self) }
+
+  if @source_refusal(source) is some(refusal) { fail refusal }
+  id = @plants.size
+  selection = Selection { name: SelectionName { source: @name(source), number } }
+  check_selection_names(@directory, @plants, selection, id)
+  enter_line(edit @directory, selection.as_line(), id)
+  @lineage.add(:selected(source))
+  @plants.push(Plant { kind: :selection(selection) })
+  id
+}
+
+fn check_selection_names(directory: Directory, plants: [Plant], selection: Selection, id: Id) {
+  claim succeeds == (selection.is_well_named() and are_free(directory, selection.as_line(), id))
+
+  name = selection.name.text()
+  if names.is_cross_number(names.key(name)) { fail Refusal.not_registered(selection.name.source) }
+  if directory.find(name) is some(owner) and owner != id {
+    fail Refusal.selected_twice(selection.name)
+  }
+
+  check_nicknames(directory, plants, selection.nicknames, id)
+}

@@ -2,7 +2,7 @@
 import time { Date }
 import ./lineage { Lineage, Origin }
 import ./names { Id }
-import ./register { Line, Pair, Register }
+import ./register { Line, Number, Pair, Register }
 
 // Numbers choose among the plants that there are so far.
 pub type Step =
@@ -47,6 +47,14 @@ pub const day = Date { year: 2027, month: 1, day: 7 }
 
 pub fn pair_in(register: Register, seed: Str, pollen: Str) -> Pair {
   Pair { seed: register.resolve(seed), pollen: register.resolve(pollen) }
+}
+
+// Enters the selections that have these names, such as "#1-2 #1-2-B".
+pub fn select(edit register: Register, selections: Str) {
+  for name in selections.words() {
+    (source, some(last)) = name.cut_last('-') else panic("{name} has no source")
+    _ = register.add_selection(register.resolve(source), last.to_int().map(n => Number(n)))
+  }
 }
 
 // Returns a register of the founders A to D, and these crosses, such as "A B, #1 C".

@@ -68,11 +68,29 @@ pub fn of_pair(register: Register, pair: Pair) -> Kinship {
   between(register.lineage, register.plants.map(plant => makeup(plant)), pair.seed, pair.pollen)
 }
 
+// A numbered selection's inbreeding is the chance that two genes from the plant that was selfed are
+// copies of one. For a bulk, it's that of each of its plants.
+pub fn inbreeding(register: Register, selection: Id) -> Fraction {
+  claim register.lineage.origins[selection] is :selected(source)
+    and is_coefficient(
+      result,
+      Family {
+        tree: register.lineage,
+        makeups: register.plants.map(plant => malecot.makeup_of(plant)),
+        through: none,
+      },
+      source,
+      source,
+    )
+
+  :selected(source) = register.origin(selection) else panic("a selection has a source")
+  of_pair(register, Pair { seed: source, pollen: source }).coefficient
+}
+
 fn makeup(plant: Plant) -> Makeup {
   match plant.kind {
     :line(_) => :inbred
-    :selection(selection) if selection.name.number is none => :bulk
-    :cross(_) | :selection(_) => :hybrid
+    :cross(_) | :selection(_) => if plant.is_bulk() { :bulk } else { :hybrid }
   }
 }
 

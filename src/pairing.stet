@@ -94,7 +94,9 @@ fn times_crossed(tree: Lineage, recurrent: Id, plant: Id) -> Int {
   times
 }
 
-// Returns the generation of the seed that a cross gives, such as F1 or BC2F1.
-pub fn generation(back: CrossBack?) -> Text {
-  if back is some(:backcross(_, times)) { "BC{times}F1" } else { "F1" }
+// Returns the generation of the seed that a cross gives, such as F1 or BC2F1, or of what comes
+// from selfing that so many times.
+pub fn generation(back: CrossBack?, selfings: Int = 0) -> Text {
+  filial = "F{selfings + 1}"
+  if back is some(:backcross(_, times)) { "BC{times}{filial}" } else { filial }
 }

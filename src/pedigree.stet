@@ -5,7 +5,7 @@
 //     A*2/B         A × (A × B)
 //     A/3*B         ((A × B) × B) × B
 //
-// A line is written by its name, and a parent that's a cross is written out. The * is only used
+// A line or a selection is written by its name, and a cross is written out. The * is only used
 // while the recurrent parent stays on one side, so no two family trees are written alike.
 import ./names { Id }
 import ./register { Pair, Register }

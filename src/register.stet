@@ -32,6 +32,14 @@ pub fn Plant.number(self) -> Number? {
   if @kind is :cross(cross) { cross.number } else { none }
 }
 
+pub fn Plant.nicknames(self) -> List<Text> {
+  match @kind {
+    :line(line) => line.nicknames
+    :cross(_) => []
+    :selection(selection) => selection.nicknames
+  }
+}
+
 fn Plant.name(self) -> Text {
   match @kind {
     :line(line) => line.name

@@ -40,14 +40,16 @@ pub fn of_pairing(register: Register, pair: Pair, own: Id?) -> List<Row> {
   var rows = notices(register, pair, own).map(text => plain(text, notice))
   rows.push(labeled("Pedigree", pedigree.write(register, pair), strong))
   rows.append(shared_ancestry(register, pair))
-  if not shares.unknown_lines.is_zero() {
-    rows.push(labeled("", "It may be more, since some ancestry is unknown.", muted))
-  }
-
+  rows.append(caveat(shares))
   rows.append(founder_table(register, shares))
   rows.append(tree("Seed parent's family tree", register, pair.seed))
   rows.append(tree("Pollen parent's family tree", register, pair.pollen))
   rows
+}
+
+fn caveat(shares: Contributions) -> List<Row> {
+  if shares.unknown_lines.is_zero() { return [] }
+  [labeled("", "It may be more, since some ancestry is unknown.", muted)]
 }
 
 pub fn of_plant(register: Register, id: Id) -> List<Row> {
@@ -61,14 +63,47 @@ pub fn of_plant(register: Register, id: Id) -> List<Row> {
     rows.append(heading("Field tag")[1..] + text.lines().map(line => plain(line, strong)) + [[]])
   }
 
-  if register.cross_parents(id) is some(pair) { return rows + of_pairing(register, pair, id) }
-  if plant.kind is :line(line) and not line.nicknames.is_empty() {
-    rows.push(labeled("Also known as", line.nicknames.join(", ")))
+  // There may be hundreds, so they come last.
+  selections = register.selections_from(id)
+  if not selections.is_empty() {
+    rows.push(labeled("Selections", "{selections.size}, listed below"))
   }
 
+  about = if register.cross_parents(id) is some(pair) {
+    of_pairing(register, pair, id)
+  } else {
+    of_line_or_selection(register, id)
+  }
+
+  rows + about + selection_list(register, selections)
+}
+
+fn of_line_or_selection(register: Register, id: Id) -> List<Row> {
+  var rows = List<Row>()
+  plant = register.plants[id]
+  nicknames = plant.nicknames()
+  if not nicknames.is_empty() { rows.push(labeled("Also known as", nicknames.join(", "))) }
   rows.push(labeled("Parents", parentage(register, id)))
-  rows.append(founder_table(register, Contributions.of(register.lineage, id, id)))
-  rows + tree("Family tree", register, id)
+  shares = Contributions.of(register.lineage, id, id)
+  if plant.kind is :selection(_) {
+    rows.push(labeled("Inbreeding", both_ways(kinship.inbreeding(register, id)), strong))
+    rows.append(caveat(shares))
+  }
+
+  rows + founder_table(register, shares) + tree("Family tree", register, id)
+}
+
+fn selection_list(register: Register, selections: [Id]) -> List<Row> {
+  if selections.is_empty() { return [] }
+  var rows = heading("Selections")
+  for id in selections.sorted_by(id => register.plants[id].selection_name()?.number else 0) {
+    rows.push(
+      plain(marked_name(register, id))
+        + plain("  {register.plants[id].nicknames().join(", ")}", muted)
+    )
+  }
+
+  rows
 }
 
 pub fn parentage(register: Register, id: Id) -> Text {
@@ -76,6 +111,7 @@ pub fn parentage(register: Register, id: Id) -> Text {
     :founder => "founder"
     :bred(none, none) => "parents unknown"
     :bred(seed, pollen) => "{register.parent_name(seed)} × {register.parent_name(pollen)}"
+    :selected(source) if register.plants[id].is_bulk() => "bulk from {register.name(source)}"
     :selected(source) => "selected from {register.name(source)}"
   }
 }

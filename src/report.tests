@@ -1,6 +1,6 @@
-import ./families { crossed, day, pair_in, pick }
+import ./families { crossed, day, pair_in, pick, select }
 import ./lineage { Origin }
-import ./register { Line }
+import ./register { Line, Number }
 
 fn as_text(rows: [Row]) -> Text {
   rows.map(row => copy row.map(run => run.text).join("").trim_end()).join("\n")
@@ -34,6 +34,52 @@ test "a cross's record has its tag, pedigree, shared ancestry, founders and fami
     ├♀ A  founder
     └♂ B  founder
     """
+}
+
+test "a selection's record has its tag, inbreeding, founders, family tree and direct selections" {
+  var register = crossed("A B, A #1")
+  select(edit register, "#2-B #2-B-2 #2-B-2-10 #2-B-2-B #2-B-2-9 #2-B-2-9-1")
+  register.set_withdrawn(register.resolve("#2-B-2-9"), true)
+  _ = register.add_line(Line { name: "Asha" }, :selected(register.resolve("#2-B-2")))
+  expect as_text(of_plant(register, register.resolve("#2-B-2"))) == """
+    Field tag
+    Selection #2-B-2  BC1F3
+    From:   #2-B
+    A*2/B
+
+    Selections       3, listed below
+    Parents          selected from #2-B
+    Inbreeding       87.5% (7/8)
+
+    Founders' expected contributions
+    A                 75.0% ███████████████      3/4
+    B                 25.0% █████                1/4
+    Unknown ancestry   0.0%                      0
+    Total            100.0% ████████████████████ 1
+
+    Family tree
+    #2-B-2
+    └─ from #2-B
+       └─ from #2
+          ├♀ A  founder
+          └♂ #1
+             ├♀ A  founder
+             └♂ B  founder
+
+    Selections
+    #2-B-2-B
+    #2-B-2-9 (withdrawn)
+    #2-B-2-10
+    """
+  expect tag.text(register, register.resolve("#2-B")) == "Bulk #2-B  BC1F2\nFrom:   #2\nA*2/B"
+  expect tag.text(register, register.resolve(each("Asha", "#2-B-2-9"))) is none
+}
+
+test "two plants from a bulk of a bulk are no closer than two from the plant that it came from" {
+  var register = crossed("A B")
+  select(edit register, "#1-1 #1-1-B #1-1-B-B #1-1-B-B-1 #1-1-B-B-2 #1-1-2")
+  pair = pair_in(register, "#1-1-B-B-1", each("#1-1-B-B-2", "#1-1-B-B", "#1-1-B", "#1-1-2"))
+  expect as_text(of_pairing(register, pair, none)).contains("Shared ancestry  75.0% (3/4)")
 }
 
 test "an F1 that both parents come from isn't counted as inbred" {
@@ -178,6 +224,88 @@ test "the figures that are shown are those of every way to pass a gene down" (
       expect shown.is_empty()
     } else {
       expect shown == [in_lowest_terms(count, 4 * ways)]
+    }
+  }
+}
+
+// A bulk isn't one plant, so this grows a field in which each of them is: every use of a bulk sows
+// a new plant of it. The textbook's table for single plants then says what should be shown.
+type Sowing = cross(u8, u8) | line(u8, u8?) | released(u8) | plant(u8) | bulk(u8)
+
+fn with_sowings(sowings: [Sowing]) -> Register {
+  var register = crossed("A B")
+  for sowing in sowings.first_items(12) {
+    count = register.plants.size
+    line = Line { name: "L{count}" }
+    _ = match sowing {
+      :cross(seed, pollen) =>
+        register.add_cross(Pair { seed: pick(seed, count), pollen: pick(pollen, count) }, day)
+      :line(seed, pollen) =>
+        register.add_line(line, :bred(pick(seed, count), pollen.map(n => pick(n, count))))
+      :released(source) => register.add_line(line, :selected(pick(source, count)))
+      :plant(source) => register.add_selection(pick(source, count), Number(count))
+      :bulk(source) => register.add_selection(pick(source, count), none)
+    } catch _ {
+      continue
+    }
+  }
+
+  register
+}
+
+// Each plant has a row, with its kinship to those before it and to itself. The trees are shallow
+// enough for a float to be exact.
+type Field { kinships: List<List<F64>> = [], places: Map<Id, Size> = Map() }
+
+fn Field.kinship(self, first: Size?, second: Size?) -> F64 {
+  (some(a), some(b)) = (first, second) else return 0.0
+  @kinships[max(a, b)][min(a, b)]
+}
+
+// Returns the place of a plant, which is a new one each time for a bulk.
+fn Field.sow(edit self, register: Register, id: Id) -> Size {
+  if @places.get(id) is some(place) { return place }
+  (seed, pollen): (Size?, Size?) = match register.origin(id) {
+    :founder => (none, none)
+    :selected(source) => {
+      selfed = @sow(register, source)
+      (selfed, selfed)
+    }
+    :bred(mother, father) =>
+      (mother.map(each => @sow(register, each)), father.map(each => @sow(register, each)))
+  }
+
+  place = @kinships.size
+  var row = List.filled_by(place, other => (@kinship(seed, other) + @kinship(pollen, other)) / 2.0)
+  row.push(
+    if register.plants[id].kind is :line(_) { 1.0 } else { (1.0 + @kinship(seed, pollen)) / 2.0 }
+  )
+  @kinships.push(row)
+  if not register.name(id).ends_with("-B") { @places[id] = place }
+  place
+}
+
+fn shows(rows: [Row], label: Str, figure: F64) -> Bool {
+  parts = (figure * F64(1 << 50)).to_int() else panic("it's at most one")
+  expected = if parts == 0 { "none" } else { "({in_lowest_terms(parts, 1 << 50)})" }
+  as_text(rows).lines().any(row => row.starts_with(label) and row.contains(expected))
+}
+
+test "the figures for selections and bulks are those of a field of single plants" (
+  sowings: List<Sowing>,
+) {
+  register = with_sowings(sowings)
+  var field = Field {}
+  for seed in 4..register.plants.size {
+    first = field.sow(register, seed)
+    if register.plants[seed].kind is :selection(_) {
+      expect shows(of_plant(register, seed), "Inbreeding", 2.0 * field.kinship(first, first) - 1.0)
+    }
+
+    for pollen in 0..seed {
+      second = field.sow(register, pollen)
+      rows = shared_ancestry(register, Pair { seed, pollen })
+      expect shows(rows, "Shared ancestry", field.kinship(first, second))
     }
   }
 }

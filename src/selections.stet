@@ -22,12 +22,45 @@ pub fn Plant.selection_name(self) -> SelectionName? {
   if @kind is :selection(selection) { selection.name } else { none }
 }
 
+pub fn Plant.is_bulk(self) -> Bool {
+  @kind is :selection(selection) and selection.name.number is none
+}
+
 // Whether the origin is the cross or the numbered selection that the name gives.
 spec fn is_source(plants: [Plant], origin: Origin, name: SelectionName) -> Bool {
   origin is :selected(source)
     and source < plants.size
     and plants[source].kind is not :line(_)
     and plants[source].name() == name.source
+}
+
+// Returns the parents of the cross that a plant is or was selected from, and how many steps of
+// selection there have been since.
+pub fn Register.cross_behind(self, plant: Id) -> (Pair, Int) {
+  var id = plant, steps = 0
+  while @origin(id) is :selected(source) {
+    id = source
+    steps += 1
+  }
+
+  (@cross_parents(id) else panic("numbered selections go back to a cross"), steps)
+}
+
+// Returns the numbered selections that come straight from a source, in the order they were entered.
+pub fn Register.selections_from(self, source: Id) -> List<Id> {
+  claim every id: Id {
+    result.has(id)
+      == (id < @plants.size
+        and @plants[id].kind is :selection(_)
+        and @lineage.origins[id] == Origin.selected(source))
+  }
+
+  var found = List<Id>()
+  for id, origin in @lineage.origins {
+    if origin == Origin.selected(source) and @plants[id].kind is :selection(_) { found.push(id) }
+  }
+
+  found
 }
 
 // Says why nothing can be selected from this plant.

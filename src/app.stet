@@ -41,13 +41,14 @@ pub fn App.new(take store: Store) -> App {
 fn opening_warning(store: Store) -> Text {
   last = store.register.last_number
   match store.tally_at_start {
-    :highest(issued) if issued > last => """
-      Numbers up to {cross_name(issued)} were issued, but this file stops at {cross_name(last)}.
+    :found(tally) if tally.highest_issued > last => """
+      Numbers up to {cross_name(tally.highest_issued)} were issued, but this file stops at {cross_name(last)}.
       It may be an old backup, or a save may have failed.
       The next cross gets a number above both.
       """
-    :highest(_) => ""
-    :unusable(trouble) => "No new cross can be saved: {trouble.message}"
+    :found(_) => ""
+    :unusable(trouble) =>
+      "No new cross can be saved: {trouble.message}\nNor can plants be selected."
   }
 }
 

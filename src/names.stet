@@ -48,6 +48,16 @@ pub fn is_cross_number(name: Str) -> Bool {
   name.size > 0 and name[0] == '#' and name.bytes[1..].all(byte => byte.is_digit())
 }
 
+// Whether it's written just as the name of a cross or of a numbered selection is, such as #1-B-7.
+pub fn is_numbered(name: Str) -> Bool {
+  steps = name.strip_prefix("#") else return false
+  not steps.starts_with("B") and steps.split('-').all(step => step == "B" or is_number(step))
+}
+
+fn is_number(text: Str) -> Bool {
+  text.size > 0 and text[0] != '0' and text.bytes.all(byte => byte.is_digit())
+}
+
 pub type BadName = blank | unprintable | reserved(Text)
 
 // Fails unless a line may have this name. Written pedigrees use / and *, commas separate nicknames,

@@ -51,3 +51,10 @@ test "a break between two digits counts in every script" {
     expect key("S {digit} {digit}") == key("S{digit}-{digit}")
   }
 }
+
+test "only one spelling of a number or a selection's name is its own" {
+  expect is_numbered(each("#1", "#10-20", "#1-B", "#1-B-B-7"))
+  expect not is_numbered(
+    each("", "#", "1", "#B", "#01", "#1-", "#1-b", "#1B", "#1--2", "#1-0", " #1")
+  )
+}

@@ -32,6 +32,18 @@ pub fn Plant.number(self) -> Number? {
   if @kind is :cross(cross) { cross.number } else { none }
 }
 
+// A number that must never be given out again: a cross's, or a plant's under the source of this
+// name.
+pub data Serial { source: Text?, number: Int }
+
+pub fn Plant.serial(self) -> Serial? {
+  match @kind {
+    :line(_) => none
+    :cross(cross) => Serial { source: none, number: cross.number }
+    :selection(Selection { name, .. }) => Serial { source: name.source, number: try name.number }
+  }
+}
+
 pub fn Plant.nicknames(self) -> List<Text> {
   match @kind {
     :line(line) => line.nicknames
@@ -132,6 +144,22 @@ pub spec fn Register.numbers_above(self, first: Size, count: Int) -> Bool {
   every id in first..@plants.size {
     if @plants[id].number() is some(number) { number > count }
   }
+}
+
+// Returns the numbers that have been given out since the register was as it was.
+pub fn Register.serials_since(self, was: Register) -> List<Serial> {
+  claim every id in was.plants.size..@plants.size {
+    if @plants[id].serial() is some(serial) { result.has(serial) }
+  }
+
+  claim @last_number <= was.last_number or result.has(Serial { source: none, number: @last_number })
+
+  var serials = @plants[was.plants.size..].filter_map(plant => plant.serial())
+  if @last_number > was.last_number {
+    serials.push_unique(Serial { source: none, number: @last_number })
+  }
+
+  serials
 }
 
 spec fn is_directory_of(directory: Directory, plants: [Plant]) -> Bool {

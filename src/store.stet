@@ -2,9 +2,9 @@
 import file_details
 import io
 import ./names { Id }
-import ./register { Refusal, Register }
+import ./register { Refusal, Register, Serial }
 import ./register_file
-import ./tally
+import ./tally { Tally }
 
 pub type Store {
   pub readonly path: Path,
@@ -13,11 +13,22 @@ pub type Store {
   contents: Frozen<List<u8>?>,
   pub readonly tally_at_start: TallyReading,
 }
-  // **No cross is lost while the program is open,** whatever it finds in the file.
+  // **No cross or selection is lost while the program is open,** whatever it finds in the file.
   claim every method { keeps_numbers(old @register.value, @register.value) }
 
-// Whether every cross number is still there, and the count hasn't gone back.
 spec fn keeps_numbers(was: Register, now: Register) -> Bool {
+  has_every_cross(was, now) and has_every_selection(was, now)
+}
+
+spec fn has_every_selection(was: Register, now: Register) -> Bool {
+  every plant in was.plants {
+    plant.selection_name() is none
+      or any kept in now.plants { kept.selection_name() == plant.selection_name() }
+  }
+}
+
+// Whether every cross number is still there, and the count hasn't gone back.
+spec fn has_every_cross(was: Register, now: Register) -> Bool {
   now.last_number >= was.last_number and every plant in was.plants {
     plant.number() is none or any kept in now.plants { kept.number() == plant.number() }
   }
@@ -28,11 +39,14 @@ pub data Reloaded {}
 
 pub data Trouble { message: Text }
 
-pub type TallyReading = highest(Int) | unusable(Trouble)
+pub type TallyReading = found(Frozen<Tally>) | unusable(Trouble)
 
-// A file that's missing is made at the first change. Only a new cross needs the tally.
+// A file that's missing is made at the first change. Only a new number needs the tally.
 pub fn Store.open(path: Path) -> Store {
-  tally_at_start = TallyReading.highest(read_tally(path)) catch trouble { :unusable(trouble) }
+  tally_at_start = TallyReading.found(Frozen.of(read_tally(path))) catch trouble {
+    :unusable(trouble)
+  }
+
   contents = contents_of(path)
   Store { path, register: Frozen.of(read(contents)), contents: Frozen.of(contents), tally_at_start }
 }
@@ -62,16 +76,17 @@ fn tally_path(register_path: Path) -> Path {
   "{target}.issued"
 }
 
-fn read_tally(register_path: Path) -> Int {
+fn read_tally(register_path: Path) -> Tally {
   path = tally_path(register_path)
   contents = contents_of(path)
-  tally.highest(contents) catch problem { fail tally_trouble(path, problem) }
+  tally.read(contents) catch problem { fail tally_trouble(path, problem) }
 }
 
-fn advance_tally(register_path: Path, after: Int, last: Int) {
+fn advance_tally(register_path: Path, fresh: [Serial], known: Tally) {
   claim if succeeds {
-    io.update returned _
-      and any tally.advanced(_, from, to) returned _ { from == after and to == last }
+    io.update returned _ and any tally.advanced(_, numbers, issued) returned _ {
+      numbers == fresh and identical(issued, known)
+    }
   }
 
   claim before io.update(path: written) {
@@ -81,7 +96,7 @@ fn advance_tally(register_path: Path, after: Int, last: Int) {
   claim never uses files except [files.read, io.update]
 
   path = tally_path(register_path)
-  io.update(path, wait: time_to_wait, found => tally.advanced(found, after, last)) catch e {
+  io.update(path, wait: time_to_wait, found => tally.advanced(found, fresh, known)) catch e {
     match e {
       io.Error(reason) => fail Trouble { message: "{reason}" }
       tally.Problem(problem) => fail tally_trouble(path, problem)
@@ -92,7 +107,7 @@ fn advance_tally(register_path: Path, after: Int, last: Int) {
 fn tally_trouble(path: Path, problem: tally.Problem) -> Trouble {
   match problem {
     :damaged => Trouble { message: "\"{path.display()}\", which has the last number, is damaged" }
-    :taken => Trouble { message: "another copy is saving a cross, so try again" }
+    :taken => Trouble { message: "another copy is saving a cross or plants, so try again" }
   }
 }
 
@@ -112,17 +127,14 @@ pub fn Store.change(edit self, apply: pure fn(edit Register) -> Id fails Refusal
 
   // **A new number is set aside in the tally before it's written in the register.**
   claim before Store.write(store, written) {
-    written.last_number == store.register.last_number
-      or any advance_tally(path, after, last) returned _ {
-        path == store.path
-          and last == written.last_number
-          and written.numbers_above(store.register.plants.size, after)
-      }
+    fresh = written.serials_since(store.register)
+    fresh.is_empty()
+      or any advance_tally(path, numbers, _) returned _ { path == store.path and numbers == fresh }
   }
 
   var changed = copy @register.value
   var id = apply(edit changed)
-  if changed.last_number > @register.last_number {
+  if not changed.serials_since(@register).is_empty() {
     // A save that's going to be refused mustn't use up a number.
     found = contents_of(@path)
     if found != @contents.value {
@@ -130,14 +142,16 @@ pub fn Store.change(edit self, apply: pure fn(edit Register) -> Id fails Refusal
       fail Reloaded {}
     }
 
-    issued = @highest_issued()
-    if issued > @register.last_number {
+    // A cross takes whichever number is next. Plants were confirmed by name, so they can't move up.
+    issued = @issued()
+    if changed.last_number > @register.last_number
+        and issued.highest_issued > @register.last_number {
       changed = copy @register.value
-      changed.skip_numbers(issued)
+      changed.skip_numbers(issued.highest_issued)
       id = apply(edit changed)
     }
 
-    advance_tally(@path, issued, changed.last_number)
+    advance_tally(@path, changed.serials_since(@register), issued)
   }
 
   @write(changed)
@@ -145,9 +159,11 @@ pub fn Store.change(edit self, apply: pure fn(edit Register) -> Id fails Refusal
 }
 
 // What the tally had at the start still counts if it has since been removed.
-fn Store.highest_issued(self) -> Int {
-  known = max(@register.last_number, read_tally(@path))
-  if @tally_at_start is :highest(earlier) { max(known, earlier) } else { known }
+fn Store.issued(self) -> Tally {
+  var issued = read_tally(@path)
+  if @tally_at_start is :found(earlier) { issued.merge(earlier) }
+  issued.count(@register)
+  issued
 }
 
 // Fails if the file isn't as it was last seen.
@@ -180,7 +196,9 @@ fn Store.reload(edit self, take contents: List<u8>?) {
   found = read(contents)
 
   // Going on from an older copy of the file would issue its missing numbers again.
-  if not keeps_crosses(@register, found) or not keeps_lines(@register, found) {
+  if not keeps_crosses(@register, found)
+      or not keeps_selections(@register, found)
+      or not keeps_lines(@register, found) {
     fail Trouble { message: "the file has lost records since it was opened" }
   }
 
@@ -189,11 +207,18 @@ fn Store.reload(edit self, take contents: List<u8>?) {
 }
 
 fn keeps_crosses(was: Register, now: Register) -> Bool {
-  claim result == keeps_numbers(was, now)
+  claim result == has_every_cross(was, now)
 
   numbers = Set.of(now.plants.map(plant => plant.number()))
   now.last_number >= was.last_number
     and was.plants.all(plant => plant.number() is none or numbers.has(plant.number()))
+}
+
+fn keeps_selections(was: Register, now: Register) -> Bool {
+  claim result == has_every_selection(was, now)
+
+  kept = Set.of(now.plants.map(plant => plant.selection_name()))
+  was.plants.all(plant => plant.selection_name() is none or kept.has(plant.selection_name()))
 }
 
 // A line is kept if a row still has its name, or if its own row has a new one, as after a

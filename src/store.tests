@@ -2,7 +2,7 @@ import file_details
 import sim
 import system { FakeDisk }
 import tasks
-import ./families { day }
+import ./families { day, select }
 import ./register { Line, Pair }
 
 const two_founders =
@@ -152,14 +152,19 @@ test "a save that's cut off between the two files skips its number" {
   expect Fs.files["rice.json"] == two_founders and store.cross(0) == "#2"
 }
 
+// Sets a cross's number aside, as another copy does before it writes the register.
+fn set_aside(number: Int) {
+  advance_tally("rice.json", [Serial { source: none, number }], Tally { highest_issued: 0 })
+}
+
 test "a number that another copy has just set aside isn't taken too" {
-  advance_tally("rice.json", 0, 1)
-  expect advance_tally("rice.json", 0, 1) fails Trouble { .. }
-  expect read_tally("rice.json") == 1
+  set_aside(1)
+  expect set_aside(1) fails Trouble { .. }
+  expect read_tally("rice.json").highest_issued == 1
 }
 
 test "removing the tally starts the numbering afresh, but only at the next start" {
-  advance_tally("rice.json", 0, 7)
+  set_aside(7)
   var store = Store.open("rice.json")
   io.remove("rice.json.issued")
   is_restarted = each(false, true)
@@ -168,16 +173,80 @@ test "removing the tally starts the numbering afresh, but only at the next start
 }
 
 test "a tally that's behind the register doesn't lower its count" {
-  advance_tally("rice.json", 0, 2)
+  set_aside(2)
   edit_by_hand(`"last_number":0`, `"last_number":5`)
   var store = Store.open("rice.json")
-  expect store.cross(0) == "#6" and read_tally("rice.json") == 6
+  expect store.cross(0) == "#6" and read_tally("rice.json").highest_issued == 6
 }
 
 test "a tally that has used every number refuses a new cross" {
-  advance_tally("rice.json", 0, Int.max_value())
+  set_aside(Int.max_value())
   var store = Store.open("rice.json")
   expect store.cross(0) fails Refusal.out_of_numbers
+}
+
+// Saves the selections that have these names, in one change.
+fn Store.save_named(edit self, selections: Str) {
+  _ = @change((edit register) => {
+    select(edit register, selections)
+    0
+  })
+}
+
+// The rows are A, B and #1, and there's no tally.
+fn with_one_cross() -> Text {
+  two_founders.replace(":0", ":1").replace("]}", ",{row_of_cross}]}")
+}
+
+fn open_one_cross() -> Store {
+  io.save("rice.json", with_one_cross())
+  Store.open("rice.json")
+}
+
+test "the tally has the highest number under each source, and a new cross leaves those there" {
+  var store = open_one_cross()
+  store.save_named("#1-B")
+  expect not Fs.files.has("rice.json.issued")
+  store.save_named("#1-1 #1-2")
+  store.save_named("#1-B-1")
+  expect store.cross(0) == "#2"
+  expect Fs.files["rice.json.issued"] == `{"highest_issued":2,"selections":{"#1":2,"#1-B":1}}`
+}
+
+test "a batch is refused whole if a backup lost one of its numbers, even once the tally is gone" {
+  var store = open_one_cross()
+  store.save_named("#1-1 #1-2")
+  store = open_one_cross()
+  if each(false, true) { io.remove("rice.json.issued") }
+  expect store.save_named("#1-2 #1-3") fails Trouble { .. }
+  expect Fs.files["rice.json"] == with_one_cross()
+
+  store.save_named("#1-B #1-B-1")
+  expect read_tally("rice.json").highest("#1") == 2
+}
+
+test "the next number of either kind protects all those that a script wrote" {
+  io.save("rice.json", with_one_cross())
+  edit_by_hand("]}", `,{"type":"plant","from":"#1","number":7}]}`)
+  var store = Store.open("rice.json")
+  if each(false, true) { _ = store.cross(0) } else { store.save_named("#1-7-1") }
+  issued = read_tally("rice.json")
+  expect issued.highest("#1") == 7 and issued.highest_issued == store.register.last_number
+}
+
+test "a tally that spells a source in another way, or has it twice, is damaged" {
+  sources = each(`"#1-b":2`, `"1":2`, `"#1":-2`, `"#1":5,"#1":2`)
+  io.save("rice.json.issued", "\{\"highest_issued\":1,\"selections\":\{{sources}}}")
+  expect read_tally("rice.json") fails Trouble { .. }
+}
+
+test "nothing is saved over a file that has lost a plant or a bulk" {
+  var store = open_one_cross()
+  store.save_named("#1-1 #1-B")
+  (from, to) =
+    each((`"from":"#1","number":1`, `"from":"#1","number":2`), (`"bulk"`, `"plant","number":2`))
+  edit_by_hand(from, to)
+  expect store.cross(0) fails Trouble { message: "the file has lost records since it was opened" }
 }
 
 // Opens the register by its own name, or by a symbolic link in another folder.

@@ -6,10 +6,11 @@ import ./line_form { LineForm }
 import ./names { Id }
 import ./register { Refusal, Register, cross_name }
 import ./report { Row }
+import ./selection_form { Batch, SelectionForm }
 import ./store { Store }
 import ./tag
 
-pub type Screen = cross_form | collection | record(Id) | line_form
+pub type Screen = cross_form | collection | record(Id) | line_form | selection_form
 
 pub data App {
   store: Store,
@@ -23,10 +24,11 @@ pub data App {
   listed: Frozen<List<Id>>,
   selected: Size = 0,
   line_form: LineForm = LineForm {},
+  selection_form: SelectionForm = SelectionForm {},
   // What the screen says about its plant. It's worked out once, and not for each frame.
   report: Frozen<List<Row>> = Frozen.of([]),
-  // The numbers of the crosses that were registered or corrected in this run.
-  saved_crosses: List<Text> = [],
+  // The names of the crosses and selections that were made or corrected in this run.
+  tagged: List<Text> = [],
   // Why the last key did nothing, or what was amiss at the start. The next key clears it.
   warning: Text = "",
 }
@@ -88,14 +90,41 @@ pub fn App.ask_to_save_cross(edit self, today: Date) {
 pub fn App.save_cross(edit self, entry: Entry) {
   id = @save((edit register) => entry.apply(edit register)) else return
   if entry.correcting is none { @new_cross = CrossForm { date: @new_cross.date } }
-  @saved_crosses.push_unique(@store.register.name(id))
+  @tagged.push_unique(@store.register.name(id))
   @select(id)
   @open(id)
 }
 
-// Returns the field tags of this run's crosses, as they stand after any corrections.
+// Returns the field tags of this run's crosses and selections, after any corrections.
 pub fn App.new_tags(self) -> List<Text> {
-  @saved_crosses.filter_map(name => tag.text(@store.register, try @store.register.find(name)))
+  @tagged.filter_map(name => tag.text(@store.register, try @store.register.find(name)))
+}
+
+pub fn App.start_selection(edit self, source: Id) {
+  if @store.register.source_refusal(source) is some(refusal) {
+    @warning = refusal.message()
+    return
+  }
+
+  @selection_form = SelectionForm { source: @store.register.name(source) }
+  @screen = :selection_form
+}
+
+pub fn App.ask_to_select(edit self) {
+  @selection_form.ask(@store) catch problem {
+    @warning = match problem {
+      Refusal(refusal) => refusal.message()
+      cross_form.NotReady(not_ready) => not_ready.reason
+      store.Trouble(trouble) => "No plants can be selected: {trouble.message}"
+    }
+  }
+}
+
+pub fn App.save_batch(edit self, batch: Batch) {
+  id = @save((edit register) => batch.apply(edit register)) else return
+  @tagged.append(batch.names(@store.register))
+  @select(id)
+  @screen = :collection
 }
 
 pub fn App.start_line(edit self) {
@@ -138,6 +167,7 @@ pub fn App.save_line(edit self) {
 fn App.save(edit self, apply: pure fn(edit Register) -> Id fails Refusal) -> Id? {
   @new_cross.forget_results()
   if edit @cross_correction is some(form) { form.forget_results() }
+  @selection_form.confirmation = none
   before = copy @store.register
   @store.change(apply) catch problem {
     match problem {
@@ -164,6 +194,7 @@ fn App.start_over(edit self, before: Register) {
   is_new_entry = match @screen {
     :cross_form => @cross_correction is none
     :line_form => @line_form.correcting is none
+    :selection_form => true
     :collection | :record(_) => false
   }
 

@@ -202,6 +202,9 @@ const keys: List<Text> = [
   "c",
   "w",
   "/",
+  "s",
+  "2\r",
+  "b\r",
 ]
 
 test "whatever is typed, on a screen of any size, the file holds what's shown" (

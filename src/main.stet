@@ -1,6 +1,6 @@
 // ricecross FILE
 //
-// Registers rice crosses on a full-screen form. When it ends, it prints their field tags.
+// Registers rice crosses and selections on a full screen. When it ends, it prints their field tags.
 import cli
 import io
 import screen_io { ScreenIo }
@@ -38,10 +38,10 @@ fn run_on_screen(edit app: App, local: Zone) -> ui.Ending {
   ending
 }
 
-// Prints the tags of this run's crosses as the file has them now, since another copy may have
+// Prints this run's tags as the file has them now, since another copy may have
 // changed them. Returns false if they had to be printed as they were last seen.
 fn print_tags(take app: App) -> Bool {
-  if app.saved_crosses.is_empty() { return true }
+  if app.tagged.is_empty() { return true }
   last_seen = app.new_tags()
   var is_checked = true
   app.store.refresh() catch trouble {
@@ -52,7 +52,7 @@ fn print_tags(take app: App) -> Bool {
 
   tags = app.new_tags()
   if tags != last_seen {
-    Log.line("ricecross: someone else has changed these crosses or their tags")
+    Log.line("ricecross: someone else has changed these crosses or selections, or their tags")
   }
 
   for text in tags { Console.print("{text}\n") }

@@ -163,3 +163,48 @@ fn replace_file(contents: Text?) {
     panic("{e}")
   }
 }
+
+const collection: [u8] = embed "../examples/collection.json"
+
+test "the tags of selections are printed among those of crosses, in the order saved" {
+  run_as_written()
+  Fs.files["rice.json"] = copy collection
+  Stdin.after(1s, escape)
+  Stdin.after(2s, "{down}s3\ry{down}s2\ry")
+  Stdin.after(3s, "nIR5\rJaya\t2027-01-07\ry{escape}")
+  Stdin.after(4s, "{down.repeat(7)}s1\ry")
+  Stdin.after(5s, "q")
+  expect main() == 0
+  expect Stdout.out.ends_with("""
+    Selection #1-1  F2
+    From:   #1
+    IR8/Jaya
+
+    Selection #1-2  F2
+    From:   #1
+    IR8/Jaya
+
+    Selection #1-3  F2
+    From:   #1
+    IR8/Jaya
+
+    Selection #1-2-1  F3
+    From:   #1-2
+    IR8/Jaya
+
+    Selection #1-2-2  F3
+    From:   #1-2
+    IR8/Jaya
+
+    Cross #3  F1  2027-01-07
+    Seed:   IR5
+    Pollen: Jaya
+    IR5/Jaya
+
+    Selection #1-4  F2
+    From:   #1
+    IR8/Jaya
+
+
+    """)
+}

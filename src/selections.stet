@@ -63,6 +63,19 @@ pub fn Register.selections_from(self, source: Id) -> List<Id> {
   found
 }
 
+// Returns the highest number that a plant from this source has, or 0.
+pub fn Register.last_under(self, source: Id) -> Int {
+  claim result >= 0
+  claim every id, plant in @plants {
+    if plant.selection_name()?.number is some(number)
+        and @lineage.origins[id] == Origin.selected(source) {
+      number <= result
+    }
+  }
+
+  @selections_from(source).filter_map(id => @plants[id].selection_name()?.number).max() else 0
+}
+
 // Says why nothing can be selected from this plant.
 pub fn Register.source_refusal(self, source: Id) -> Refusal? {
   claim (result is none)

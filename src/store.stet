@@ -158,6 +158,12 @@ pub fn Store.change(edit self, apply: pure fn(edit Register) -> Id fails Refusal
   id
 }
 
+// Returns the highest number that has been set aside under a source. If the file has changed, the
+// next save only reloads it, and the tally would make another copy's plants look lost. So it's 0.
+pub fn Store.highest_under(self, source: Str) -> Int {
+  if contents_of(@path) != @contents.value { 0 } else { @issued().highest(source) }
+}
+
 // What the tally had at the start still counts if it has since been removed.
 fn Store.issued(self) -> Tally {
   var issued = read_tally(@path)

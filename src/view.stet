@@ -7,6 +7,7 @@ import ./cross_view
 import ./line_form { Ancestry, LineForm }
 import ./names { Id }
 import ./register { Register }
+import ./selection_view
 import ./widgets { field, field_title, muted, plant_field, plant_table, report_rows }
 
 // This runs again after every key, so it changes the state only inside a handler.
@@ -26,6 +27,7 @@ pub fn show(edit app: App, today: Date) {
     :collection => collection(edit app)
     :record(id) => record(edit app, id)
     :line_form => line_form(edit app)
+    :selection_form => selection_view.show(edit app)
   }
 
   if not app.warning.is_empty() {
@@ -40,9 +42,11 @@ fn help(app: App) -> Str {
   match app.screen {
     :cross_form => " Enter choose, then save · Tab next field · ↑↓ scroll · Esc collection"
     :collection if app.is_searching => " ↑↓ choose · Enter done · Esc show all"
-    :collection => " Enter open · n cross · a add line · c correct · w withdraw · / find · q quit"
-    :record(_) => " ↑↓ scroll · n new cross · c correct · w withdraw · Esc collection · q quit"
+    :collection =>
+      " n cross · s select · a add line · c correct · w withdraw\n Enter open · / find · q quit"
+    :record(_) => " ↑↓ scroll · n cross · s select · c correct · w withdraw · Esc back · q quit"
     :line_form => " Tab next field · ←→ kind of ancestry · Enter save · Esc cancel"
+    :selection_form => " Enter see the names, then save · Esc cancel"
   }
 }
 
@@ -94,6 +98,7 @@ fn record(edit app: App, id: Id) {
 }
 
 fn plant_keys(edit app: App, id: Id) {
+  if ui.is_pressed(:char('s')) { app.start_selection(id) }
   if ui.is_pressed(:char('c')) { app.start_correction(id) }
   if ui.is_pressed(:char('w')) { app.toggle_withdrawn(id) }
 }

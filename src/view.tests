@@ -69,6 +69,7 @@ test "the file's name and all the keys fit a screen of 80 columns" {
   screen = desk.press("")
   rows = screen.lines()
   expect rows[0].contains("rice.json")
+  expect rows[22].starts_with("n cross") and rows[22].ends_with("w withdraw")
   expect rows[23].starts_with("Enter open") and rows[23].ends_with("q quit")
 }
 

@@ -1,0 +1,33 @@
+// The screen for selecting plants or a bulk.
+import extra/term_ui as ui
+import extra/tui { Style }
+import ./app { App }
+import ./selection_form { Confirmation, max_plants }
+import ./widgets { field, muted }
+
+pub fn show(edit app: App) {
+  var is_entered = false
+  ui.panel("Select from {app.selection_form.source}", height: :fill, padding: (1, 1), () => {
+    is_entered =
+      field("How many", edit app.selection_form.amount, "1 to {max_plants} plants, or B for a bulk")
+    ui.label("")
+    ui.text("A bulk is the seed of many plants, kept together.", style: muted)
+  })
+
+  if is_entered { app.ask_to_select() }
+  if ui.is_pressed(:escape) { app.screen = :collection }
+  if copy app.selection_form.confirmation is some(asked) { confirmation_dialog(edit app, asked) }
+}
+
+fn confirmation_dialog(edit app: App, asked: Confirmation) {
+  ui.dialog("confirm", "Make this selection?", width: :percent(80), () => {
+    ui.text(asked.summary)
+    if asked.notice is some(text) { ui.text(text, style: Style { color: :yellow, bold: true }) }
+    ui.label("")
+    ui.label("y yes · n no", style: muted)
+    if ui.is_pressed(:char('y')) { app.save_batch(asked.batch) }
+    if ui.is_pressed(:char('n')) or ui.is_pressed(:escape) {
+      app.selection_form.confirmation = none
+    }
+  })
+}

@@ -1,0 +1,230 @@
+import io
+import system { FakeDisk }
+import ./desk { Desk, clear, escape, right }
+
+// Here #1 is IR8 × Jaya, whose parents share 1/8.
+const collection: [u8] = embed "../examples/collection.json"
+
+fn disk_with_collection() -> FakeDisk {
+  var disk = FakeDisk.new()
+  disk.files["rice.json"] = copy collection
+  disk
+}
+
+with Fs, Disk, FileInfo, FileControl = disk_with_collection()
+
+const end = "\x1b[F"
+const page_down = "\x1b[6~"
+
+// Goes to a plant's row in the collection, from any screen that has no dialog.
+fn Desk.go_to(edit self, name: Str) {
+  _ = @press(escape)
+  _ = @press("/{clear}{name}\r{end}")
+}
+
+fn Desk.record(edit self, name: Str) -> Text {
+  @go_to(name)
+  @press("\r")
+}
+
+// Selects from a source, and returns the confirmation that was shown.
+fn Desk.select(edit self, source: Str, amount: Str) -> Text {
+  @go_to(source)
+  asked = @press("s{amount}\r")
+  expect asked.contains("y yes")
+  _ = @press("y")
+  expect @app.warning.is_empty()
+  asked
+}
+
+// Types two parents into the cross form.
+fn Desk.compare(edit self, seed: Str, pollen: Str) -> Text {
+  _ = @press(escape)
+  @press("n{clear}{seed}\r{clear}{pollen}")
+}
+
+fn Desk.shares(edit self, seed: Str, pollen: Str, figure: Str) -> Bool {
+  @compare(seed, pollen).contains("({figure}) coefficient of parentage")
+}
+
+fn with_f3_sisters() -> Desk {
+  var desk = Desk.new()
+  expect desk.select("#1", "3").contains("3 plants, #1-1 to #1-3, generation F2")
+  expect desk.select("#1-2", "2").contains("2 plants, #1-2-1 and #1-2-2, generation F3")
+  expect desk.select("#1", "1").contains("1 plant, #1-4, generation F2")
+  desk
+}
+
+test "plants are numbered under their source, and each has a record that outlasts a restart" {
+  _ = with_f3_sisters()
+  var desk = Desk.new()
+  for name in ["#1-1", "#1-2", "#1-3", "#1-4"] {
+    screen = desk.record(name)
+    expect screen.contains("Selection {name} F2") and screen.contains("Inbreeding 56.3% (9/16)")
+  }
+
+  for name in ["#1-2-1", "#1-2-2"] {
+    screen = desk.record(name)
+    expect screen.contains("Selection {name} F3") and screen.contains("Inbreeding 78.1% (25/32)")
+    expect screen.contains("Dee-geo-woo-gen 37.5%") and screen.contains("Unknown ancestry 25.0%")
+    expect ["Cina", "Latisail", "Tsai-yuan-chung"].all(
+      founder => screen.contains("{founder} 12.5%")
+    )
+  }
+
+  expect desk.record("#1").contains("Selections 4, listed below")
+  listed = desk.press(page_down.repeat(3))
+  expect ["#1-1", "#1-2", "#1-3", "#1-4"].all(name => listed.contains("│ {name} "))
+  expect not listed.contains("#1-2-1")
+  expect desk.press("nIR8\rTN1\ry").contains("Cross #3")
+}
+
+test "a numbered plant is partly inbred, and a line that's released from it fully" {
+  var desk = with_f3_sisters()
+  expect desk.shares("#1-1", "#1-2", "9/16") and desk.shares("#1-2-1", "#1-2-2", "25/32")
+  expect desk.shares("#1-2-1", "#1-1", "9/16")
+  _ = desk.press(escape)
+  _ = desk.press("aAsha\t\t{right}\t#1-2\raA1\t\t{right}\tAsha\r")
+  expect desk.shares("Asha", "#1-2-1", "25/32") and desk.shares("Asha", "A1", "1")
+  desk.go_to("Asha")
+  expect desk.press(each("s", "\rs")).contains("Asha is a named line")
+}
+
+test "a source has one bulk, and each use of it takes a different plant" {
+  var desk = Desk.new()
+  expect desk.select("#1", each("b", " B", "Bulk")).contains("Bulk #1-B, generation F2")
+  expect desk.record("#1-B").contains("Bulk #1-B F2")
+  desk.go_to("#1")
+  expect desk.press("sb\r").contains("#1 already has its bulk, #1-B.")
+  expect desk.select("#1-B", "2").contains("#1-B-1 and #1-B-2, generation F3")
+  expect desk.shares("#1-B-1", "#1-B-2", "9/16") and desk.shares("#1-B", "#1-B-1", "9/16")
+  expect desk.select("#1-B-1", "2").contains("#1-B-1-1 and #1-B-1-2, generation F4")
+  expect desk.shares("#1-B-1-1", "#1-B-1-2", "57/64")
+  expect desk.compare("#1-b-2", "IR5").contains("✓ #1-B-2 (selected from #1-B)")
+  expect desk.record("#1-b-2").contains("Selection #1-B-2 F3")
+}
+
+test "backcrosses, dates and loops look through selections, and generations follow corrections" {
+  var desk = Desk.new()
+  _ = desk.select("#1", "2")
+  expect desk.shares("#1-2", "IR8", "9/16")
+  expect desk.press("\t2026-09-13\r").contains("before its ancestor #1 of 2026-09-14")
+  screen = desk.press("n{clear}\ry")
+  expect screen.contains("Cross #3 BC1F1") and screen.contains("│ #1-2/IR8 ")
+  expect desk.select("#3", "1").contains("#3-1, generation BC1F2")
+  _ = desk.compare("#3-1", "IR8")
+  expect desk.press("\ry").contains("Cross #4 BC2F1")
+
+  desk.go_to("#1")
+  expect desk.press("c{clear}#3-1\r\r").contains("its own ancestor: #1 ← #3-1 ← #3 ← #1-2 ← #1.")
+  desk.go_to("#3")
+  expect desk.press("c\t{clear}IR5\ry").contains("Cross #3 F1")
+  expect desk.app.new_tags().has("Selection #3-1  F2\nFrom:   #3\n#1-2/IR5")
+}
+
+test "after an old backup is put back, numbers are skipped, and a lost bulk can be made again" {
+  var desk = Desk.new()
+  for (source, amount) in [("#1", "3"), ("#1", "B"), ("#1-B", "2")] {
+    expect not desk.select(source, amount).contains("skipped")
+  }
+
+  Fs.files["rice.json"] = copy collection
+  desk = Desk.new()
+  asked = desk.select("#1", "2")
+  expect asked.contains("#1-4 and #1-5") and asked.contains("Numbers were skipped: #1-1 to #1-3")
+  expect not desk.select("#1", "1").contains("skipped")
+  _ = desk.select("#1", "B")
+  expect desk.select("#1-B", "1").contains("1 plant, #1-B-3")
+  first = desk.select("#2", "1")
+  expect first.contains("1 plant, #2-1") and not first.contains("skipped")
+}
+
+test "with a damaged tally, plants are refused, but a bulk isn't" {
+  var desk = Desk.new()
+  desk.go_to("#1")
+  is_asked = each(false, true)
+  _ = desk.press(if is_asked { "s2\r" } else { "s2" })
+  io.save("rice.json.issued", "oops")
+  expect desk.press(if is_asked { "y" } else { "\r" }).contains("\"rice.json.issued\", which has")
+  expect Fs.files["rice.json"] == collection and Fs.files["rice.json.issued"] == "oops"
+
+  desk = Desk.new()
+  expect desk.press("").contains("Nor can plants be selected.")
+  _ = desk.select("#1", "B")
+}
+
+test "a withdrawn plant has no tag and keeps its number, and its selections can still be used" {
+  var desk = Desk.new()
+  _ = desk.select("#1", "3")
+  _ = desk.select("#1-3", "1")
+  expect desk.record("#1-3").contains("Field tag") and not desk.press("w").contains("Field tag")
+  expect desk.app.new_tags().size == 3
+  expect desk.press("s").contains("#1-3 has been withdrawn, so it can't be a source.")
+  expect desk.compare("#1-3", "IR5").contains("#1-3 has been withdrawn, so it can't be a parent.")
+  _ = desk.compare("#1-3-1", "IR5")
+  expect desk.press("\ry").contains("Cross #3")
+  expect desk.select("#1-3-1", "1").contains("#1-3-1-1")
+  expect desk.select("#1", "1").contains("#1-4")
+  desk.go_to("#1-3")
+  expect desk.press("\rw").contains("Selection #1-3 F2")
+}
+
+test "a wrong amount or a cancelled batch uses no number, and 500 plants can be told apart" {
+  var desk = Desk.new()
+  desk.go_to("#2")
+  _ = desk.press("s")
+  for amount in ["0", "501", "x", "", "-1", "2.5", "99999999999999999999"] {
+    expect desk.press("{clear}{amount}\r").contains("Ask for 1 to 500 plants")
+  }
+
+  expect desk.press("{clear}5\r").contains("y yes")
+  expect not desk.press(each("n", escape)).contains("y yes")
+  expect Fs.changes_tried == 0
+
+  expect desk.select("#2", "500").contains("500 plants, #2-1 to #2-500")
+  _ = desk.press("n#2\r#2-1\r")
+  expect desk.app.new_cross.seed == "#2" and desk.app.new_cross.pollen == "#2-1"
+  expect Desk.new().app.store.register.plants.size == 513
+}
+
+test "a second copy only reloads the file, and then offers the next numbers" {
+  var ann = Desk.new(), bo = Desk.new()
+  _ = ann.select("#1", "2")
+  before = copy Fs.files
+  bo.go_to("#1")
+  expect not bo.press("s2\r").contains("skipped")
+  expect bo.press("y").contains("It's been reloaded") and Fs.files == before
+  asked = bo.press("\r")
+  expect asked.contains("#1-3 and #1-4") and not asked.contains("skipped")
+  expect bo.press("y").contains("#1-4 selected from #1")
+  expect bo.app.tagged == ["#1-3", "#1-4"]
+}
+
+test "a source that another copy has withdrawn or moved is checked again" {
+  var desk = Desk.new()
+  desk.go_to("#1")
+  _ = desk.press("s2\r")
+  is_withdrawn = each(false, true)
+  Fs.files["rice.json"] = collection
+    .replace("[\n", `[{"type":"founder","name":"Bala"},`)
+    .replace(`"number":1,`, "\"number\":1,\"withdrawn\":{is_withdrawn},")
+  expect desk.press("y").contains("It's been reloaded")
+  expect desk.press("\r").contains(if is_withdrawn { "can't be a source" } else { "#1-1 and #1-2" })
+}
+
+test "if a number is taken after it's shown, nothing is saved under another name" {
+  var desk = Desk.new()
+  desk.go_to("#1")
+  _ = desk.press("s2\r")
+  io.save("rice.json.issued", `{"highest_issued":2,"selections":{"#1":1}}`)
+  expect desk.press("y").contains("try again") and Fs.files["rice.json"] == collection
+  expect desk.press("\r").contains("#1-2 and #1-3")
+}
+
+test "a batch that would pass the last number is refused" {
+  io.save("rice.json.issued", `{"highest_issued":2,"selections":{"#1":9223372036854775806}}`)
+  var desk = Desk.new()
+  desk.go_to("#1")
+  expect desk.press("s2\r").contains("There aren't enough numbers left under #1.")
+  expect desk.select("#1", "1").contains("#1-9223372036854775807")
+}

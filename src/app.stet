@@ -10,7 +10,13 @@ import ./selection_form { Batch, SelectionForm }
 import ./store { Store }
 import ./tag
 
-pub type Screen = cross_form | collection | record(Id) | line_form | selection_form
+pub type Screen =
+  | cross_form
+  | collection
+  | record(Id)
+  | line_form
+  | selection_form
+  | nickname_form(Id)
 
 pub data App {
   store: Store,
@@ -25,6 +31,8 @@ pub data App {
   selected: Size = 0,
   line_form: LineForm = LineForm {},
   selection_form: SelectionForm = SelectionForm {},
+  // What's typed to correct a selection.
+  nicknames: Text = "",
   // What the screen says about its plant. It's worked out once, and not for each frame.
   report: Frozen<List<Row>> = Frozen.of([]),
   // The names of the crosses and selections that were made or corrected in this run.
@@ -142,7 +150,10 @@ pub fn App.start_correction(edit self, id: Id) {
       @cross_correction = CrossForm.to_correct(@store.register, id, cross.date)
       @screen = :cross_form
     }
-    :selection(_) => @warning = "A selection can't be corrected yet."
+    :selection(selection) => {
+      @nicknames = selection.nicknames.join(", ")
+      @screen = :nickname_form(id)
+    }
   }
 }
 
@@ -159,6 +170,18 @@ pub fn App.toggle_withdrawn(edit self, id: Id) {
 pub fn App.save_line(edit self) {
   form = copy @line_form
   id = @save((edit register) => form.apply(edit register)) else return
+  @select(id)
+  @screen = :collection
+}
+
+pub fn App.save_nicknames(edit self, id: Id) {
+  nicknames = line_form.nicknames_in(@nicknames)
+  _ = @save((edit register) => {
+    register.correct_selection(id, nicknames)
+    id
+  }) else return
+
+  @tagged.push_unique(@store.register.name(id))
   @select(id)
   @screen = :collection
 }
@@ -195,7 +218,7 @@ fn App.start_over(edit self, before: Register) {
     :cross_form => @cross_correction is none
     :line_form => @line_form.correcting is none
     :selection_form => true
-    :collection | :record(_) => false
+    :collection | :record(_) | :nickname_form(_) => false
   }
 
   if not is_new_entry { @screen = :collection }

@@ -39,11 +39,7 @@ pub fn LineForm.to_correct(register: Register, id: Id, line: Line) -> LineForm {
 
 // Enters the line in the register, and returns its id.
 pub fn LineForm.apply(self, edit register: Register) -> Id {
-  line = Line {
-    name: tidy(@name),
-    nicknames: @nicknames.split(',').map(tidy).filter(nickname => not nickname.is_empty()),
-  }
-
+  line = Line { name: tidy(@name), nicknames: nicknames_in(@nicknames) }
   origin = @origin(register)
   id = @correcting else return register.add_line(line, origin)
   register.correct_line(id, line, origin)
@@ -61,6 +57,10 @@ fn LineForm.origin(self, register: Register) -> Origin {
 // A parent that's left blank is unknown.
 fn parent(register: Register, typed: Str) -> Id? {
   if unicode.trim(typed).is_empty() { none } else { register.resolve(typed) }
+}
+
+pub fn nicknames_in(typed: Str) -> List<Text> {
+  typed.split(',').map(tidy).filter(nickname => not nickname.is_empty())
 }
 
 fn tidy(typed: Str) -> Text { unicode.words(typed).join(" ") }

@@ -111,7 +111,7 @@ fn apply(edit register: Register, change: Edit) {
       match register.plants[id].kind {
         :line(_) => register.correct_line(id, Line { name }, pair.origin())
         :cross(_) => register.correct_cross(id, pair, day)
-        :selection(_) => {}
+        :selection(_) => register.correct_selection(id, [name])
       }
     }
     :cross(seed, pollen) => {
@@ -134,7 +134,7 @@ test "after any edits, the register reads back, and each name finds its own line
   expect loaded.last_number == edited.last_number
   for id, plant in edited.plants {
     expect edited.find(edited.name(id)) == id
-    if plant.kind is :line(line) { expect line.nicknames.all(name => edited.find(name) == id) }
+    expect plant.nicknames().all(name => edited.find(name) == id)
   }
 }
 

@@ -1,7 +1,8 @@
-// The screen for selecting plants or a bulk.
+// The screens for selecting plants or a bulk, and for correcting one.
 import extra/term_ui as ui
 import extra/tui { Style }
 import ./app { App }
+import ./names { Id }
 import ./selection_form { Confirmation, max_plants }
 import ./widgets { field, muted }
 
@@ -30,4 +31,16 @@ fn confirmation_dialog(edit app: App, asked: Confirmation) {
       app.selection_form.confirmation = none
     }
   })
+}
+
+pub fn show_correction(edit app: App, id: Id) {
+  var is_entered = false
+  ui.panel("Correct {app.store.register.name(id)}", height: :fill, padding: (1, 1), () => {
+    is_entered = field("Nicknames", edit app.nicknames, "separated by commas")
+    ui.label("")
+    ui.text("A selection's name and source can't be changed.", style: muted)
+  })
+
+  if is_entered { app.save_nicknames(id) }
+  if ui.is_pressed(:escape) { app.screen = :collection }
 }

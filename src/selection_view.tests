@@ -169,6 +169,34 @@ test "a withdrawn plant has no tag and keeps its number, and its selections can 
   expect desk.press("\rw").contains("Selection #1-3 F2")
 }
 
+test "a correction gives a selection nicknames, which follow the rules for a line's" {
+  var desk = Desk.new()
+  _ = desk.select("#1", "3")
+  desk = Desk.new()
+  desk.go_to("#1-2")
+  expect desk.press("cTall  One\r").contains("#1-2 Tall One selected from #1")
+  expect desk.compare("tall one", "IR5").contains("✓ #1-2")
+  expect desk.record("tall one").contains("Also known as Tall One")
+  expect desk.press("c, TN1\r").contains("\"TN1\" already stands for Taichung Native 1.")
+  expect desk.press("{clear}#1-4\r").contains("can't be a name")
+  expect desk.app.store.register.find("Tall One") is not none
+
+  _ = desk.press("{clear}\r")
+  expect desk.app.store.register.find("Tall One") is none
+  expect desk.app.new_tags() == ["Selection #1-2  F2\nFrom:   #1\nIR8/Jaya"]
+}
+
+test "a correction of a selection is dropped if someone else has saved since" {
+  var ann = Desk.new()
+  _ = ann.select("#1", "B")
+  var bo = Desk.new()
+  bo.go_to("#1-B")
+  _ = bo.press("cBo's")
+  _ = ann.press("cAnn's\r")
+  screen = bo.press("\r")
+  expect screen.contains("Not saved") and screen.contains("#1-B Ann's bulk from #1")
+}
+
 test "a wrong amount or a cancelled batch uses no number, and 500 plants can be told apart" {
   var desk = Desk.new()
   desk.go_to("#2")

@@ -110,6 +110,31 @@ pub fn Register.add_selection(edit self, source: Id, number: Number?) -> Id {
   id
 }
 
+pub fn Register.correct_selection(edit self, id: Id, take nicknames: List<Text>) {
+  require id < @plants.size
+  claim succeeds == every nickname in nicknames { is_usable(old @directory, nickname, id) }
+
+  // **Only its nicknames change.**
+  claim if succeeds {
+    (old @plants)[id].selection_name() is some(name)
+      and @is_corrected(
+        old self,
+        id,
+        :selection(Selection { name, nicknames }),
+        (old @lineage).origins[id],
+      )
+  }
+
+  claim if fails { identical(self, old self) }
+
+  name = @plants[id].selection_name() else panic("only a selection is corrected as one")
+  selection = Selection { name, nicknames }
+  check_nicknames(@directory, @plants, selection.nicknames, id)
+  @directory.forget(id)
+  enter_line(edit @directory, selection.as_line(), id)
+  @plants[id].kind = :selection(selection)
+}
+
 fn check_selection_names(directory: Directory, plants: [Plant], selection: Selection, id: Id) {
   claim succeeds == (selection.is_well_named() and are_free(directory, selection.as_line(), id))
 

@@ -28,6 +28,7 @@ pub fn show(edit app: App, today: Date) {
     :record(id) => record(edit app, id)
     :line_form => line_form(edit app)
     :selection_form => selection_view.show(edit app)
+    :nickname_form(id) => selection_view.show_correction(edit app, id)
   }
 
   if not app.warning.is_empty() {
@@ -47,6 +48,7 @@ fn help(app: App) -> Str {
     :record(_) => " ↑↓ scroll · n cross · s select · c correct · w withdraw · Esc back · q quit"
     :line_form => " Tab next field · ←→ kind of ancestry · Enter save · Esc cancel"
     :selection_form => " Enter see the names, then save · Esc cancel"
+    :nickname_form(_) => " Enter save · Esc cancel"
   }
 }
 

@@ -62,9 +62,14 @@ fn opening_warning(store: Store) -> Text {
   }
 }
 
+// A source's name is part of all its selections' names, so they'd bury it if it weren't selected.
 pub fn App.run_search(edit self) {
   @listed = Frozen.of(@store.register.search(@search))
   @selected = 0
+  named = @store.register.find(@search) else return
+  if @listed.any(id => @store.register.plants[id].kind is :selection(_)) {
+    @selected = @listed.find(named) else panic("a search lists the plant that has that name")
+  }
 }
 
 pub fn App.clear_search(edit self) {

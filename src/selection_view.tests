@@ -13,13 +13,12 @@ fn disk_with_collection() -> FakeDisk {
 
 with Fs, Disk, FileInfo, FileControl = disk_with_collection()
 
-const end = "\x1b[F"
 const page_down = "\x1b[6~"
 
 // Goes to a plant's row in the collection, from any screen that has no dialog.
 fn Desk.go_to(edit self, name: Str) {
   _ = @press(escape)
-  _ = @press("/{clear}{name}\r{end}")
+  _ = @press("/{clear}{name}\r")
 }
 
 fn Desk.record(edit self, name: Str) -> Text {
@@ -213,6 +212,15 @@ test "a wrong amount or a cancelled batch uses no number, and 500 plants can be 
   _ = desk.press("n#2\r#2-1\r")
   expect desk.app.new_cross.seed == "#2" and desk.app.new_cross.pollen == "#2-1"
   expect Desk.new().app.store.register.plants.size == 513
+}
+
+test "a search for a whole name starts on that plant, and not on the last of its selections" {
+  var desk = Desk.new()
+  _ = desk.select("#2", "500")
+  name = each("#2", "#2-1")
+  screen = desk.press("/{name}\r")
+  expect screen.contains("{name} crossed") or screen.contains("{name} selected")
+  expect desk.press("s").contains("Select from {name} ")
 }
 
 test "a second copy only reloads the file, and then offers the next numbers" {

@@ -40,6 +40,7 @@ fn Tally.raise(edit self, serial: Serial) {
 
   if @covers(serial) { return }
   if serial.source is some(source) {
+    // allow(slow-guard): it only reads one name.
     @selections[source] = serial.number
   } else {
     @highest_issued = serial.number

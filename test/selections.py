@@ -1,0 +1,83 @@
+#!/usr/bin/env python3
+"""Selects the largest batch in a large collection, through the built program, $PROGRAM.
+
+The collection is written as README.md tells a script to. Each of its cycles is a cross, a bulk, a
+plant from that and two from that plant. The inbreeding on the screen is worked out here by the
+rules in NOTES.md, in Python's own exact arithmetic.
+"""
+import fcntl
+import json
+import os
+import pty
+import re
+import select
+import struct
+import subprocess
+import termios
+import time
+from fractions import Fraction
+
+CYCLES = 200
+OTHER_PLANTS = 100_000
+ESCAPE = "\x1b[27u"  # This form of it can't be read as Alt with the next key.
+
+plants = [{"type": "founder", "name": name} for name in "AB"]
+parents, shared = ("A", "B"), Fraction(0)
+for number in range(1, CYCLES + 1):
+    cross = f"#{number}"
+    plants += [
+        {"type": "cross", "number": number, "date": "2026-01-01", "seed": parents[0], "pollen": parents[1]},
+        {"type": "bulk", "from": cross},
+        {"type": "plant", "from": f"{cross}-B", "number": 1},
+        {"type": "plant", "from": f"{cross}-B-1", "number": 1},
+        {"type": "plant", "from": f"{cross}-B-1", "number": 2},
+    ]
+
+    # The two sisters are three selfings from the cross, and share as much as each is inbred.
+    parents = (f"{cross}-B-1-1", f"{cross}-B-1-2")
+    for _ in range(3):
+        shared = (1 + shared) / 2
+
+plants += [{"type": "plant", "from": f"#{n % 100 + 1}", "number": n // 100 + 1} for n in range(OTHER_PLANTS)]
+backup = json.dumps({"last_number": CYCLES, "plants": plants})
+source = f"#{CYCLES}-B-1"
+
+
+def run(*steps):
+    """Starts on the backup. For each step, it types the keys and waits for the text."""
+    with open("rice.json", "w") as file:
+        file.write(backup)
+    keyboard, terminal = pty.openpty()
+    fcntl.ioctl(terminal, termios.TIOCSWINSZ, struct.pack("4H", 40, 420, 0, 0))
+    program = subprocess.Popen([os.environ["PROGRAM"], "rice.json"], stdin=terminal, stdout=terminal)
+    try:
+        for keys, expected in [("", "Seed parent"), (ESCAPE, "Nicknames or date"), *steps]:
+            started, output, text = time.monotonic(), b"", ""
+            # Only the cells that change are sent, which may split a word. Ctrl-L redraws them all.
+            os.write(keyboard, keys.encode() + (b"\x0c" if keys and not keys.endswith("q") else b""))
+            while re.sub(r"\s", "", expected) not in text:
+                assert select.select([keyboard], [], [], 30)[0], f"no {expected} in {text}"
+                output += os.read(keyboard, 65536)
+                text = re.sub(r"\x1b\[[0-9;?]*[a-zA-Z]|\s", "", output.decode(errors="replace"))
+            print(f"{time.monotonic() - started:.2f} s for {keys!r}")
+        assert program.wait(60) == 0
+    finally:
+        program.kill()
+
+
+def last_tag(number):
+    return f"Selection {source}-{number} F4 From: {source} #{CYCLES - 1}-B-1-1/#{CYCLES - 1}-B-1-2"
+
+
+to_form = (f"/{source}\rs", "How many")
+run(
+    to_form,
+    ("500\r", f"{source}-3 to {source}-502"),
+    ("y", "Collection"),
+    ("\r", f"({shared})"),
+    ("q", last_tag(502)),
+)
+with open("rice.json") as file:
+    assert len(json.load(file)["plants"]) == len(plants) + 500
+
+run(to_form, ("1\r", "Numbers were skipped"), ("yq", last_tag(503)))

@@ -72,6 +72,10 @@ spec fn Family.within(self, first: Id?, second: Id?, depth: Int) -> Int {
   }
 }
 
+spec fn Family.apart_within(self, first: Id?, second: Id?, depth: Int) -> Int {
+  @within(@beside(first, second), @beside(second, first), depth)
+}
+
 pub spec fn Family.has_two_genes(self, plant: Id) -> Bool {
   plant < @makeups.size and @makeups[plant] is not :inbred
 }
@@ -146,10 +150,21 @@ pub proof fn mean_of_parents(family: Family, plant: Id, other: Id) {
   either_may_go_first(family, plant, other, depth)
 
   // One step back leaves one less to spare on each side, which is still enough.
-  no_path_is_missed(family, family.seed(plant), other, depth - 1)
+  (seed, pollen) = (family.seed(plant), family.pollen(plant))
+  no_path_is_missed(family, family.beside(seed, other), family.beside(other, seed), depth - 1)
 
   // The same goes for the pollen parent.
-  no_path_is_missed(family, family.pollen(plant), other, depth - 1)
+  no_path_is_missed(family, family.beside(pollen, other), family.beside(other, pollen), depth - 1)
+}
+
+// Two uses of a bulk are no closer than two of its source. Any other pair is just those two plants.
+pub proof fn separate_uses(family: Family, plant: Id, other: Id) {
+  require plant < family.tree.origins.size, plant < family.makeups.size
+  claim if plant != other or family.makeups[plant] is not :bulk {
+    family.apart(plant, other) == family.coefficient(plant, other)
+  } else if family.tree.origins[plant] is :selected(source) {
+    family.apart(plant, plant) == family.apart(source, source)
+  }
 }
 
 proof fn is_symmetric(family: Family, first: Id?, second: Id?, depth: Int) {
@@ -158,10 +173,30 @@ proof fn is_symmetric(family: Family, first: Id?, second: Id?, depth: Int) {
 
   (some(a), some(b)) = (first, second) else return
   if depth < 0 { return }
-  is_symmetric(family, family.seed(a), b, depth - 1)
-  is_symmetric(family, family.pollen(a), b, depth - 1)
-  is_symmetric(family, a, family.seed(b), depth - 1)
-  is_symmetric(family, a, family.pollen(b), depth - 1)
+  is_symmetric(
+    family,
+    family.beside(family.seed(a), b),
+    family.beside(b, family.seed(a)),
+    depth - 1,
+  )
+  is_symmetric(
+    family,
+    family.beside(family.pollen(a), b),
+    family.beside(b, family.pollen(a)),
+    depth - 1,
+  )
+  is_symmetric(
+    family,
+    family.beside(a, family.seed(b)),
+    family.beside(family.seed(b), a),
+    depth - 1,
+  )
+  is_symmetric(
+    family,
+    family.beside(a, family.pollen(b)),
+    family.beside(family.pollen(b), a),
+    depth - 1,
+  )
 }
 
 // Going deeper than the two plants are high only doubles the parts.
@@ -175,11 +210,31 @@ proof fn no_path_is_missed(family: Family, first: Id?, second: Id?, depth: Int) 
   if a == b {
     no_path_is_missed(family, family.seed(a), family.pollen(a), depth - 1)
   } else if family.is_later(a, b) {
-    no_path_is_missed(family, family.seed(a), b, depth - 1)
-    no_path_is_missed(family, family.pollen(a), b, depth - 1)
+    no_path_is_missed(
+      family,
+      family.beside(family.seed(a), b),
+      family.beside(b, family.seed(a)),
+      depth - 1,
+    )
+    no_path_is_missed(
+      family,
+      family.beside(family.pollen(a), b),
+      family.beside(b, family.pollen(a)),
+      depth - 1,
+    )
   } else {
-    no_path_is_missed(family, a, family.seed(b), depth - 1)
-    no_path_is_missed(family, a, family.pollen(b), depth - 1)
+    no_path_is_missed(
+      family,
+      family.beside(a, family.seed(b)),
+      family.beside(family.seed(b), a),
+      depth - 1,
+    )
+    no_path_is_missed(
+      family,
+      family.beside(a, family.pollen(b)),
+      family.beside(family.pollen(b), a),
+      depth - 1,
+    )
   }
 }
 
@@ -192,8 +247,8 @@ proof fn either_may_go_first(family: Family, plant: Id, other: Id?, depth: Int) 
   }
 
   claim family.within(plant, other, depth)
-    == family.within(family.seed(plant), other, depth - 1)
-      + family.within(family.pollen(plant), other, depth - 1)
+    == family.apart_within(family.seed(plant), other, depth - 1)
+      + family.apart_within(family.pollen(plant), other, depth - 1)
   decreases max(depth + 1, 0)
 
   id = other else return

@@ -71,11 +71,13 @@ fn row_of(register: Register, id: Id) -> Row {
       withdrawn,
     })
     (:cross(_), _) => panic("a cross always has both of its parents")
-    (:selection(Selection { name, nicknames }), _) => if name.number is some(number) {
-      :single(SingleRow { from: name.source, number, nicknames, withdrawn })
+    (:selection(Selection { name, nicknames }), :selected(source)) => if name.number
+        is some(number) {
+      :single(SingleRow { from: register.name(source), number, nicknames, withdrawn })
     } else {
-      :bulk(BulkRow { from: name.source, nicknames, withdrawn })
+      :bulk(BulkRow { from: register.name(source), nicknames, withdrawn })
     }
+    (:selection(_), _) => panic("a selection always has its source")
   }
 }
 

@@ -123,6 +123,15 @@ fn directory_of(plants: [Plant]) -> Directory {
     invariant is_directory_of(directory, plants[..id])
     invariant every done in plants[..id] { done.is_well_named() }
 
+    // If the rows came from a register, none before this one has any of its names.
+    prove every was: Register {
+      every key: Text {
+        if was.plants == plants and plant.answers_to(key) { directory.owners.get(key) is none }
+      }
+    } by {
+      if directory.owners.get(key) is some(owner) { prove plants[owner].answers_to(key) }
+    }
+
     match plant.kind {
       :line(line) => {
         check_names(directory, plants, line, id)
@@ -130,8 +139,13 @@ fn directory_of(plants: [Plant]) -> Directory {
       }
       :cross(cross) => directory.add(cross_name(cross.number), id)
       :selection(selection) => {
+        line = selection.as_line()
+        prove every was: Register {
+          if was.plants == plants { selection.has_usable_names(directory, id) }
+        }
+
         check_selection_names(directory, plants, selection, id)
-        enter_line(edit directory, selection.as_line(), id)
+        enter_line(edit directory, line, id)
       }
     }
   }

@@ -18,6 +18,11 @@ spec fn Selection.is_well_named(self) -> Bool {
     and every nickname in @nicknames { names.check(nickname) succeeds }
 }
 
+spec fn Selection.has_usable_names(self, directory: Directory, id: Id) -> Bool {
+  is_free(directory, names.key(@name.text()), id)
+    and every nickname in @nicknames { is_usable(directory, nickname, id) }
+}
+
 pub fn Plant.selection_name(self) -> SelectionName? {
   if @kind is :selection(selection) { selection.name } else { none }
 }
@@ -136,7 +141,10 @@ pub fn Register.correct_selection(edit self, id: Id, take nicknames: List<Text>)
 }
 
 fn check_selection_names(directory: Directory, plants: [Plant], selection: Selection, id: Id) {
-  claim succeeds == (selection.is_well_named() and are_free(directory, selection.as_line(), id))
+  claim succeeds == selection.has_usable_names(directory, id)
+  claim if succeeds {
+    selection.is_well_named() and are_free(directory, selection.as_line(), id)
+  }
 
   name = selection.name.text()
   if names.is_cross_number(names.key(name)) { fail Refusal.not_registered(selection.name.source) }

@@ -53,7 +53,14 @@ pub fn Tally.merge(edit self, other: Tally) {
   }
 
   @raise(Serial { source: none, number: other.highest_issued })
-  for source, number in other.selections { @raise(Serial { source, number }) }
+  for source, number in other.selections {
+    invariant every each: Text? {
+      is_done = each is none or each is some(name) and not _rest.has(name)
+      @highest(each) == max((old self).highest(each), if is_done { other.highest(each) } else { 0 })
+    }
+
+    @raise(Serial { source, number })
+  }
 }
 
 // Takes in the numbers that a register has, which a script may have written.

@@ -198,7 +198,18 @@ fn Walk.add_apart(
 
   if first != second { return @add(first, second, chance) }
   var stock = first
-  while makeups[stock] is :bulk and tree.origins[stock] is :selected(source) { stock = source }
+  while makeups[stock] is :bulk and tree.origins[stock] is :selected(source) {
+    invariant @places.has(stock) and @places[stock] <= @places[first]
+    invariant every family: Family {
+      if identical(family.tree, tree) and family.makeups == makeups {
+        family.stock(stock) == family.stock(first)
+      }
+    }
+
+    proof parents_come_earlier(self, tree, stock)
+    stock = source
+  }
+
   @add(stock, stock, chance)
 }
 

@@ -51,6 +51,7 @@ pub fn latest_ancestor(register: Register, pair: Pair) -> Cross? {
       if not ancestors.has(id) { not register.lineage.descends(ancestors[at], id) }
     }
   } by {
+    // This is by induction along the list, in which parents come first.
     lineage.ancestors_come_first(register.lineage, ancestors, at, id)
   }
 

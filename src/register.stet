@@ -464,13 +464,7 @@ fn check_nicknames(directory: Directory, plants: [Plant], nicknames: [Text], id:
     every nickname in nicknames { is_free(directory, names.key(nickname), id) }
   }
 
-  for at, nickname in nicknames {
-    invariant every done in nicknames[..at] {
-      is_usable(directory, done, id) and is_free(directory, names.key(done), id)
-    }
-
-    check_name(directory, plants, nickname, id)
-  }
+  for nickname in nicknames { check_name(directory, plants, nickname, id) }
 }
 
 fn check_name(directory: Directory, plants: [Plant], name: Str, id: Id) {

@@ -155,10 +155,7 @@ fn directory_of(plants: [Plant]) -> Directory {
 
 proof fn directories_agree(plants: [Plant], first: Directory, second: Directory) {
   require is_directory_of(first, plants), is_directory_of(second, plants)
-  claim every key: Text { first.owners.get(key) == second.owners.get(key) } by {
-    if first.owners.get(key) is some(id) { prove plants[id].answers_to(key) }
-    if second.owners.get(key) is some(id) { prove plants[id].answers_to(key) }
-  }
+  claim every key: Text { first.owners.get(key) == second.owners.get(key) }
 }
 
 fn check_pairings(plants: [Plant], origins: [Origin]) {

@@ -3,7 +3,8 @@ A full-screen terminal form for rice breeders. Choose a seed parent and a pollen
 nickname or cross number. The form shows how much ancestry they share and through whom, each
 founding variety's expected contribution, and both family trees. It points out repeats, reversed
 pairings, crosses back to an earlier parent and unlikely dates. Saving issues a cross number, a
-written pedigree and the text for a field tag.
+written pedigree and the text for a field tag. You can then follow the cross through its generations,
+with numbered selections.
 
 ## Running it
 Build it with `stet build`, and give it the file to keep the register in. A new file is created at
@@ -14,7 +15,7 @@ the first save. To try it on a small sample:
 
 Type `miracle rice`, Enter and `tn1`. IR8 and Taichung Native 1 share 1/4 of their ancestry, through
 Dee-geo-woo-gen. Press Enter and `y` to register the cross, and `q` to quit. The tags of the crosses
-that you saved are then printed:
+and selections that you saved are then printed:
 
     Cross #3  F1  2027-01-07
     Seed:   IR8
@@ -24,28 +25,56 @@ that you saved are then printed:
 | Where | Keys |
 |-|-|
 | The cross form | Enter takes the highlighted match, moves on, and then saves. Tab goes to the next field, such as the date. The arrows and the Page keys scroll. Esc goes to the collection |
-| The collection | Enter opens a record, `n` starts a cross, `a` adds a line, `c` corrects, `w` withdraws or brings back, `/` searches and `q` quits |
+| The collection | Enter opens a record, `n` starts a cross, `s` selects from a cross or a selection, `a` adds a line, `c` corrects, `w` withdraws or brings back, `/` searches and `q` quits |
+| The selection form | Type how many plants, from 1 to 500, or `B` for a bulk. Enter shows their names and generation, and `y` saves them. Esc cancels |
 | The line form | Tab goes to the next field, Left and Right choose the kind of ancestry, Enter saves and Esc cancels. A parent that's left blank is unknown |
 
-The file is JSON with a row for each plant, so a script can make one from an existing collection.
-Besides the sample's kinds of row, there's `{"type":"selection","name":"S1","from":"#1"}`. NOTES.md
-has the finer rules.
+## Selections
+Each step of selection is one selfing. Plants are numbered under their *source*: #1-1 and #1-2 are F2s
+from #1, and #1-2-1 is an F3. A bulk is the seed of many plants kept together, as in #1-B, which gives
+#1-B-7 or #1-B-B. Any of them can be a parent, can be given nicknames with `c`, and has a record with
+its exact inbreeding and its tag:
 
-## Backups and cross numbers
-Saving a new cross also writes its number in a small file beside the register, the *tally*. For
-rice.json that's rice.json.issued, and symbolic links to the register share it. If the register is
-then replaced by an old backup, or deleted, the opening screen says so, and numbering goes on above
-the tally. A crash or a failed save may skip a number, and brings the same warning until the next cross.
+    Selection #1-2-1  F3
+    From:   #1-2
+    IR8/Jaya
+
+To release a variety, add it with `a` as a line that's a selection from a numbered one. Like any named
+line, it then counts as fully inbred.
+
+## The file
+The file is JSON with a row for each plant, so a script can make one from an existing collection.
+Besides the sample's kinds of row, there are these, for #1-2, #1-2-B, #1-2-B-7 and a named line:
+
+    {"type":"plant","from":"#1","number":2},
+    {"type":"bulk","from":"#1-2"},
+    {"type":"plant","from":"#1-2-B","number":7,"nicknames":["Tall One"],"withdrawn":false},
+    {"type":"selection","name":"Asha","from":"#1-2-B-7"}
+
+In a `plant` or a `bulk`, `from` is the name of a cross or a numbered selection, spelled just as on its
+tag. These rows may come in any order, and numbers may have gaps. A file is refused if a selection is
+there twice, or its source is missing. NOTES.md has the finer rules.
+
+## Backups and numbers
+Saving a new cross or a batch of plants also writes the highest numbers in a small file beside the
+register, the *tally*. For rice.json that's rice.json.issued, and symbolic links to the register share
+it. If the register is then replaced by an old backup, or deleted, numbering goes on above the tally.
+The opening screen says so if cross numbers were lost, and the confirmation of a batch says so if its
+source's were. A crash or a failed save may skip numbers, and brings the same warnings. A bulk has no
+number, so one that was lost can be made again.
 
 - **Restore only the register,** and leave the tally alone. Restoring the whole folder, or using a
   copy or a hard link under another name, can't be noticed, and may give a number out twice. If you
   move or rename the register, do the same to its tally.
-- A register with no tally is taken as it is, and isn't protected until its next new cross.
-- Everyone who saves crosses has to be able to write both files, and their folder.
-- **If the tally is damaged,** no new cross can be saved. Write the highest number that's on any of
-  your tags in it, as in `{"highest_issued":12}`.
+- A register with no tally is taken as it is, and isn't protected until its next new cross or batch
+  of plants. Nor are rows that a script has added.
+- Everyone who saves crosses or plants has to be able to write both files, and their folder.
+- **If the tally is damaged,** no new cross or numbered plant can be saved. Write in it the highest
+  cross number that's on any of your tags, and the highest under each source, as in
+  `{"highest_issued":12,"selections":{"#1":40,"#1-B":7}}`. You can leave out a source whose plants are
+  all in the register.
 - **To start numbering afresh,** quit and delete the tally. Numbers then go on from the register's
-  own `last_number`, or from #1 if you delete the register too.
+  own `last_number` and selections, or from #1 if you delete the register too.
 
 ## What's proved
 The proofs are about calls that return, so they don't rule out a panic or running out of memory.
@@ -57,23 +86,30 @@ The proofs are about calls that return, so they don't rule out a panic or runnin
   the two parents. Each founder is listed once, nothing else is listed as one, and the shares add up
   to one. Putting them on the screen is only tested.
 - **Shared ancestry.** The figure is exactly the coefficient of parentage by Malécot's recursion,
-  with named lines inbred and numbered crosses F1s. So is the part through each shared ancestor, and
-  none of those is left out of the working. Putting the figure and its three largest parts on the
-  screen is only tested.
+  with named lines inbred, numbered crosses F1s, each numbered selection one selfing, and a different
+  plant for each use of a bulk. So is a selection's inbreeding, and so is the part through each shared
+  ancestor, none of which is left out of the working. Putting the figures and the three largest parts
+  on the screen is only tested.
 - **Numbers.** No two crosses in a register have the same number, and no change removes a cross or
   alters its number. While numbers last, any two different plants that aren't withdrawn can be
   crossed, in either direction, and that makes a new cross with the next number and the parents in
   the roles given.
-- **The tally.** A new cross is only written after a successful update of the tally, for a range of
-  numbers that includes its own. A range is refused unless it's above the tally's number. Where the
-  tally is kept, that the update reads and writes the right bytes, noticing damage, and the warning of
-  a backup are only tested.
-- **Names.** A name, a nickname or a cross number finds the one plant that has it now, and no other.
+- **Selections.** No two have the same name, no change removes one or alters its name, and each comes
+  from the cross or selection that it's named after. None is made from a line or a withdrawn plant.
+  Saving a batch records the numbers that it holds, under its source. Reading the typed amount, showing
+  the names, that a good batch is accepted, and generations are only tested.
+- **The tally.** A new cross or numbered plant is only written after a successful update of the tally
+  that includes its number. A number is refused unless it's above the tally's, for crosses or for its
+  source, and an update lowers none. Which source a plant is counted under, where the tally is kept,
+  that the update reads and writes the right bytes, noticing damage, and the warnings of a backup are
+  only tested.
+- **Names.** A name, a nickname or a number finds the one plant that has it now, and no other.
   Which spellings count as the same name, and which names are well formed, are only tested.
 - **Changes.** Adding a line, correcting a line or a cross, and withdrawing a plant each record just
-  what they're given, and leave every other plant alone. One that's refused changes nothing. The
-  register only refuses a line for a bad or taken name, or a loop. Reading the line form's fields,
-  which also refuses a parent that isn't in the collection, is only tested.
+  what they're given, and leave every other plant alone. Correcting a selection changes only its
+  nicknames. A change that's refused changes nothing. The register only refuses a line for a bad or
+  taken name, or a loop. Reading the line form's fields, which also refuses a parent that isn't in the
+  collection, is only tested.
 - **The cross form** only describes a cross, or asks to confirm it, if the register accepts it at
   that moment, and it asks about the parents that were typed. Confirming records those parents in
   their roles, with the date that was asked about. Reading the typed date, offering every such cross,
@@ -82,9 +118,10 @@ The proofs are about calls that return, so they don't rule out a panic or runnin
   row that's made for each plant describes it, and such rows always load as the same register.
   Joining the rows into the file's text, and that this text reads back as them, are only tested.
 - **Saving.** A change only counts once the library's all-or-nothing write has succeeded, and nothing
-  is written but the register and its tally. An open program never loses a cross number or lowers its
-  count, whatever it finds in the file, but it does take the file's word for that cross's parents.
-  That the write holds the changed register, and noticing a lost line, are only tested.
+  is written but the register and its tally. An open program never loses a cross number or a
+  selection, or lowers its count, whatever it finds in the file, but it does take the file's word for
+  a cross's parents. That the write holds the changed register, and noticing a lost line, are only
+  tested.
 - **Repeats.** The search finds exactly the lines and the other crosses that have the same two parents
   in the same roles, or for a reversed pairing, in the opposite ones. Naming them is only tested.
 - **Dates.** The search for the latest cross among the ancestors misses none that's later. That what
@@ -94,32 +131,38 @@ The proofs are about calls that return, so they don't rule out a panic or runnin
 - The figures in a report are compared with every way of passing a gene down small generated family
   trees. The built program's are compared with exact arithmetic in Python on a tree of 40
   generations, among 100,000 crosses.
+- The figures for selections and bulks are compared with the textbook's table for generated fields, in
+  which each use of a bulk is a plant of its own. The built program selects 500 plants among 100,000.
 - Generated pedigrees are read back into the same family tree, and generated registers from their file.
   Small trees are checked for distinct pedigrees, with names that look like the notation.
 - Names are tried with every dash, space, digit and invisible character in Unicode.
 - Saving is simulated with crashes, power cuts, a failing disk and two copies at once. It's also tried
   on files whose rows have been deleted, replaced or moved, and with generated runs of backups,
-  restores and deletions, by two copies of which one uses a symbolic link.
+  restores and deletions, by two copies of which one uses a symbolic link. Batches of plants have such
+  simulations and runs of their own.
 - Generated sessions check that a cross is described just when it's offered, and is saved whenever
   it's confirmed. Others check that a half-entered cross outlasts corrections, and that a reload keeps
   the same plant selected.
 - The tags that are printed at the end are compared with the file, after another copy has changed it.
 - Generated family trees give the same backcrosses whichever way their selfing is recorded.
 - Recognizing backcrosses, searching, the tags and the screens have ordinary tests.
-- That a line which is being corrected really is a line, and a cross a cross, is checked on each call.
+- That a line which is being corrected really is a line, a cross a cross and a selection a
+  selection, is checked on each call.
 
 The time to compare two parents depends on how many ancestors they have. A thousand take a few
 hundredths of a second, and 40 generations of 200 interbred lines take half a second. With 1,000 lines
 in each of 30 generations, the screen waits for about 14 seconds. It does so again after saving, and
-for each line whose whole name is passed in typing, as `G30-1` is on the way to `G30-12`.
+for each line whose whole name is passed in typing, as `G30-1` is on the way to `G30-12`. A
+selection's record takes as long as its cross's. Saving 500 plants from that cross takes no noticeable
+time, and printing their tags about 4 seconds.
 
 ## The code
 | In src/ | What it has |
 |-|-|
-| names, lineage, register, restore | Names, family trees and cross numbers, with their rules |
+| names, lineage, register, selections, restore | Names, family trees and numbers, with their rules |
 | fraction, contributions, kinship, walk | The genetics, in exact fractions |
 | malecot, proofs/ | The textbook's definition of shared ancestry, and lemmas. None of it is built |
-| pairing, pedigree, family_tree, tag, report | What's said about a cross |
+| pairing, pedigree, family_tree, tag, report | What's said about a cross or a selection |
 | register_file, tally, store | The two files, and saving to them |
-| app, cross_form, line_form | The state of the interface |
-| view, cross_view, widgets, main | The screens and their keys |
+| app, cross_form, line_form, selection_form | The state of the interface |
+| view, cross_view, selection_view, widgets, main | The screens and their keys |

@@ -234,6 +234,15 @@ test "the next number of either kind protects all those that a script wrote" {
   expect issued.highest("#1") == 7 and issued.highest_issued == store.register.last_number
 }
 
+test "a tally from before there were selections still counts, and a batch doesn't lower it" {
+  io.save("rice.json.issued", `{"highest_issued":7}`)
+  var store = open_one_cross()
+  store.save_named("#1-1")
+  expect store.register.last_number == 1
+  store = open_one_cross()
+  expect store.cross(0) == "#8"
+}
+
 test "a tally that spells a source in another way, or has it twice, is damaged" {
   sources = each(`"#1-b":2`, `"1":2`, `"#1":-2`, `"#1":5,"#1":2`)
   io.save("rice.json.issued", "\{\"highest_issued\":1,\"selections\":\{{sources}}}")

@@ -1,10 +1,10 @@
 # Notes
 
 ## Open questions
-- **Does a bulk of a bulk come from one plant or from many?** The ticket says that each selection from
-  a bulk uses a different plant of it, and also that a bulk is the seed of many plants. For now it's
-  many, so two plants from #1-B-B are no closer than two from #1. In the sample they share 9/16, where
-  one plant would give 25/32.
+- **How should a cross of two sister plants be written?** The ticket would give `IR8/Jaya//IR8/Jaya` for
+  both #1-1 × #1-2 and #1-2 × #1-1, but by rule 4 a reversed pairing has its own pedigree. For now the
+  pollen parent keeps its name, as in `IR8/Jaya//#1-2`, so the varieties still show. That also changes
+  the pedigree of an F1 crossed with a repeat of itself, which used to be the same in both directions.
 
 ## Rules that must always hold
 1. No correction makes a plant its own ancestor.
@@ -21,13 +21,14 @@
 8. A cross has two different parents, and both are known.
 9. A selection's number is never given out twice under one source, even after an old backup is put
    back, and never moves to another plant.
+10. A pedigree is true to the family tree as it's recorded now, with the seed parent first at every cross.
 
 ## Other rules
 - Shared ancestry is the coefficient of parentage. A named line counts as fully inbred, and a
   numbered cross as an F1. A cross's inbreeding F is its parents' shared ancestry, and a numbered
   selection's is (1 + F)/2 of its source's F. It has its source's founder shares.
 - Each selection, line or cross that comes from a bulk uses a different plant of it. A bulk still can't
-  be crossed with itself.
+  be crossed with itself. A bulk of a bulk comes from many plants.
 - A cross number is written like `#12`. A repeat gets a new one, since it's a new lot of seed.
 - A numbered selection's source is a cross or another numbered selection, and isn't withdrawn. A batch
   is 1 to 500 plants, or the source's one bulk, which counts even if it's withdrawn.
@@ -48,11 +49,16 @@
   that's a selection.
 - Nothing is deleted. A withdrawn plant keeps its names, its number and its place in family trees,
   but can't be a source or a cross's new parent. It has no tag, but its selections keep theirs.
-- A pedigree names a line or a selection, and writes out a parent that's a cross. If that parent's own
-  pedigree has over 60 characters, it's written as its number.
+- A pedigree names a line, even one that was released from a selection, and writes out a parent that's
+  a cross. It writes out a numbered plant or a bulk just as the cross that it was selected from, and
+  counts doses through it. A parent that would take over 60 characters goes by its own name or number.
+- If a cross's two parents would be written alike, its pollen parent goes by its own name or number.
+  That's only in the pedigree of that cross and its selections' tags. Further back, both are written out.
+- The `Seed:`, `Pollen:` and `From:` lines of a tag, the family trees and the notices name the very plant.
 - A name that's just one or two digits is in quotes in a pedigree, so that it isn't read as `/3/`.
 - `A*2/B` and `A/2*B` are only written while the recurrent parent keeps its side, so that the
-  direction of each cross can be read. (A × B) × A is `A/B//A`.
+  direction of each cross can be read. (A × B) × A is `A/B//A`. A recurrent parent that's written out,
+  whether it's a cross or a selection, is written again for each dose.
 - Notices of repeats and of reversed pairings name lines too, if both of their parents are known. A
   notice names the first five lines and the latest five crosses, and counts the rest.
 - A backcross is a cross to a parent's own parent. Its count, as in BC2F1, is of the crosses in a row

@@ -40,7 +40,11 @@ pub fn write(register: Register, pair: Pair) -> Text {
     if written.text().char_count() <= max_parent_chars { crosses[id] = written }
   }
 
-  join(register, crosses, pair).text()
+  var written = join(register, crosses, pair)
+
+  // If both parents were written alike, the reversed pairing wouldn't have a pedigree of its own.
+  if written.seed == written.pollen { written.pollen = named(register, pair.pollen) }
+  written.text()
 }
 
 // `crosses` has the ancestors that are to be written out.
@@ -59,8 +63,12 @@ fn join(register: Register, crosses: Map<Id, Written>, pair: Pair) -> Written {
 }
 
 fn side(register: Register, crosses: Map<Id, Written>, parent: Id) -> Side {
-  written = crosses.get(parent) else return Side { text: quoted_if_needed(register.name(parent)) }
+  written = crosses.get(parent) else return named(register, parent)
   Side { text: written.text(), level: written.level() }
+}
+
+fn named(register: Register, parent: Id) -> Side {
+  Side { text: quoted_if_needed(register.name(parent)) }
 }
 
 // Between slashes, a line called 3 would read as the mark /3/. No mark has three digits, so 9311 is

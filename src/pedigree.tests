@@ -27,6 +27,13 @@ test "a line is written by its name, even if its parents are known" {
   expect write(register, pair_in(register, "IR8", "C")) == "IR8/C"
 }
 
+test "if both parents would be written alike, the pollen parent goes by its number" {
+  expect last_written("A B, A B, #1 #2") == "A/B//#2"
+  expect last_written("A B, A B, #2 #1") == "A/B//#1"
+  expect last_written("A B, B A, #1 #2") == "A/B//B/A"
+  expect last_written("A B, A B, #1 #2, #3 C") == "A/B//A/B/3/C"
+}
+
 test "a long parent is written as its number, so intercrossing F1s doesn't blow up" {
   var crosses = "A B, C D"
   for number in 1..200 { crosses.add(", #{number} #{number + 1}") }

@@ -208,3 +208,30 @@ test "the tags of selections are printed among those of crosses, in the order sa
 
     """)
 }
+
+test "the tags that are printed follow a correction behind a withdrawn selection" {
+  run_as_written()
+  Fs.files["rice.json"] = copy collection
+  Stdin.after(1s, escape)
+  Stdin.after(2s, "{down}s1\ryn#1-1\rIR5\t2027-01-07\rys1\ry")
+  Stdin.after(3s, "/#1\rc\t{clear}T141\ry{escape}")
+  Stdin.after(4s, "/#1-1\rwq")
+  expect main() == 0
+  expect printed_tags() == """
+    Cross #3  F1  2027-01-07
+    Seed:   #1-1
+    Pollen: IR5
+    IR8/T141//IR5
+
+    Selection #3-1  F2
+    From:   #3
+    IR8/T141//IR5
+
+    Cross #1  F1  2026-09-14
+    Seed:   IR8
+    Pollen: T141
+    IR8/T141
+
+
+    """
+}

@@ -5,13 +5,14 @@
 //     A*2/B         A × (A × B)
 //     A/3*B         ((A × B) × B) × B
 //
-// A line or a selection is written by its name, and a cross is written out. The * is only used
-// while the recurrent parent stays on one side, so no two family trees are written alike.
+// A line is written by its name, and a cross is written out. A numbered selection is written as the
+// cross that it came from. The * is only used while the recurrent parent stays on one side, so two
+// family trees are only written alike if they differ in nothing but their steps of selection.
 import ./names { Id }
 import ./register { Pair, Register }
 
 // Crossing F1s with each other doubles a pedigree's length in each generation. So a parent whose
-// pedigree has more characters than this is written as its cross number.
+// pedigree has more characters than this goes by its own name or number.
 const max_parent_chars = 60
 
 // `level` counts the crosses on the longest way down, so it's 0 for a plain name.
@@ -36,8 +37,13 @@ fn Written.text(self) -> Text {
 pub fn write(register: Register, pair: Pair) -> Text {
   var crosses = Map<Id, Written>()
   for id in register.lineage.ancestors(pair.origin()) {
-    written = join(register, crosses, register.cross_parents(id) else continue)
-    if written.text().char_count() <= max_parent_chars { crosses[id] = written }
+    if register.cross_parents(id) is some(parents) {
+      written = join(register, crosses, parents)
+      if written.text().char_count() <= max_parent_chars { crosses[id] = written }
+    } else if register.plants[id].kind is :selection(_) {
+      :selected(source) = register.origin(id) else panic("a selection has a source")
+      if crosses.get(source) is some(written) { crosses[id] = written }
+    }
   }
 
   var written = join(register, crosses, pair)
@@ -47,7 +53,8 @@ pub fn write(register: Register, pair: Pair) -> Text {
   written.text()
 }
 
-// `crosses` has the ancestors that are to be written out.
+// `crosses` has the ancestors that are to be written out, each with the cross that it is or was
+// selected from.
 fn join(register: Register, crosses: Map<Id, Written>, pair: Pair) -> Written {
   seed = side(register, crosses, pair.seed)
   pollen = side(register, crosses, pair.pollen)

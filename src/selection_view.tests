@@ -109,7 +109,7 @@ test "backcrosses, dates and loops look through selections, and generations foll
   expect desk.shares("#1-2", "IR8", "9/16")
   expect desk.press("\t2026-09-13\r").contains("before its ancestor #1 of 2026-09-14")
   screen = desk.press("n{clear}\ry")
-  expect screen.contains("Cross #3 BC1F1") and screen.contains("│ #1-2/IR8 ")
+  expect screen.contains("Cross #3 BC1F1") and screen.contains("│ IR8/Jaya//IR8 ")
   expect desk.select("#3", "1").contains("#3-1, generation BC1F2")
   _ = desk.compare("#3-1", "IR8")
   expect desk.press("\ry").contains("Cross #4 BC2F1")
@@ -118,7 +118,7 @@ test "backcrosses, dates and loops look through selections, and generations foll
   expect desk.press("c{clear}#3-1\r\r").contains("its own ancestor: #1 ← #3-1 ← #3 ← #1-2 ← #1.")
   desk.go_to("#3")
   expect desk.press("c\t{clear}IR5\ry").contains("Cross #3 F1")
-  expect desk.app.new_tags().has("Selection #3-1  F2\nFrom:   #3\n#1-2/IR5")
+  expect desk.app.new_tags().has("Selection #3-1  F2\nFrom:   #3\nIR8/Jaya//IR5")
 }
 
 test "after an old backup is put back, numbers are skipped, and a lost bulk can be made again" {
@@ -263,4 +263,109 @@ test "a batch that would pass the last number is refused" {
   desk.go_to("#1")
   expect desk.press("s2\r").contains("There aren't enough numbers left under #1.")
   expect desk.select("#1", "1").contains("#1-9223372036854775807")
+}
+
+// Whether each of these is a whole row of the screen's panel, apart from the scroll bar.
+fn has_rows(screen: Str, rows: [Text]) -> Bool {
+  rows.all(row => screen.replace(" ┃", "").contains("│ {row} │"))
+}
+
+// Whether the cross form shows just this pedigree for two parents.
+fn Desk.writes(edit self, seed: Str, pollen: Str, pedigree: Str) -> Bool {
+  has_rows(@compare(seed, pollen), ["Pedigree {pedigree}"])
+}
+
+// Saves a cross, and returns its record.
+fn Desk.cross(edit self, seed: Str, pollen: Str) -> Text {
+  _ = @compare(seed, pollen)
+  @press("\ry")
+}
+
+test "a selected parent is written as its cross, but the rest of the record names the very plant" {
+  var desk = Desk.new()
+  _ = desk.select("#1", "2")
+  _ = desk.select("#1-2", "1")
+  for plant in ["#1-2", "#1-2-1"] {
+    expect desk.writes(plant, "IR5", "IR8/Jaya//IR5") and desk.shares(plant, "IR5", "1/8")
+  }
+
+  expect desk.writes("IR5", "#1-2", "IR5//IR8/Jaya")
+  screen = desk.cross("#1-2-1", "IR5")
+  expect has_rows(screen, ["Seed: #1-2-1", "Pollen: IR5", "IR8/Jaya//IR5"])
+  expect desk.app.new_tags().last()
+    == "Cross #3  F1  2027-01-07\nSeed:   #1-2-1\nPollen: IR5\nIR8/Jaya//IR5"
+
+  // A cross that was saved earlier is written in the same way, and looking at it saves nothing.
+  before = copy Fs.files
+  desk = Desk.new()
+  expect has_rows(desk.record("#3"), ["IR8/Jaya//IR5", "Pedigree IR8/Jaya//IR5"])
+  expect Fs.files == before
+}
+
+test "doses are counted through the plants that were chosen between backcrosses" {
+  var desk = Desk.new()
+  _ = desk.select("#1", "2")
+  expect has_rows(desk.cross("IR8", "#1-2"), ["Cross #3 BC1F1 2027-01-07", "IR8*2/Jaya"])
+  _ = desk.select("#3", "1")
+  expect has_rows(desk.cross("IR8", "#3-1"), ["Cross #4 BC2F1 2027-01-07", "IR8*3/Jaya"])
+  _ = desk.select("#4", "2")
+  expect has_rows(desk.cross("IR8", "#4-2"), ["Cross #5 BC3F1 2027-01-07", "IR8*4/Jaya"])
+  _ = desk.select("#5", "1")
+  expect desk.app.new_tags().last() == "Selection #5-1  BC3F2\nFrom:   #5\nIR8*4/Jaya"
+  expect desk.writes("#1-2", "IR8", "IR8/Jaya//IR8")
+}
+
+test "a bulk, and a plant from it, are written as their cross" {
+  var desk = Desk.new()
+  for (source, amount) in [("#2", "B"), ("#2-B", "1"), ("#1", "1")] {
+    _ = desk.select(source, amount)
+  }
+
+  expect desk.writes("#2-B", "#1-1", "IR5/Taichung Native 1//IR8/Jaya")
+  expect desk.writes("#2-B-1", "#1", "IR5/Taichung Native 1//IR8/Jaya")
+}
+
+test "a selection whose cross has a long pedigree goes by its own name" {
+  var desk = Desk.new()
+  _ = desk.select("#1", "1")
+  for (source, pollen) in [("#2", "#1-1"), ("#3", "DGWG"), ("#4", "Tangkai Rotan")] {
+    _ = desk.select(source, "1")
+    _ = desk.cross("{source}-1", pollen)
+  }
+
+  long = "IR5/Taichung Native 1//IR8/Jaya/3/Dee-geo-woo-gen/4/Tangkai Rotan"
+  expect has_rows(desk.record("#5"), [long])
+  _ = desk.select("#5", "1")
+  expect has_rows(desk.record("#5-1"), [long])
+  expect desk.writes("#5-1", "Peta", "#5-1/Peta") and desk.writes("#5", "Peta", "#5/Peta")
+}
+
+test "a line that was released from a selection is written by its name" {
+  var desk = Desk.new()
+  _ = desk.select("#1", "2")
+  _ = desk.press("aAsha\t\t{right}\t#1-2\r")
+  expect desk.writes("Asha", "IR5", "Asha/IR5")
+}
+
+test "a cross of two sisters shows their varieties, and its reversal has its own pedigree" {
+  var desk = Desk.new()
+  _ = desk.select("#1", "2")
+  expect has_rows(desk.cross("#1-1", "#1-2"), ["IR8/Jaya//#1-2"])
+  expect has_rows(desk.cross("#1-2", "#1-1"), ["IR8/Jaya//#1-1"])
+  _ = desk.select("#3", "1")
+  expect desk.app.new_tags().last() == "Selection #3-1  F2\nFrom:   #3\nIR8/Jaya//#1-2"
+  expect desk.writes("#3-1", "IR5", "IR8/Jaya//IR8/Jaya/3/IR5")
+}
+
+test "a pedigree follows a correction behind a selection, even a withdrawn one" {
+  var desk = Desk.new()
+  _ = desk.select("#1", "1")
+  _ = desk.cross("#1-1", "IR5")
+  _ = desk.select("#3", "1")
+  desk.go_to("#1")
+  _ = desk.press("c\t{clear}T141\ry")
+  desk.go_to("#1-1")
+  expect desk.press("w").contains("#1-1 (withdrawn)")
+  expect has_rows(desk.record("#3"), ["Seed: #1-1", "IR8/T141//IR5", "Pedigree IR8/T141//IR5"])
+  expect has_rows(desk.record("#3-1"), ["From: #3", "IR8/T141//IR5"])
 }

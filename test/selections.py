@@ -3,7 +3,7 @@
 
 The collection is written as README.md tells a script to. Each of its cycles is a cross, a bulk, a
 plant from that and two from that plant. The inbreeding on the screen is worked out here by the
-rules in NOTES.md, in Python's own exact arithmetic.
+rules in NOTES.md, in Python's own exact arithmetic, and so is the pedigree on the tags.
 """
 import fcntl
 import json
@@ -23,8 +23,12 @@ ESCAPE = "\x1b[27u"  # This form of it can't be read as Alt with the next key.
 
 plants = [{"type": "founder", "name": name} for name in "AB"]
 parents, shared = ("A", "B"), Fraction(0)
+seed, pollen, level = "A", "B", 1
 for number in range(1, CYCLES + 1):
     cross = f"#{number}"
+    slash = "/" * level if level <= 2 else f"/{level}/"
+    pedigree = seed + slash + (parents[1] if seed == pollen else pollen)
+    in_full = seed + slash + pollen
     plants += [
         {"type": "cross", "number": number, "date": "2026-01-01", "seed": parents[0], "pollen": parents[1]},
         {"type": "bulk", "from": cross},
@@ -37,6 +41,7 @@ for number in range(1, CYCLES + 1):
     parents = (f"{cross}-B-1-1", f"{cross}-B-1-2")
     for _ in range(3):
         shared = (1 + shared) / 2
+    seed, pollen, level = (in_full, in_full, level + 1) if len(in_full) <= 60 else (*parents, 1)
 
 plants += [{"type": "plant", "from": f"#{n % 100 + 1}", "number": n // 100 + 1} for n in range(OTHER_PLANTS)]
 backup = json.dumps({"last_number": CYCLES, "plants": plants})
@@ -66,7 +71,7 @@ def run(*steps):
 
 
 def last_tag(number):
-    return f"Selection {source}-{number} F4 From: {source} #{CYCLES - 1}-B-1-1/#{CYCLES - 1}-B-1-2"
+    return f"Selection {source}-{number} F4 From: {source} {pedigree}"
 
 
 to_form = (f"/{source}\rs", "How many")

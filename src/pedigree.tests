@@ -1,5 +1,5 @@
-import ./families { crossed, day, pair_in, pick }
-import ./register { Line }
+import ./families { crossed, day, pair_in, pick, select }
+import ./register { Line, Number }
 
 fn last_written(crosses: Str) -> Text {
   register = crossed(crosses)
@@ -41,9 +41,15 @@ test "a long parent is written as its number, so intercrossing F1s doesn't blow 
   expect last_written(crosses).contains("#19")
 }
 
-// Returns the family tree down to the founders, with each cross in parentheses.
+// Returns the name of the cross that begins a numbered selection's name, or else the name itself.
+fn before_selection(name: Str) -> Text {
+  if name.starts_with("#") { name.cut('-').0 } else { name }
+}
+
+// Returns the family tree down to the named lines, with each cross in parentheses.
 fn spelled_out(register: Register, id: Id) -> Text {
-  pair = register.cross_parents(id) else return register.name(id)
+  name = before_selection(register.name(id))
+  pair = register.cross_parents(register.find(name) else panic("it's registered")) else return name
   "({spelled_out(register, pair.seed)} {spelled_out(register, pair.pollen)})"
 }
 
@@ -135,5 +141,106 @@ test "no two small family trees are written alike, whatever their lines are call
     }
 
     trees.push(made)
+  }
+}
+
+test "a selection is written out up to 60 characters, and its doses are counted either way" {
+  var register = crossed("")
+  is_short = each(true, false)
+  long = "É".repeat(if is_short { 58 } else { 59 })
+  _ = register.add_line(Line { name: long }, :founder)
+  _ = register.add_cross(pair_in(register, long, "B"), day)
+  select(edit register, "#1-B #1-B-1 #1-B-2")
+  _ = register.add_cross(pair_in(register, "#1-B-1", "C"), day)
+  expect write(register, pair_in(register, "#1-B-1", "C"))
+    == if is_short { "{long}/B//C" } else { "#1-B-1/C" }
+  expect write(register, pair_in(register, "#1-B-1", "#2"))
+    == if is_short { "{long}/B//#2" } else { "#1-B-1*2/C" }
+
+  // A sister isn't another dose of the same plant.
+  expect write(register, pair_in(register, "#1-B-2", "#2"))
+    == if is_short { "{long}/B//#2" } else { "#1-B-2//#1-B-1/C" }
+}
+
+test "a recurrent parent that's a selection is written out for each dose, as a cross is" {
+  var register = crossed("A B")
+  select(edit register, "#1-1")
+  parent = each("#1", "#1-1")
+  _ = register.add_cross(pair_in(register, parent, "C"), day)
+  expect write(register, pair_in(register, parent, "#2")) == "A/B/3/A/B//C"
+}
+
+test "crosses that differ only in their selections can be told apart as parents" {
+  var register = crossed("A B")
+  select(edit register, "#1-1 #1-2")
+  for plant in ["#1-1", "#1-2"] { _ = register.add_cross(pair_in(register, plant, "C"), day) }
+  expect write(register, pair_in(register, "#2", "#3")) == "A/B//C/3/#3"
+  expect write(register, pair_in(register, "#3", "#2")) == "A/B//C/3/#2"
+  expect write(register, pair_in(register, "#1-1", "#1")) == "A/B//#1"
+  expect write(register, pair_in(register, "#1", "#1-1")) == "A/B//#1-1"
+}
+
+type Work = cross(u8, u8) | plant(u8) | bulk(u8) | release(u8) | correct(u8, u8, u8) | withdraw(u8)
+
+// The line with the long name soon takes a pedigree over the limit. There are at most eight
+// crosses, so one more never needs a mark above /9/.
+fn after_work(work: [Work]) -> Register {
+  var register = crossed("A B")
+  _ = register.add_line(Line { name: "Long".repeat(7) }, :founder)
+  for step in work.first_items(20) {
+    count = register.plants.size
+    match step {
+      :cross(seed, pollen) => if register.last_number < 8 {
+        pair = Pair { seed: pick(seed, count), pollen: pick(pollen, count) }
+        _ = register.add_cross(pair, day) catch _ { continue }
+      }
+      :plant(source) => _ = register.add_selection(pick(source, count), Number(count)) catch _ {
+        continue
+      }
+      :bulk(source) => _ = register.add_selection(pick(source, count), none) catch _ { continue }
+      :release(source) =>
+        _ = register.add_line(Line { name: "L{count}" }, :selected(pick(source, count)))
+      :correct(cross, seed, pollen) => {
+        id = register.resolve("#{1 + Int(cross) % register.last_number}")
+        pair = Pair { seed: pick(seed, count), pollen: pick(pollen, count) }
+        register.correct_cross(id, pair, day) catch _ {}
+      }
+      :withdraw(plant) => register.set_withdrawn(pick(plant, count), true)
+    }
+  }
+
+  register
+}
+
+test "with selections, a pedigree is true to the family tree, and isn't its reversal's" (
+  work: List<Work>,
+) {
+  register = after_work(work)
+  for seed in 0..register.plants.size {
+    for pollen in 0..register.plants.size {
+      if seed == pollen { continue }
+      written = write(register, Pair { seed, pollen })
+      expect read_back(register, written)
+        == "({spelled_out(register, seed)} {spelled_out(register, pollen)})"
+      expect written != write(register, Pair { seed: pollen, pollen: seed })
+    }
+  }
+}
+
+test "a selection is written just as its cross would be, or by its own name if that's too long" (
+  work: List<Work>,
+) {
+  register = after_work(work)
+  for id, plant in register.plants {
+    name = plant.selection_name()?.text() else continue
+    cross = before_selection(name)
+    for line in ["A", "B", "C"] {
+      as_seed = write(register, pair_in(register, cross, line))
+      expect write(register, pair_in(register, name, line))
+        == if as_seed == "{cross}/{line}" { "{name}/{line}" } else { as_seed }
+      as_pollen = write(register, pair_in(register, line, cross))
+      expect write(register, pair_in(register, line, name))
+        == if as_pollen == "{line}/{cross}" { "{line}/{name}" } else { as_pollen }
+    }
   }
 }

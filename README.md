@@ -42,6 +42,20 @@ its exact inbreeding and its tag:
 To release a variety, add it with `a` as a line that's a selection from a numbered one. Like any named
 line, it then counts as fully inbred.
 
+## Pedigrees
+A pedigree is in Purdy's notation, with the seed parent first at every cross. A parent that's a cross is
+written out, and a numbered plant or a bulk is written just as the cross that it was selected from. With
+#1 as IR8 × Jaya, #1-2-1 × IR5 is `IR8/Jaya//IR5`. Three backcrosses with IR8 as the seed parent give
+`IR8*4/Jaya`, whatever was selected between them. The rest of a tag still names the very plants.
+
+A parent is written by its own name or number in just these cases:
+- **It's a named line,** even one that was released from a selection, as in `Asha/IR5`.
+- **Writing it out would take over 60 characters,** as in `#5/Peta` or `#5-1/Peta`.
+- **It's the pollen parent, and would be written just like the seed parent,** as two sisters or two
+  repeats of a cross would. So #1-1 × #1-2 is `IR8/Jaya//#1-2`, and the reversed pairing has a pedigree
+  of its own, `IR8/Jaya//#1-1`. Further back in a pedigree, such a cross is written out in full, as in
+  `IR8/Jaya//IR8/Jaya/3/IR5`, and it's that form which has to fit in 60 characters.
+
 ## The file
 The file is JSON with a row for each plant, so a script can make one from an existing collection.
 Besides the sample's kinds of row, there are these, for #1-2, #1-2-B, #1-2-B-7 and a named line:
@@ -134,7 +148,10 @@ The proofs are about calls that return, so they don't rule out a panic or runnin
 - The figures for selections and bulks are compared with the textbook's table for generated fields, in
   which each use of a bulk is a plant of its own. The built program selects 500 plants among 100,000.
 - Generated pedigrees are read back into the same family tree, and generated registers from their file.
-  Small trees are checked for distinct pedigrees, with names that look like the notation.
+  Small trees of crosses are checked for distinct pedigrees, with names that look like the notation.
+- In generated registers with selections, corrections and withdrawals, every pairing's pedigree is read
+  back into its family tree, less the steps of selection, and has to differ from its reversal's. Each
+  selection has to be written as its cross is.
 - Names are tried with every dash, space, digit and invisible character in Unicode.
 - Saving is simulated with crashes, power cuts, a failing disk and two copies at once. It's also tried
   on files whose rows have been deleted, replaced or moved, and with generated runs of backups,

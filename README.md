@@ -91,55 +91,59 @@ number, so one that was lost can be made again.
   own `last_number` and selections, or from #1 if you delete the register too.
 
 ## What's proved
-The proofs are about calls that return, so they don't rule out a panic or running out of memory.
+These gaps apply to every rule below:
+- The screens, the keys and the printed tags are only tested. So is passing what you typed or chose to
+  the proved code, and showing its answers. Pedigrees and generations, such as BC2F3, are only tested.
+- "The register" is the one that this copy of the program last read or saved.
+- The proofs don't rule out a panic, a long wait or running out of memory.
 
+The rules are:
 - **Family trees.** No plant is its own ancestor, whatever is corrected or loaded. A change of
   parents is refused as a loop exactly when it would make one. A cross always has two different,
   known parents.
 - **Founders' shares.** Each founder, and unknown ancestry, gets exactly the mean of its shares in
   the two parents. Each founder is listed once, nothing else is listed as one, and the shares add up
-  to one. Putting them on the screen is only tested.
-- **Shared ancestry.** The figure is exactly the coefficient of parentage by Malécot's recursion,
-  with named lines inbred, numbered crosses F1s, each numbered selection one selfing, and a different
-  plant for each use of a bulk. So is a selection's inbreeding, and so is the part through each shared
-  ancestor, none of which is left out of the working. Putting the figures and the three largest parts
-  on the screen is only tested.
+  to one.
+- **Shared ancestry.** The figure is exactly the textbook's coefficient of parentage (Malécot's). A
+  selection's inbreeding and the part through each shared ancestor are exact too. Founders and unknown
+  parents count as unrelated, a named line as fully inbred, a cross as an F1, and a numbered selection
+  as one selfing. Each use of a bulk takes a different plant.
 - **Numbers.** No two crosses in a register have the same number, and no change removes a cross or
   alters its number. While numbers last, any two different plants that aren't withdrawn can be
   crossed, in either direction, and that makes a new cross with the next number and the parents in
   the roles given.
-- **Selections.** No two have the same name, no change removes one or alters its name, and each comes
-  from the cross or selection that it's named after. None is made from a line or a withdrawn plant.
-  Saving a batch records the numbers that it holds, under its source. Reading the typed amount, showing
-  the names, that a good batch is accepted, and generations are only tested.
-- **The tally.** A new cross or numbered plant is only written after a successful update of the tally
-  that includes its number. A number is refused unless it's above the tally's, for crosses or for its
-  source, and an update lowers none. Which source a plant is counted under, where the tally is kept,
-  that the update reads and writes the right bytes, noticing damage, and the warnings of a backup are
-  only tested.
+- **Numbered selections.** No two have the same name, no change removes one or alters its name, and each
+  comes from the cross or selection that it's named after. None is made from a line or a withdrawn
+  plant. A batch is recorded under its source, with the numbers that were offered. That a good batch is
+  accepted is only tested.
+- **The tally.** A new cross is only saved after the tally has been updated for its number. An update
+  refuses a number that isn't above the tally's, and never lowers the tally. The same goes for a
+  numbered plant, but giving the tally that plant's number and source is only tested. So are finding,
+  reading and writing the tally's file, and noticing damage or an old backup. So it's tested, and not
+  proved, that no number is given out again after a backup is put back.
 - **Names.** A name, a nickname or a number finds the one plant that has it now, and no other.
   Which spellings count as the same name, and which names are well formed, are only tested.
 - **Changes.** Adding a line, correcting a line or a cross, and withdrawing a plant each record just
   what they're given, and leave every other plant alone. Correcting a selection changes only its
-  nicknames. A change that's refused changes nothing. The register only refuses a line for a bad or
-  taken name, or a loop. Reading the line form's fields, which also refuses a parent that isn't in the
-  collection, is only tested.
+  nicknames. A change that's refused changes nothing. Once a line's parents have been found, it's only
+  refused for a bad or taken name, or a loop.
 - **The cross form** only describes a cross, or asks to confirm it, if the register accepts it at
   that moment, and it asks about the parents that were typed. Confirming records those parents in
   their roles, with the date that was asked about. Reading the typed date, offering every such cross,
   and dropping what was shown when the register changes are only tested.
 - **The file's rows.** A loaded register has the plants, numbers and parents that the rows gave. The
-  row that's made for each plant describes it, and such rows always load as the same register.
-  Joining the rows into the file's text, and that this text reads back as them, are only tested.
-- **Saving.** A change only counts once the library's all-or-nothing write has succeeded, and nothing
-  is written but the register and its tally. An open program never loses a cross number or a
-  selection, or lowers its count, whatever it finds in the file, but it does take the file's word for
-  a cross's parents. That the write holds the changed register, and noticing a lost line, are only
-  tested.
+  rows that are made from a register always load as the same register. Joining the rows into the
+  file's text, and that this text reads back as them, are only tested.
+- **Saving.** A change only counts once an all-or-nothing write has succeeded, and nothing is written
+  but the register and its tally. While it's open, the program never forgets a cross number or a
+  selection that it has loaded or saved, and never lowers `last_number`, even if the file loses them.
+  It does take the file's word for a cross's parents. Three things are only tested: that what's written
+  is the changed register, that a save doesn't overwrite what another copy has saved, and noticing a
+  lost line.
 - **Repeats.** The search finds exactly the lines and the other crosses that have the same two parents
-  in the same roles, or for a reversed pairing, in the opposite ones. Naming them is only tested.
-- **Dates.** The search for the latest cross among the ancestors misses none that's later. That what
-  it finds is an ancestor, and the warnings themselves, are only tested, on generated family trees.
+  in the same roles, or for a reversed pairing, in the opposite ones.
+- **Dates.** No cross among the ancestors is later than the one that a date is compared with. That
+  this one is itself an ancestor, and the warnings, are only tested.
 
 ## What's only tested, or checked as it runs
 - The figures in a report are compared with every way of passing a gene down small generated family

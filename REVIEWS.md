@@ -85,3 +85,63 @@ These look deliberate, or README.md or NOTES.md names them. I saw each one, and 
 6. **Long names can't be told apart in the lists,** at 80 columns. `IR 64446-7-10-5-B-B-1-1`, `-2` and `-3`
    all show as `IR 64446-7-10-5-B-B-…`. Pressing `w` on one asks nothing and changes nothing on the
    screen, since "(withdrawn)" is cut off too.
+
+## 2027-01-07, second review, at 71b8489
+I looked where the review above didn't, and found one minor bug. It doesn't harm the register. The code
+hasn't changed since that review, so its two bugs are still open.
+
+### What I tried
+All of it was through the built program, on a terminal.
+- A kill, a SIGTERM, and a full or failing disk at each write, sync and rename of a save, for a cross and
+  for a batch. No number was given out twice, no batch was split, and the next run always opened and saved.
+- A copy that hangs in the middle of its save while another waits, a closed terminal, and a link that's
+  pointed at another register while it's open.
+- About 1,200 pairings in 120 random registers, each saved with a bulk and a plant from it. The repeats,
+  reversals, backcross counts, crosses back, warnings of an ancestor's date, family trees and the tags'
+  generations all agreed with a model in Python, written from NOTES.md.
+- 400 random sessions, each typed a key at a time and again in one burst. Both ways gave the same file
+  and tags, with no panic.
+- Registers and tallies written by hand, with a byte order mark, CRLF, repeated or unknown fields and the
+  largest numbers. Also malformed dates, a name of 200,000 characters, and long pedigrees at 80 columns.
+
+I didn't try two accounts sharing a register, or real power cuts.
+
+### Bug 3. A tag that someone else has changed is printed with no warning, after a reload (minor)
+**Input.** Open two copies on the sample collection, the second after step 1.
+1. In the first, save IR8 × TN1 as #3. Its record shows a tag with `Pollen: Taichung Native 1`.
+2. In the second, correct #3's pollen parent to IR5.
+3. In the first, press Esc and `a`, type `Swarna`, and press Enter. It says "Not saved, because the file
+   had changed", with nothing about #3. Press Enter again, and then `q`.
+
+**Right answer.** The new tag, after `someone else has changed these crosses or selections, or their tags`.
+NOTES.md says that the tags at the end come "with a warning if someone else has changed them". It's the
+only sign that a tag which was copied from the screen is now wrong. Without Swarna, the warning does come.
+
+**What it did.** It printed #3 with `Pollen: IR5` and no warning. If the second copy withdraws #3 in
+step 2, it prints nothing at all: no tag and no warning.
+
+### For the owner to decide
+These look deliberate, or README.md or NOTES.md names them. I saw each one, and each could hurt.
+
+7. **A correction doesn't say which tags in the field it has made wrong.** Start with #1-1, and #3 as
+   #1-1 × IR5, from an earlier run. Correct #1's pollen parent to T141. Only #1's tag is printed, and
+   nothing mentions the other two, whose pedigrees have changed. Dating #1 after #3 brings no warning either.
+8. **Typing a selection's name makes the screen wait once for each step in it.** In bug 1's register of
+   60,400 rows, with `#10000-1-1-1-1-1` as the seed parent, typing `#9999-1-1-1-1-1` took 27 to 29 s, and
+   pasting it took 5 s. README.md gives this wait for lines whose names are passed in typing, but a
+   selection's name always passes its sources'.
+9. **The form's advice on selfing is out of date.** For #1 × #1 it says "To record selfing, add a line as
+   a selection", and doesn't mention `s`. An F2 that's entered that way has no number or tag, and counts as
+   fully inbred, which overstates what its offspring share.
+10. **A search for a whole name may start on another plant.** Add the line IR50, and type `/IR5`, Enter
+    and `w`. IR50 is withdrawn, with no question. The search only starts on the plant that's named if it
+    also matches a numbered selection.
+11. **"Couldn't save" can come when the file has been changed.** I failed the last sync of a batch of three
+    from #1. The file had #1-1 to #1-3 all the same. Trying again, as it advised, made #1-4 to #1-6, so
+    three plants were left in the register with no tags printed.
+12. **Two renames in another copy are reported as lost records.** There, rename IR5 to IR5 old, and IR8 to
+    IR5. This copy then refuses to save, with "the file has lost records", and doesn't say that restarting
+    cures it. That could lead someone to restore a backup over a good file.
+13. **A cross back to a distant founder fills the screen.** After 15 cycles with five steps of selection
+    each, the notice lists about 90 plants. At 80 × 24 it pushes the shared ancestry out of the form, and
+    `y yes · n no` out of the confirmation, until they're scrolled to.

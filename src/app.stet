@@ -110,7 +110,8 @@ pub fn App.save_cross(edit self, entry: Entry) {
 
 // Returns the field tags of this run's crosses and selections, after any corrections.
 pub fn App.new_tags(self) -> List<Text> {
-  @tagged.filter_map(name => tag.text(@store.register, try @store.register.find(name)))
+  plants = @tagged.filter_map(name => @store.register.find(name))
+  tag.texts(@store.register, plants.filter(id => not @store.register.plants[id].is_withdrawn))
 }
 
 pub fn App.start_selection(edit self, source: Id) {

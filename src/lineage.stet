@@ -322,13 +322,23 @@ pub fn Lineage.ancestors(self, origin: Origin) -> List<Id> {
     every j in 0..i { result[i] != result[j] }
   }
 
-  var seen = Set<Id>()
-  parents = origin.parents()
-  for at, parent in parents {
-    invariant @has_parents_first(seen.keys())
-    invariant every done in parents[..at] { seen.has(done) }
+  @with_ancestors(origin.parents())
+}
 
-    _ = @climb(parent, none, edit seen)
+// Returns these plants and all their ancestors, each after its own parents.
+pub fn Lineage.with_ancestors(self, plants: [Id]) -> List<Id> {
+  claim @has_parents_first(result)
+  claim every id in plants { result.has(id) }
+  claim every i in 0..result.size {
+    every j in 0..i { result[i] != result[j] }
+  }
+
+  var seen = Set<Id>()
+  for at, plant in plants {
+    invariant @has_parents_first(seen.keys())
+    invariant every done in plants[..at] { seen.has(done) }
+
+    _ = @climb(plant, none, edit seen)
   }
 
   seen.keys()

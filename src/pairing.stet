@@ -96,8 +96,11 @@ fn times_crossed(tree: Lineage, recurrent: Id, plant: Id) -> Int {
 }
 
 // Returns the generation of the seed that a cross gives, such as F1 or BC2F1, or of what comes
-// from selfing that so many times.
-pub fn generation(back: CrossBack?, selfings: Int = 0) -> Text {
+// from selfing that so many times. Every tag needs this, so it doesn't search the family trees as
+// `cross_back` does.
+pub fn generation(tree: Lineage, pair: Pair, selfings: Int = 0) -> Text {
   filial = "F{selfings + 1}"
-  if back is some(:backcross(_, times)) { "BC{times}{filial}" } else { filial }
+  times =
+    max(times_crossed(tree, pair.pollen, pair.seed), times_crossed(tree, pair.seed, pair.pollen))
+  if times > 0 { "BC{times}{filial}" } else { filial }
 }

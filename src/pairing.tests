@@ -22,7 +22,7 @@ test "a line only counts if both of its parents are known" {
 
 fn generation_of(crosses: Str, seed: Str, pollen: Str) -> Text {
   register = crossed(crosses)
-  generation(cross_back(register.lineage, pair_in(register, seed, pollen)))
+  generation(register.lineage, pair_in(register, seed, pollen))
 }
 
 test "backcrosses are counted, whichever side the recurrent parent is on" {
@@ -60,6 +60,17 @@ test "it makes no difference to any cross back which way selfing is recorded" (s
     for pollen in 0..origins.size {
       pair = Pair { seed, pollen }
       expect cross_back(as_bred, pair) == cross_back(as_selections, pair)
+    }
+  }
+}
+
+test "a generation counts the same backcrosses as the notice does" (steps: List<Step>) {
+  tree = generated(steps)
+  for seed in 0..tree.origins.size {
+    for pollen in 0..tree.origins.size {
+      pair = Pair { seed, pollen }
+      expect generation(tree, pair)
+        == if cross_back(tree, pair) is some(:backcross(_, times)) { "BC{times}F1" } else { "F1" }
     }
   }
 }

@@ -34,9 +34,12 @@ fn Written.text(self) -> Text {
   "{@seed.text}{seed_doses}{slash}{pollen_doses}{@pollen.text}"
 }
 
-pub fn write(register: Register, pair: Pair) -> Text {
+pub fn write(register: Register, pair: Pair) -> Text { write_all(register, [pair])[0] }
+
+// Each ancestor is visited once, however many of the pairs go back to it.
+pub fn write_all(register: Register, pairs: [Pair]) -> List<Text> {
   var crosses = Map<Id, Written>()
-  for id in register.lineage.ancestors(pair.origin()) {
+  for id in register.lineage.with_ancestors(pairs.flat_map(pair => pair.origin().parents())) {
     if register.cross_parents(id) is some(parents) {
       written = join(register, crosses, parents)
       if written.text().char_count() <= max_parent_chars { crosses[id] = written }
@@ -46,11 +49,13 @@ pub fn write(register: Register, pair: Pair) -> Text {
     }
   }
 
-  var written = join(register, crosses, pair)
+  pairs.map(pair => {
+    var written = join(register, crosses, pair)
 
-  // If both parents were written alike, the reversed pairing wouldn't have a pedigree of its own.
-  if written.seed == written.pollen { written.pollen = named(register, pair.pollen) }
-  written.text()
+    // If both parents were written alike, the reversed pairing wouldn't have a pedigree of its own.
+    if written.seed == written.pollen { written.pollen = named(register, pair.pollen) }
+    written.text()
+  })
 }
 
 // `crosses` has the ancestors that are to be written out, each with the cross that it is or was

@@ -113,5 +113,5 @@ fn span(source: Str, first: Number, last: Number) -> Text {
 
 fn next_generation(register: Register, source: Id) -> Text {
   (pair, selfings) = register.cross_behind(source)
-  pairing.generation(pairing.cross_back(register.lineage, pair), selfings + 1)
+  pairing.generation(register.lineage, pair, selfings + 1)
 }

@@ -8,20 +8,30 @@ import ./register { Register }
 pub fn text(register: Register, id: Id) -> Text? {
   plant = register.plants[id]
   if plant.kind is :line(_) or plant.is_withdrawn { return none }
+  texts(register, [id])[0]
+}
+
+// Returns a text for each of these crosses and selections. It's far quicker than one at a time.
+pub fn texts(register: Register, plants: [Id]) -> List<Text> {
+  pedigrees = pedigree.write_all(register, plants.map(id => register.cross_behind(id).0))
+  List.filled_by(plants.size, at => "{heading(register, plants[at])}\n{pedigrees[at]}")
+}
+
+// Returns the lines above the pedigree.
+fn heading(register: Register, id: Id) -> Text {
+  plant = register.plants[id]
   (pair, selfings) = register.cross_behind(id)
-  generation = pairing.generation(pairing.cross_back(register.lineage, pair), selfings)
+  generation = pairing.generation(register.lineage, pair, selfings)
   match plant.kind {
-    :line(_) => none
+    :line(_) => panic("a line has no tag")
     :cross(cross) => """
       Cross {register.name(id)}  {generation}  {cross.date}
       Seed:   {register.name(pair.seed)}
       Pollen: {register.name(pair.pollen)}
-      {pedigree.write(register, pair)}
       """
     :selection(selection) => """
       {if plant.is_bulk() { "Bulk" } else { "Selection" }} {register.name(id)}  {generation}
       From:   {selection.name.source}
-      {pedigree.write(register, pair)}
       """
   }
 }

@@ -22,6 +22,7 @@
 9. A selection's number is never given out twice under one source, even after an old backup is put
    back, and never moves to another plant.
 10. A pedigree is true to the family tree as it's recorded now, with the seed parent first at every cross.
+11. When I quit or stop the program, I get this run's tags, and a warning if someone else has changed them.
 
 ## Other rules
 - Shared ancestry is the coefficient of parentage. A named line counts as fully inbred, and a
@@ -74,6 +75,8 @@
   the tags.
 - Pedigrees and tags follow the current records, so a correction also changes those of descendants.
 - A tag is printed at the end for each cross or selection that was made or corrected in that run.
+- After a stop signal, keys that were typed ahead are dropped, and the program has a minute to finish
+  what it's doing and print the tags. A second Ctrl-C while they're being printed ends it at once.
 - The tags that are printed at the end are read from the file, with a warning if someone else has
   changed them. If it can't be read or has lost records, they're printed as last seen, with a
   warning, and quitting exits with 1.

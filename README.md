@@ -165,6 +165,8 @@ The rules are:
   it's confirmed. Others check that a half-entered cross outlasts corrections, and that a reload keeps
   the same plant selected.
 - The tags that are printed at the end are compared with the file, after another copy has changed it.
+  The built program has to print 10,000 within 5 seconds of `q`, Ctrl-C or SIGTERM, and all of them if a
+  signal comes while it's printing. slow/tags.py, which is run by hand, has 500 different crosses.
 - Generated family trees give the same backcrosses whichever way their selfing is recorded.
 - Recognizing backcrosses, searching, the tags and the screens have ordinary tests.
 - That a line which is being corrected really is a line, a cross a cross and a selection a
@@ -175,7 +177,8 @@ hundredths of a second, and 40 generations of 200 interbred lines take half a se
 in each of 30 generations, the screen waits for about 14 seconds. It does so again after saving, and
 for each line whose whole name is passed in typing, as `G30-1` is on the way to `G30-12`. A
 selection's record takes as long as its cross's. Saving 500 plants from that cross takes no noticeable
-time, and printing their tags about 4 seconds.
+time. Printing 10,000 tags from a register of 60,000 rows takes a tenth of a second. A stop signal
+first waits for a comparison that's under way, and Ctrl-C for all the keys that were typed before it.
 
 ## The code
 | In src/ | What it has |

@@ -4,7 +4,9 @@
 import cli
 import io
 import screen_io { ScreenIo }
+import sockets
 import system
+import tasks
 import terminal
 import zone { Zone }
 import extra/term_ui as ui
@@ -20,8 +22,9 @@ data Options { file: cli.File }
 
 Options is cli.Cli { file as "FILE" }
 
-// How long the program has to finish after a signal such as SIGTERM.
-const time_to_stop = 5s
+// How long the program has to finish after a signal such as SIGTERM. It has to outlast a comparison
+// of two large family trees, which can't be interrupted, or the tags would be lost.
+const time_to_stop = 1m
 
 // Takes over the terminal, runs the view until it ends, and then puts the terminal back.
 fn run_on_screen(edit app: App, local: Zone) -> ui.Ending {
@@ -29,7 +32,8 @@ fn run_on_screen(edit app: App, local: Zone) -> ui.Ending {
   options = ui.Options { uses_mouse: false }
   (ending, received) = terminal.full_screen(time_to_stop, screen => with ScreenIo = screen.io() {
     ui.run(edit app, options, (edit draft, edit provider) => with ui.View = edit provider {
-      view.show(edit draft, local.to_local(Clock.now()).date)
+      // After a signal, keys that were typed ahead mustn't keep the tags waiting.
+      if tasks.yield_now() { view.show(edit draft, local.to_local(Clock.now()).date) }
     })
   })
 
@@ -74,7 +78,12 @@ fn main() -> u8 {
     return io.report(1, "ricecross: can't use the terminal: {e}")
   }
 
-  is_checked = print_tags(app)
+  // A signal that comes now waits for the last of the tags.
+  (is_checked, received) = sockets.until_signal([:term, :int, :hup, :quit], time_to_stop, () => {
+    tasks.uncanceled(time_to_stop, () => print_tags(app))
+  })
+
+  if received is some(signal) { Signals.exit_with_signal(signal) }
   match ending {
     :quit => if is_checked { 0 } else { 1 }
     :interrupted => 130  // as a shell reports Ctrl-C

@@ -62,7 +62,7 @@ class Season:
         self.keyboard, terminal = pty.openpty()
         fcntl.ioctl(terminal, termios.TIOCSWINSZ, struct.pack("4H", 24, 80, 0, 0))
         command = [os.environ["PROGRAM"], "rice.json"]
-        self.program = subprocess.Popen(command, stdin=terminal, stdout=terminal, stderr=terminal)
+        self.program = subprocess.Popen(command, stdin=terminal, stdout=terminal, stderr=subprocess.PIPE)
         os.close(terminal)
         self.crosses, self.plants, self.output = range(LAST, LAST - crosses, -1), plants, b""
 
@@ -103,10 +103,10 @@ class Season:
         while text.replace(" ", "").encode() not in re.sub(rb"\x1b\[[0-9;?]*[a-zA-Z]|\s", b"", self.output):
             assert self.read(deadline), f"it ended before {text}, with {self.output[-300:]}"
 
-    def expect_tags(self, exit_code):
-        """Checks that all the tags, and nothing else, are printed in the next 5 seconds."""
+    def expect_tags(self, exit_code, seconds=5):
+        """Checks that all the tags, and nothing else, are printed in the next few seconds."""
         started = time.monotonic()
-        while self.read(started + 5):
+        while self.read(started + seconds):
             pass
         print(f"{time.monotonic() - started:.2f} s for the tags, and exit code {exit_code}")
         printed = re.sub(rb"\x1b\[[0-9;?]*[a-zA-Z]|\r", b"", self.output.partition(LEAVE_SCREEN)[2]).decode()
@@ -115,4 +115,4 @@ class Season:
             for number in self.crosses
             for plant in range(2, self.plants + 2)
         ), f"{printed.count('Selection')} tags, ending in {printed[-300:]!r}"
-        assert self.program.wait(5) == exit_code
+        assert self.program.wait(5) == exit_code and self.program.stderr.read() == b""

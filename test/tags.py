@@ -22,5 +22,5 @@ for is_printing, stop in [(False, signal.SIGTERM), (True, signal.SIGTERM), (True
             season.press("q")
             season.wait_for("Selection #")
         season.program.send_signal(stop)
-        time.sleep(0.5 if is_printing else 6)
+        time.sleep(0.5 if is_printing else 12)
         season.expect_tags(-stop)

@@ -369,3 +369,61 @@ test "a pedigree follows a correction behind a selection, even a withdrawn one" 
   expect has_rows(desk.record("#3"), ["Seed: #1-1", "IR8/T141//IR5", "Pedigree IR8/T141//IR5"])
   expect has_rows(desk.record("#3-1"), ["From: #3", "IR8/T141//IR5"])
 }
+
+// Saves a cross and selects one plant from it. Returns the cross's record.
+fn Desk.cross_and_select(edit self, seed: Str, pollen: Str) -> Text {
+  screen = @cross(seed, pollen)
+  _ = @select("#{@app.store.register.last_number}", "1")
+  screen
+}
+
+test "backcrossing to a selection counts its doses, and keeps the donor" {
+  var desk = Desk.new()
+  _ = desk.select("#2", "2")
+  _ = desk.cross_and_select("#2-1", "T141")
+  for (number, doses) in [(4, 2), (5, 3), (6, 4)] {
+    expect has_rows(desk.cross_and_select("#2-1", "#{number - 1}-1"), [
+      "Cross #{number} BC{doses - 1}F1 2027-01-07",
+      "IR5/Taichung Native 1*{doses}//T141",
+    ])
+  }
+
+  expect desk.app.new_tags().last()
+    == "Selection #6-1  BC3F2\nFrom:   #6\nIR5/Taichung Native 1*4//T141"
+  expect desk.writes("#6-1", "Peta", "IR5/Taichung Native 1*4//T141/3/Peta")
+  expect desk.writes("#3-1", "#2-1", "IR5/Taichung Native 1//T141/3/IR5/Taichung Native 1")
+  expect desk.writes("#2-1", "#2-2", "IR5/Taichung Native 1//#2-2")
+}
+
+test "a parent that's written alike adds a dose, but doesn't make a backcross" {
+  var desk = Desk.new()
+  _ = desk.select("#2", "2")
+  _ = desk.cross_and_select("#2-1", "T141")
+  (seed, pollen) = each(("#2-2", "#3-1"), ("#2", "#3"))
+  expect not desk.compare(seed, pollen).contains("Backcross")
+  expect has_rows(desk.press("\ry"), ["Cross #4 F1 2027-01-07", "IR5/Taichung Native 1*2//T141"])
+}
+
+test "the doses of a selection that's the pollen parent come before it" {
+  var desk = Desk.new()
+  _ = desk.select("#2", "1")
+  _ = desk.cross_and_select("T141", "#2-1")
+  expect has_rows(desk.cross_and_select("#3-1", "#2-1"), ["T141//2*IR5/Taichung Native 1"])
+  expect desk.writes("#4-1", "#2-1", "T141//3*IR5/Taichung Native 1")
+}
+
+test "a dose is added to a pedigree of any length, which is still too long to be a parent's" {
+  var desk = Desk.new()
+  for source in ["#2", "#1"] { _ = desk.select(source, "1") }
+  for (seed, pollen) in [("#2-1", "#1-1"), ("#3-1", "DGWG"), ("#4-1", "Tangkai Rotan")] {
+    _ = desk.cross_and_select(seed, pollen)
+  }
+
+  recurrent = "IR5/Taichung Native 1//IR8/Jaya/3/Dee-geo-woo-gen"
+  expect has_rows(desk.cross_and_select("#4-1", "#5-1"), ["{recurrent}*2/4/Tangkai Rotan"])
+  expect desk.writes("#5-1", "Peta", "#5-1/Peta") and desk.writes("#6-1", "Peta", "#6-1/Peta")
+
+  // At 80 columns, the form has to wrap this one.
+  desk.session.resize((100, 24))
+  expect desk.writes("#4-1", "#6-1", "{recurrent}*3/4/Tangkai Rotan")
+}

@@ -53,36 +53,33 @@ fn spelled_out(register: Register, id: Id) -> Text {
   "({spelled_out(register, pair.seed)} {spelled_out(register, pair.pollen)})"
 }
 
-// Reads a pedigree as a breeder would, by splitting it at its last cross.
-fn read_back(register: Register, text: Str) -> Text {
-  slash = ["/9/", "/8/", "/7/", "/6/", "/5/", "/4/", "/3/", "//", "/"].first_where(
+// Returns the mark of a pedigree's last cross, and what's on each side of it.
+fn last_cross(text: Str) -> (Text, Text, Text)? {
+  mark = try ["/9/", "/8/", "/7/", "/6/", "/5/", "/4/", "/3/", "//", "/"].first_where(
     each => text.contains(each)
-  ) else return spelled_out(register, register.find(text) else panic("{text} isn't a name"))
-  (left, some(right)) = text.cut_text(slash) else panic("it has that slash")
-  if not left.contains("/") and left.cut('*') is (name, some(doses)) {
-    return backcross(doses, name, read_back(register, right), register, (a, b) => "({a} {b})")
+  )
+  (left, some(right)) = text.cut_text(mark) else panic("it has that mark")
+  (left, mark, right)
+}
+
+// Reads a pedigree as a breeder would, by splitting it at its last cross. A dose that stands next
+// to the mark is for that whole side.
+fn read_back(register: Register, text: Str) -> Text {
+  (left, _, right) = last_cross(text)
+    else return spelled_out(register, register.find(text) else panic("{text} isn't a name"))
+  if left.cut_last('*') is (recurrent, some(last)) and last.to_int() is some(doses) {
+    return "({read_back(register, recurrent)} ".repeat(doses)
+      + read_back(register, right)
+      + ")".repeat(doses)
   }
 
-  if not right.contains("/") and right.cut('*') is (doses, some(name)) {
-    return backcross(doses, name, read_back(register, left), register, (a, b) => "({b} {a})")
+  if right.cut('*') is (first, some(recurrent)) and first.to_int() is some(doses) {
+    return "(".repeat(doses)
+      + read_back(register, left)
+      + " {read_back(register, recurrent)})".repeat(doses)
   }
 
   "({read_back(register, left)} {read_back(register, right)})"
-}
-
-fn backcross(
-  doses: Str,
-  name: Str,
-  donor: Str,
-  register: Register,
-  cross: fn(Str, Str) -> Text,
-) -> Text {
-  var tree: Text = donor
-  for _ in 0..(doses.to_int() else panic("doses are a number")) {
-    tree = cross(read_back(register, name), tree)
-  }
-
-  tree
 }
 
 test "a pedigree reads back as the same family tree, with each parent in its role" (
@@ -243,4 +240,51 @@ test "a selection is written just as its cross would be, or by its own name if t
         == if as_pollen == "{line}/{cross}" { "{line}/{name}" } else { as_pollen }
     }
   }
+}
+
+fn plant_from(edit register: Register, source: Id) -> Id {
+  register.add_selection(source, Number(register.plants.size))
+}
+
+// Each Bool says whether that backcross uses a plant that was selected from the last, and whether
+// it uses one from the recurrent parent.
+test "whatever the recurrent parent and the donor are, a backcross changes nothing but the dose" (
+  work: List<Work>,
+  is_seed: Bool,
+  backcrosses: List<(Bool, Bool)>,
+) {
+  var start = after_work(work)
+  candidates = start.plants.size
+  short = start.add_line(Line { name: "Donor" }, :founder)
+  long = start.add_line(Line { name: "Donor".repeat(12) }, :founder)
+  other = start.add_line(Line { name: "Other" }, :founder)
+  donors =
+    [short, long] + [short, long].map(seed => start.add_cross(Pair { seed, pollen: other }, day))
+  for recurrent in 0..candidates {
+    start.set_withdrawn(recurrent, false)
+    for donor in donors {
+      var register = copy start
+      first = in_roles(recurrent, donor, is_seed)
+      (left, mark, right) = last_cross(write(register, first)) else panic("it's a cross")
+      is_written_out = (if is_seed { left } else { right }).contains("/")
+      var latest = register.add_cross(first, day)
+      for at, (is_selected, is_alike) in backcrosses.first_items(4) {
+        if is_selected { latest = plant_from(edit register, latest) }
+        parent = if is_alike and is_written_out {
+          plant_from(edit register, recurrent)
+        } else {
+          recurrent
+        }
+
+        pair = in_roles(parent, latest, is_seed)
+        expect write(register, pair)
+          == if is_seed { "{left}*{at + 2}{mark}{right}" } else { "{left}{mark}{at + 2}*{right}" }
+        latest = register.add_cross(pair, day)
+      }
+    }
+  }
+}
+
+fn in_roles(parent: Id, other: Id, is_seed: Bool) -> Pair {
+  if is_seed { Pair { seed: parent, pollen: other } } else { Pair { seed: other, pollen: parent } }
 }

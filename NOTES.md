@@ -1,10 +1,7 @@
 # Notes
 
 ## Open questions
-- **How should a cross of two sister plants be written?** The ticket would give `IR8/Jaya//IR8/Jaya` for
-  both #1-1 × #1-2 and #1-2 × #1-1, but by rule 4 a reversed pairing has its own pedigree. For now the
-  pollen parent keeps its name, as in `IR8/Jaya//#1-2`, so the varieties still show. That also changes
-  the pedigree of an F1 crossed with a repeat of itself, which used to be the same in both directions.
+None.
 
 ## Rules that must always hold
 1. No correction makes a plant its own ancestor.
@@ -58,8 +55,10 @@
 - The `Seed:`, `Pollen:` and `From:` lines of a tag, the family trees and the notices name the very plant.
 - A name that's just one or two digits is in quotes in a pedigree, so that it isn't read as `/3/`.
 - `A*2/B` and `A/2*B` are only written while the recurrent parent keeps its side, so that the
-  direction of each cross can be read. (A × B) × A is `A/B//A`. A recurrent parent that's written out,
-  whether it's a cross or a selection, is written again for each dose.
+  direction of each cross can be read. (A × B) × A is `A/B//A`. Only one side of a mark has a dose, so
+  (A × (A × B)) × B is `A*2/B//B`. The same goes for a recurrent parent that's written out.
+- A backcross to a cross of two sisters has both written out, as in `IR8/Jaya*2//IR8/Jaya`. Sisters
+  that are too long to write out go by their own names, and so aren't doses of one parent.
 - Notices of repeats and of reversed pairings name lines too, if both of their parents are known. A
   notice names the first five lines and the latest five crosses, and counts the rest.
 - A backcross is a cross to a parent's own parent. Its count, as in BC2F1, is of the crosses in a row

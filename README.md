@@ -48,9 +48,22 @@ written out, and a numbered plant or a bulk is written just as the cross that it
 #1 as IR8 × Jaya, #1-2-1 × IR5 is `IR8/Jaya//IR5`. Three backcrosses with IR8 as the seed parent give
 `IR8*4/Jaya`, whatever was selected between them. The rest of a tag still names the very plants.
 
+A dose stands next to the mark of its cross, and counts the crosses in a row to that *whole side*. To read
+a pedigree, split it at its highest mark, where `/` is lowest, then `//`, `/3/` and so on. A `*4` just
+before that mark, or a `4*` just after it, is for everything on its side:
+
+| Pedigree | Recurrent parent | Donor |
+|-|-|-|
+| `IR5/Taichung Native 1*4//T141` | IR5 × Taichung Native 1, four times as the seed parent | T141 |
+| `T141//3*IR5/Taichung Native 1` | IR5 × Taichung Native 1, three times as the pollen parent | T141 |
+
+Parents that are written alike, such as sisters, or a cross and a plant from it, count as one recurrent
+parent here. Notices and generations still tell them apart, so a pedigree with a dose may be an F1's.
+
 A parent is written by its own name or number in just these cases:
 - **It's a named line,** even one that was released from a selection, as in `Asha/IR5`.
-- **Writing it out would take over 60 characters,** as in `#5/Peta` or `#5-1/Peta`.
+- **Writing it out would take over 60 characters,** as in `#5/Peta` or `#5-1/Peta`. But a backcross that only
+  adds a dose to that parent's pedigree is written that way, however long the pedigree is.
 - **It's the pollen parent, and would be written just like the seed parent,** as two sisters or two
   repeats of a cross would. So #1-1 × #1-2 is `IR8/Jaya//#1-2`, and the reversed pairing has a pedigree
   of its own, `IR8/Jaya//#1-1`. Further back in a pedigree, such a cross is written out in full, as in
@@ -155,7 +168,7 @@ The rules are:
   Small trees of crosses are checked for distinct pedigrees, with names that look like the notation.
 - In generated registers with selections, corrections and withdrawals, every pairing's pedigree is read
   back into its family tree, less the steps of selection, and has to differ from its reversal's. Each
-  selection has to be written as its cross is.
+  selection has to be written as its cross is, and backcrossing to any plant may change only the dose.
 - Names are tried with every dash, space, digit and invisible character in Unicode.
 - Saving is simulated with crashes, power cuts, a failing disk and two copies at once. It's also tried
   on files whose rows have been deleted, replaced or moved, and with generated runs of backups,

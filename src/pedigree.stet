@@ -4,6 +4,7 @@
 //     A/B//C        (A × B) × C, and later crosses are /3/, /4/ and so on
 //     A*2/B         A × (A × B)
 //     A/3*B         ((A × B) × B) × B
+//     A/B*2//C      (A × B) × ((A × B) × C), since a dose is for its whole side of the mark
 //
 // A line is written by its name, and a cross is written out. A numbered selection is written as the
 // cross that it came from. The * is only used while the recurrent parent stays on one side, so two
@@ -41,8 +42,7 @@ pub fn write_all(register: Register, pairs: [Pair]) -> List<Text> {
   var crosses = Map<Id, Written>()
   for id in register.lineage.with_ancestors(pairs.flat_map(pair => pair.origin().parents())) {
     if register.cross_parents(id) is some(parents) {
-      written = join(register, crosses, parents)
-      if written.text().char_count() <= max_parent_chars { crosses[id] = written }
+      crosses[id] = join(register, crosses, parents)
     } else if register.plants[id].kind is :selection(_) {
       :selected(source) = register.origin(id) else panic("a selection has a source")
       if crosses.get(source) is some(written) { crosses[id] = written }
@@ -58,8 +58,8 @@ pub fn write_all(register: Register, pairs: [Pair]) -> List<Text> {
   })
 }
 
-// `crosses` has the ancestors that are to be written out, each with the cross that it is or was
-// selected from.
+// `crosses` has each ancestor that isn't a line, with the cross that it is or was selected from. A
+// dose is added to that cross however long it is, since it adds only a few characters.
 fn join(register: Register, crosses: Map<Id, Written>, pair: Pair) -> Written {
   seed = side(register, crosses, pair.seed)
   pollen = side(register, crosses, pair.pollen)
@@ -76,7 +76,9 @@ fn join(register: Register, crosses: Map<Id, Written>, pair: Pair) -> Written {
 
 fn side(register: Register, crosses: Map<Id, Written>, parent: Id) -> Side {
   written = crosses.get(parent) else return named(register, parent)
-  Side { text: written.text(), level: written.level() }
+  text = written.text()
+  if text.char_count() > max_parent_chars { return named(register, parent) }
+  Side { text, level: written.level() }
 }
 
 fn named(register: Register, parent: Id) -> Side {
@@ -92,5 +94,5 @@ fn quoted_if_needed(name: Str) -> Text {
 
 // Doses on both sides wouldn't say which parent was used last.
 fn recurs(parent: Side, same_side: Side, other_side: Side) -> Bool {
-  parent.level == 0 and parent.text == same_side.text and other_side.doses == 1
+  parent.text == same_side.text and other_side.doses == 1
 }

@@ -152,19 +152,32 @@ test "a selection is written out up to 60 characters, and its doses are counted 
   expect write(register, pair_in(register, "#1-B-1", "C"))
     == if is_short { "{long}/B//C" } else { "#1-B-1/C" }
   expect write(register, pair_in(register, "#1-B-1", "#2"))
-    == if is_short { "{long}/B//#2" } else { "#1-B-1*2/C" }
+    == if is_short { "{long}/B*2//C" } else { "#1-B-1*2/C" }
 
-  // A sister isn't another dose of the same plant.
+  // A sister is only another dose while the two are written alike.
   expect write(register, pair_in(register, "#1-B-2", "#2"))
-    == if is_short { "{long}/B//#2" } else { "#1-B-2//#1-B-1/C" }
+    == if is_short { "{long}/B*2//C" } else { "#1-B-2//#1-B-1/C" }
 }
 
-test "a recurrent parent that's a selection is written out for each dose, as a cross is" {
+test "a recurrent parent that's a cross or a selection is written out once, with its doses" {
   var register = crossed("A B")
   select(edit register, "#1-1")
   parent = each("#1", "#1-1")
   _ = register.add_cross(pair_in(register, parent, "C"), day)
-  expect write(register, pair_in(register, parent, "#2")) == "A/B/3/A/B//C"
+  expect write(register, pair_in(register, parent, "#2")) == "A/B*2//C"
+}
+
+test "doses of a parent that's written out follow the rules for a line's" {
+  expect last_written("A B, #1 C, #2 #1, #3 #1") == "A/B//C/3/2*A/B"
+  expect last_written("A B, #1 C, #1 #2, #3 C") == "A/B*2//C/3/C"
+  expect last_written("A B, A #1, #2 C, #2 #3") == "A*2/B*2//C"
+  expect last_written("A B, #1 B, C #2, #3 #2") == "C//2*A/2*B"
+}
+
+test "a backcross to either of two parents that are written alike shows which side it was on" {
+  parent = each("#1", "#2")
+  expect last_written("A B, A B, #1 #2, {parent} #3") == "A/B*2//A/B"
+  expect last_written("A B, A B, #1 #2, #3 {parent}") == "A/B//2*A/B"
 }
 
 test "crosses that differ only in their selections can be told apart as parents" {

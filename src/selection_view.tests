@@ -427,3 +427,17 @@ test "a dose is added to a pedigree of any length, which is still too long to be
   desk.session.resize((100, 24))
   expect desk.writes("#4-1", "#6-1", "{recurrent}*3/4/Tangkai Rotan")
 }
+
+test "a search for a whole name, nickname or number starts on that plant, and not on a longer one" {
+  var desk = Desk.new()
+  _ = desk.press(escape)
+  _ = desk.press("aIR50\raTN10\r")
+  for _ in 3..=12 { _ = desk.cross("IR8", "Peta") }
+  desk.go_to("IR5")
+  screen = desk.press("w")
+  expect screen.contains("IR5 (withdrawn)") and not screen.contains("IR50 (withdrawn)")
+  expect desk.record("tn 1").contains("Also known as TN1")
+  desk.go_to("#1")
+  expect desk.press("s").contains("Select from #1 ")
+  expect desk.record("IR").contains("─ IR50 ─")
+}

@@ -64,6 +64,14 @@ fn opening_warning(store: Store) -> Text {
 
 // A source's name is part of all its selections' names, so they'd bury it if it weren't selected.
 pub fn App.run_search(edit self) {
+  // **A search for a plant's whole name starts on that plant,** so the next key can't act on
+  // another.
+  claim if @store.register.find(@search) is some(named) {
+    @listed.get(@selected) == named
+  } else {
+    @selected == 0
+  }
+
   @listed = Frozen.of(@store.register.search(@search))
   @selected = 0
   named = @store.register.find(@search) else return

@@ -32,7 +32,8 @@ None.
   is 1 to 500 plants, or the source's one bulk, which counts even if it's withdrawn.
 - Each step of selection adds one to the generation of the cross as it's recorded now, as in BC2F3.
 - A correction changes only a numbered selection's nicknames, which follow the rules for a line's.
-- A search that matches numbered selections starts on the plant whose whole name was typed, if any.
+- A search lists its matches with the newest first. It starts on the plant whose whole name, nickname or
+  number was typed, in any spelling, or else on the first.
 - A source's record lists its direct numbered selections, the bulk first. It doesn't list named lines.
 - Pedigrees are in Purdy's notation, with the seed parent first, as in `IR8/TKM6//Jaya`.
 - Case, spaces, dashes, dots and underscores don't make a different name, except between two digits:

@@ -62,7 +62,6 @@ fn opening_warning(store: Store) -> Text {
   }
 }
 
-// A source's name is part of all its selections' names, so they'd bury it if it weren't selected.
 pub fn App.run_search(edit self) {
   // **A search for a plant's whole name starts on that plant,** so the next key can't act on
   // another.
@@ -75,9 +74,7 @@ pub fn App.run_search(edit self) {
   @listed = Frozen.of(@store.register.search(@search))
   @selected = 0
   named = @store.register.find(@search) else return
-  if @listed.any(id => @store.register.plants[id].kind is :selection(_)) {
-    @selected = @listed.find(named) else panic("a search lists the plant that has that name")
-  }
+  @selected = @listed.find(named) else panic("a search lists the plant that has that name")
 }
 
 pub fn App.clear_search(edit self) {

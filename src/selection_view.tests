@@ -439,5 +439,5 @@ test "a search for a whole name, nickname or number starts on that plant, and no
   expect desk.record("tn 1").contains("Also known as TN1")
   desk.go_to("#1")
   expect desk.press("s").contains("Select from #1 ")
-  expect desk.record("IR").contains("─ IR50 ─")
+  expect desk.record("IR").contains("╭ IR50 ─")
 }

@@ -235,3 +235,36 @@ test "the tags that are printed follow a correction behind a withdrawn selection
 
     """
 }
+
+fn has_warned() -> Bool {
+  Log.lines.any(line => line.contains("someone else has changed"))
+}
+
+test "the warning of a changed tag still comes if the file was reloaded in between" {
+  run_as_written()
+  (keys, pollen, is_changed) = each<(Text, Text?, Bool)>(
+    ("c\t{clear}IR5\ry", "IR5", true),
+    ("w", none, true),
+    ("aBala\r", "Taichung Native 1", false),
+  )
+  Fs.files["rice.json"] = copy collection
+  Stdin.after(1s, "IR8\rTN1\t2027-01-07\ry{escape}")
+  Stdin.after(3s, "aSwarna\r\rq")
+  (code, _) = tasks.all(
+    () => main(),
+    () => {
+      _ = tasks.sleep(2s)
+      in_other_copy(keys)
+    },
+  )
+
+  expect code == 0 and Store.open("rice.json").register.find("Swarna") is not none
+  expect printed_tags()
+    == if pollen is some(name) {
+      "Cross #3  F1  2027-01-07\nSeed:   IR8\nPollen: {name}\nIR8/{name}\n\n"
+    } else {
+      ""
+    }
+
+  expect has_warned() == is_changed
+}

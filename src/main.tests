@@ -4,6 +4,9 @@ import system { FakeDisk, FakeEnv, FakeLog, FakeStdin, FakeStdout }
 import tasks
 import unix { FakeTerminal }
 import ./desk { Desk, clear, down, escape }
+import ./families { crossed }
+import ./register { Line }
+import ./register_file
 import ./tag
 
 with Env = FakeEnv { vars: Map(), arguments: ["rice.json"] },
@@ -267,4 +270,95 @@ test "the warning of a changed tag still comes if the file was reloaded in betwe
     }
 
   expect has_warned() == is_changed
+}
+
+// Each number chooses a cross or a selection. Nobody undoes what anyone has done.
+type Deed = add_line | rename_line | cross(u8) | select(u8) | correct(u8) | withdraw(u8)
+
+// If my save only reloads the file, I may try it again.
+type Turn = mine(Deed, is_tried_again: Bool) | theirs(Deed)
+
+// `turn` makes each new name and parent different from all the others.
+fn Desk.carry_out(edit self, deed: Deed, turn: Int) {
+  register = copy @app.store.register
+  numbered = register.search("#").filter(id => not register.plants[id].is_withdrawn)
+  chosen = match deed {
+    :add_line | :rename_line => register.resolve("Old")
+    :cross(choice) | :select(choice) | :correct(choice) | :withdraw(choice) => {
+      if numbered.is_empty() { return }
+      numbered[choice % numbered.size]
+    }
+  }
+
+  name = register.name(chosen)
+  is_cross = register.plants[chosen].kind is :cross(_)
+  for _ in 0..2 { _ = @press(escape) }
+  _ = @press(
+    "/{name}\r" + match deed {
+      :add_line => "aNew {turn}\r"
+      :rename_line => "c{clear}Renamed {turn}\r"
+      :cross(_) => "n{clear}{name}\r{clear}B\ry"
+      :select(_) => "s1\ry"
+      :correct(_) => if is_cross { "c\t{clear}P{turn}\ry" } else { "c{clear}Tall {turn}\r" }
+      :withdraw(_) => "w"
+    }
+  )
+}
+
+fn tags_of(names: [Text]) -> List<Text?> {
+  register = Store.open("rice.json").register
+  names.map(name => tag.text(register, register.resolve(name)))
+}
+
+test "the warning comes just when another copy has changed a tag, whatever I've done since" (
+  turns: List<Turn>,
+) {
+  run_as_written()
+  var start = crossed("A B")
+  for turn in 0..8 { _ = start.add_line(Line { name: "P{turn}" }, :founder) }
+  start.correct_line(start.resolve("A"), Line { name: "A", nicknames: ["Old"] }, :founder)
+  io.save("rice.json", register_file.encode(start))
+  var desk = Desk.new(), is_changed = false
+  _ = desk.press("#1\rB\ry")
+  for at, turn in turns.first_items(8) {
+    match turn {
+      :mine(deed, is_tried_again) => {
+        desk.carry_out(deed, at)
+        if is_tried_again and desk.app.warning.starts_with("Not saved") { desk.carry_out(deed, at) }
+      }
+      :theirs(deed) => {
+        before = tags_of(desk.app.tagged)
+        var other = Desk.new()
+        other.carry_out(deed, at)
+        expect other.app.warning.is_empty()
+        if tags_of(desk.app.tagged) != before { is_changed = true }
+      }
+    }
+  }
+
+  expect print_tags(desk.app) and has_warned() == is_changed
+  expect Stdout.out == tags_of(desk.app.tagged).filter_map(text => "{try text}\n\n").join("")
+}
+
+test "a change to a cross that I've withdrawn only brings the warning if I bring the cross back" {
+  run_as_written()
+  Fs.files["rice.json"] = copy collection
+  var desk = Desk.new()
+  _ = desk.press("IR8\rTN1\ryw")
+  in_other_copy("c\t{clear}IR5\ry")
+  is_brought_back = each(true, false)
+  expect desk.press("w").contains("Not saved")
+  if is_brought_back { _ = desk.press("w") }
+  expect print_tags(desk.app) and has_warned() == is_brought_back
+}
+
+test "if the file is lost after someone else has changed a tag, both warnings come" {
+  run_as_written()
+  Fs.files["rice.json"] = copy collection
+  var desk = Desk.new()
+  _ = desk.press("IR8\rTN1\ry")
+  in_other_copy("c\t{clear}IR5\ry")
+  expect desk.press("w").contains("Not saved")
+  replace_file(none)
+  expect not print_tags(desk.app) and has_warned()
 }

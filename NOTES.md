@@ -80,6 +80,9 @@ None.
 - The tags that are printed at the end are read from the file, with a warning if someone else has
   changed them. If it can't be read or has lost records, they're printed as last seen, with a
   warning, and quitting exits with 1.
+- A tag counts as changed by someone else if any reload changed its text, or withdrew it or brought it
+  back, even if it has been put right since. A change to a plant that's withdrawn only counts if the
+  plant is brought back. A change that's undone before this copy reads the file isn't noticed.
 - A cross's date is today's unless another is typed. A typed date stays for the next new cross.
 - Confirming a new or corrected cross warns if its date is after today, or before that of a cross among
   its ancestors, even a withdrawn one. It names the latest, and of several on one day the highest

@@ -177,7 +177,8 @@ The rules are:
 - Generated sessions check that a cross is described just when it's offered, and is saved whenever
   it's confirmed. Others check that a half-entered cross outlasts corrections, and that a reload keeps
   the same plant selected.
-- The tags that are printed at the end are compared with the file, after another copy has changed it.
+- The tags that are printed at the end are compared with the file, after another copy has changed it. In
+  generated turns of two copies, the warning has to come just when the other has changed one of them.
   The built program has to print 10,000 within 5 seconds of `q`, Ctrl-C or SIGTERM, and all of them if a
   signal comes while it's printing. slow/tags.py, which is run by hand, has 500 different crosses.
 - Generated family trees give the same backcrosses whichever way their selfing is recorded.

@@ -37,6 +37,10 @@ pub data App {
   report: Frozen<List<Row>> = Frozen.of([]),
   // The names of the crosses and selections that were made or corrected in this run.
   tagged: List<Text> = [],
+  // Whether any reload has changed one of their tags.
+  is_any_tag_changed: Bool = false,
+  // Those that a reload changed while they had no tag. That only matters if they're brought back.
+  changed_while_withdrawn: Set<Text> = Set(),
   // Why the last key did nothing, or what was amiss at the start. The next key clears it.
   warning: Text = "",
 }
@@ -115,8 +119,40 @@ pub fn App.save_cross(edit self, entry: Entry) {
 
 // Returns the field tags of this run's crosses and selections, after any corrections.
 pub fn App.new_tags(self) -> List<Text> {
-  plants = @tagged.filter_map(name => @store.register.find(name))
+  plants = tagged_in(@store.register, @tagged)
   tag.texts(@store.register, plants.filter(id => not @store.register.plants[id].is_withdrawn))
+}
+
+// They're kept by name, since a reload may move their rows.
+fn tagged_in(register: Register, tagged: [Text]) -> List<Id> {
+  tagged.map(name => register.find(name) else panic("a reload keeps every cross and selection"))
+}
+
+// Whether someone else has changed any of this run's tags, as far as the last reload.
+pub fn App.has_changed_tags(self) -> Bool {
+  @is_any_tag_changed
+    or tagged_in(@store.register, @changed_while_withdrawn.keys())
+      .any(id => not @store.register.plants[id].is_withdrawn)
+}
+
+// Takes in whatever has changed in the file, or else fails and leaves everything as it was.
+pub fn App.refresh(edit self) {
+  before = copy @store.register
+  @store.refresh()
+  @notice_changed_tags(before)
+}
+
+// Call this after every reload, since only then can others' changes be told from this run's own.
+fn App.notice_changed_tags(edit self, before: Register) {
+  now = copy @store.register
+  (old_ids, new_ids) = (tagged_in(before, @tagged), tagged_in(now, @tagged))
+  (old_texts, new_texts) = (tag.texts(before, old_ids), tag.texts(now, new_ids))
+  for at, name in @tagged {
+    is_withdrawn = now.plants[new_ids[at]].is_withdrawn
+    if is_withdrawn != before.plants[old_ids[at]].is_withdrawn { @is_any_tag_changed = true }
+    if new_texts[at] == old_texts[at] { continue }
+    if is_withdrawn { @changed_while_withdrawn.add(name) } else { @is_any_tag_changed = true }
+  }
 }
 
 pub fn App.start_selection(edit self, source: Id) {
@@ -217,6 +253,7 @@ fn App.save(edit self, apply: pure fn(edit Register) -> Id fails Refusal) -> Id?
 // A new entry stays as it was typed. A correction is dropped, since it began from the old record.
 fn App.start_over(edit self, before: Register) {
   @warning = "Not saved, because the file had changed. It's been reloaded, so check and try again."
+  @notice_changed_tags(before)
   was_selected = copy @listed.get(@selected)
   @run_search()
   if was_selected is some(old_id) {

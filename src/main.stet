@@ -46,20 +46,18 @@ fn run_on_screen(edit app: App, local: Zone) -> ui.Ending {
 // changed them. Returns false if they had to be printed as they were last seen.
 fn print_tags(take app: App) -> Bool {
   if app.tagged.is_empty() { return true }
-  last_seen = app.new_tags()
   var is_checked = true
-  app.store.refresh() catch trouble {
+  app.refresh() catch trouble {
     reason = system.unquoted_line(trouble.message)
     Log.line("ricecross: these tags couldn't be checked against the file: {reason}")
     is_checked = false
   }
 
-  tags = app.new_tags()
-  if tags != last_seen {
+  if app.has_changed_tags() {
     Log.line("ricecross: someone else has changed these crosses or selections, or their tags")
   }
 
-  for text in tags { Console.print("{text}\n") }
+  for text in app.new_tags() { Console.print("{text}\n") }
   is_checked
 }
 

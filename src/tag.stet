@@ -11,7 +11,8 @@ pub fn text(register: Register, id: Id) -> Text? {
   texts(register, [id])[0]
 }
 
-// Returns a text for each of these crosses and selections. It's far quicker than one at a time.
+// Returns the text for each of these crosses and selections, even one that's withdrawn. It's far
+// quicker than asking for one at a time.
 pub fn texts(register: Register, plants: [Id]) -> List<Text> {
   pedigrees = pedigree.write_all(register, plants.map(id => register.cross_behind(id).0))
   List.filled_by(plants.size, at => "{heading(register, plants[at])}\n{pedigrees[at]}")

@@ -430,3 +430,24 @@ test "a line with one plant as both parents is crossed back as a selection from 
   expect desk.press("aF2A\t\t\t#1\t#1\r").contains("F2A #1 × #1")
   expect desk.press("nF2A\rIR8\ry").contains("Cross #4 BC1F1")
 }
+
+test "long names that differ only at the end can be told apart, in the collection and the matches" {
+  var desk = Desk.new()
+  names = [1, 2, 3].map(last => "IR 64446-7-10-5-B-B-1-{last}")
+  _ = desk.press(escape)
+  for name in names { _ = desk.press("a{name}\r") }
+  listed = desk.press("")
+  offered = desk.press("nIR 64446")
+  expect names.all(name => listed.contains("│ {name} ") and offered.contains("│ {name} "))
+  _ = desk.press(escape)
+  expect desk.press("w").contains("│ IR 64446-7-10-5-B-B-1-3 (withdrawn) ")
+}
+
+test "a name that's too long for the list keeps its end, and the mark of a withdrawal" {
+  var desk = Desk.new()
+  _ = desk.press(escape)
+  screen = desk.press("a{"x".repeat(89)}A\ra{"x".repeat(89)}B\r")
+  expect screen.contains("xA ") and screen.contains("xB ") and screen.count("x…x") == 2
+  withdrawn = desk.press("w{down}w")
+  expect withdrawn.contains("xA (withdrawn) ") and withdrawn.contains("xB (withdrawn) ")
+}

@@ -29,6 +29,11 @@ and selections that you saved are then printed:
 | The selection form | Type how many plants, from 1 to 500, or `B` for a bulk. Enter shows their names and generation, and `y` saves them. Esc cancels |
 | The line form | Tab goes to the next field, Left and Right choose the kind of ancestry, Enter saves and Esc cancels. A parent that's left blank is unknown |
 
+At 80 columns or more, the collection and the form's matches show a name of up to 32 characters whole,
+followed by "(withdrawn)" if it is. The other columns give way while such a name is in view. A longer
+name, or one that doesn't fit a narrower screen, is shortened in its middle, and keeps its end and that
+mark. A wider screen shows more of it.
+
 ## Selections
 Each step of selection is one selfing. Plants are numbered under their *source*: #1-1 and #1-2 are F2s
 from #1, and #1-2-1 is an F3. A bulk is the seed of many plants kept together, as in #1-B, which gives
@@ -182,7 +187,8 @@ The rules are:
   The built program has to print 10,000 within 5 seconds of `q`, Ctrl-C or SIGTERM, and all of them if a
   signal comes while it's printing. slow/tags.py, which is run by hand, has 500 different crosses.
 - Generated family trees give the same backcrosses whichever way their selfing is recorded.
-- Recognizing backcrosses, searching, the tags and the screens have ordinary tests.
+- Searches are tried on generated names that contain each other, and the lists on generated names and
+  widths. Recognizing backcrosses, the tags and the other screens have ordinary tests.
 - That a line which is being corrected really is a line, a cross a cross and a selection a
   selection, is checked on each call.
 

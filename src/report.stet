@@ -161,8 +161,11 @@ fn listed(register: Register, plants: [Id]) -> Text {
 }
 
 pub fn marked_name(register: Register, id: Id) -> Text {
-  name = register.name(id)
-  if register.plants[id].is_withdrawn { "{name} (withdrawn)" } else { name }
+  "{register.name(id)}{withdrawn_mark(register, id)}"
+}
+
+pub fn withdrawn_mark(register: Register, id: Id) -> Str {
+  if register.plants[id].is_withdrawn { " (withdrawn)" } else { "" }
 }
 
 fn shared_ancestry(register: Register, pair: Pair) -> List<Row> {

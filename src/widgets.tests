@@ -60,6 +60,7 @@ fn column_starts(rows: [Text]) -> List<Size?> {
 test "the other columns only give way to a name that's in view and needs the room" {
   columns = each(80..=100)
   usual = column_starts(drawn(register_of([]), columns))
+  if columns == 80 { expect usual == [22, 45] }
   room = (usual[0] else panic("it has that title")) - 1
   short = Listed { letter: :narrow, length: 1, is_withdrawn: false }
   for length in 1..32 {

@@ -78,7 +78,7 @@ fn main() -> u8 {
 
   // A signal that comes now waits for the last of the tags.
   (is_checked, received) = sockets.until_signal([:term, :int, :hup, :quit], time_to_stop, () => {
-    tasks.uncanceled(time_to_stop, () => print_tags(app))
+    tasks.uncanceled(forever, () => print_tags(app))
   })
 
   if received is some(signal) { Signals.exit_with_signal(signal) }

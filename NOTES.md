@@ -50,7 +50,8 @@ None.
   but can't be a source or a cross's new parent. It has no tag, but its selections keep theirs.
 - A pedigree names a line, even one that was released from a selection, and writes out a parent that's
   a cross. It writes out a numbered plant or a bulk just as the cross that it was selected from, and
-  counts doses through it. A parent that would take over 60 characters goes by its own name or number.
+  counts doses through it. A parent that would take over 60 characters goes by its own name or number,
+  unless the cross only adds a dose to that parent's pedigree.
 - If a cross's two parents would be written alike, its pollen parent goes by its own name or number.
   That's only in the pedigree of that cross and its selections' tags. Further back, both are written out.
 - The `Seed:`, `Pollen:` and `From:` lines of a tag, the family trees and the notices name the very plant.
@@ -76,7 +77,7 @@ None.
 - Pedigrees and tags follow the current records, so a correction also changes those of descendants.
 - A tag is printed at the end for each cross or selection that was made or corrected in that run.
 - After a stop signal, keys that were typed ahead are dropped, and the program has a minute to finish
-  what it's doing and print the tags. A second Ctrl-C while they're being printed ends it at once.
+  what it's doing and print the tags. While they're being printed, it takes two Ctrl-Cs to end it.
 - The tags that are printed at the end are read from the file, with a warning if someone else has
   changed them. If it can't be read or has lost records, they're printed as last seen, with a
   warning, and quitting exits with 1.

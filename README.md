@@ -141,6 +141,9 @@ The rules are:
   proved, that no number is given out again after a backup is put back.
 - **Names.** A name, a nickname or a number finds the one plant that has it now, and no other.
   Which spellings count as the same name, and which names are well formed, are only tested.
+- **Searching.** A search for a whole name, nickname or number starts on that plant, and any other on
+  its first match. That the plant is among the matches is checked on every search. Which other plants
+  match, and their order, are only tested.
 - **Changes.** Adding a line, correcting a line or a cross, and withdrawing a plant each record just
   what they're given, and leave every other plant alone. Correcting a selection changes only its
   nicknames. A change that's refused changes nothing. Once a line's parents have been found, it's only

@@ -1,7 +1,7 @@
 #!/usr/bin/env python3
 """Checks the tags of one plant from each of 500 crosses, and of a run that's stopped while it's busy.
 
-The 500 saves take over a minute. Run it in an empty folder, with the built program in $PROGRAM.
+The 500 saves take about a minute. Run it in an empty folder, with the built program in $PROGRAM.
 """
 import signal
 import sys

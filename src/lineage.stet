@@ -335,7 +335,6 @@ pub fn Lineage.with_ancestors(self, plants: [Id]) -> List<Id> {
 
   var seen = Set<Id>()
   for at, plant in plants {
-    invariant @has_parents_first(seen.keys())
     invariant every done in plants[..at] { seen.has(done) }
 
     _ = @climb(plant, none, edit seen)

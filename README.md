@@ -24,7 +24,7 @@ and selections that you saved are then printed:
 
 | Where | Keys |
 |-|-|
-| The cross form | Enter takes the highlighted match, moves on, and then saves. Tab goes to the next field, such as the date. The arrows and the Page keys scroll. Esc goes to the collection |
+| The cross form | Enter takes the highlighted match, moves on, and then saves. Tab goes to the next field, such as the date, which is today's if it's left blank. The arrows and the Page keys scroll. Esc goes to the collection |
 | The collection | Enter opens a record, `n` starts a cross, `s` selects from a cross or a selection, `a` adds a line, `c` corrects, `w` withdraws or brings back, `/` searches and `q` quits |
 | The selection form | Type how many plants, from 1 to 500, or `B` for a bulk. Enter shows their names and generation, and `y` saves them. Esc cancels |
 | The line form | Tab goes to the next field, Left and Right choose the kind of ancestry, Enter saves and Esc cancels. A parent that's left blank is unknown |
@@ -35,7 +35,7 @@ name, or one that doesn't fit a narrower screen, is shortened in its middle, and
 mark. A wider screen shows more of it.
 
 ## Selections
-Each step of selection is one selfing. Plants are numbered under their *source*: #1-1 and #1-2 are F2s
+Each step of selection is one selfing, from a cross or a numbered selection. Plants are numbered under their *source*: #1-1 and #1-2 are F2s
 from #1, and #1-2-1 is an F3. A bulk is the seed of many plants kept together, as in #1-B, which gives
 #1-B-7 or #1-B-B. Any of them can be a parent, can be given nicknames with `c`, and has a record with
 its exact inbreeding and its tag:

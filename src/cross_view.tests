@@ -1,16 +1,8 @@
 import io
-import system { FakeDisk }
 import ./desk { Desk, clear, down, escape, right }
+import ./samples { collection, disk_with }
 
-const collection: [u8] = embed "../examples/collection.json"
-
-fn disk_with_collection() -> FakeDisk {
-  var disk = FakeDisk.new()
-  disk.files["rice.json"] = copy collection
-  disk
-}
-
-with Fs, Disk, FileInfo, FileControl = disk_with_collection()
+with Fs, Disk, FileInfo, FileControl = disk_with(collection)
 
 test "nicknames are resolved, the parents are compared, and saving issues a number and a tag" {
   var desk = Desk.new()

@@ -7,6 +7,7 @@ import ./desk { Desk, clear, down, escape }
 import ./families { crossed }
 import ./register { Line }
 import ./register_file
+import ./samples { collection, two_founders }
 import ./tag
 
 with Env = FakeEnv { vars: Map(), arguments: ["rice.json"] },
@@ -48,9 +49,6 @@ test "a file that isn't a register is left alone" {
   expect main() == 1 and Fs.files["rice.json"] == "shopping list"
   expect Log.lines.any(line => line.contains("isn't a valid register"))
 }
-
-const two_founders =
-  `{"last_number":0,"plants":[{"type":"founder","name":"A"},{"type":"founder","name":"B"}]}`
 
 test "the tags of the crosses that were saved are printed at the end, even after Ctrl-C" {
   run_as_written()
@@ -166,8 +164,6 @@ fn replace_file(contents: Text?) {
     panic("{e}")
   }
 }
-
-const collection: [u8] = embed "../examples/collection.json"
 
 test "the tags of selections are printed among those of crosses, in the order saved" {
   run_as_written()

@@ -1,19 +1,11 @@
 import io
 import sim
-import system { FakeDisk }
 import tasks
 import ./families { day }
 import ./register { Pair }
+import ./samples { collection, disk_with }
 
-const collection: [u8] = embed "../examples/collection.json"
-
-fn disk_with_collection() -> FakeDisk {
-  var disk = FakeDisk.new()
-  disk.files["rice.json"] = copy collection
-  disk
-}
-
-with Fs, Disk, FileInfo, FileControl = disk_with_collection()
+with Fs, Disk, FileInfo, FileControl = disk_with(collection)
 
 fn offer(store: Store, source: Str, amount: Str) -> Confirmation {
   var form = SelectionForm { source, amount }

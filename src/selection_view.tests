@@ -1,17 +1,8 @@
 import io
-import system { FakeDisk }
 import ./desk { Desk, clear, escape, right }
+import ./samples { collection, disk_with }
 
-// Here #1 is IR8 × Jaya, whose parents share 1/8.
-const collection: [u8] = embed "../examples/collection.json"
-
-fn disk_with_collection() -> FakeDisk {
-  var disk = FakeDisk.new()
-  disk.files["rice.json"] = copy collection
-  disk
-}
-
-with Fs, Disk, FileInfo, FileControl = disk_with_collection()
+with Fs, Disk, FileInfo, FileControl = disk_with(collection)
 
 const page_down = "\x1b[6~"
 

@@ -1,20 +1,11 @@
 import file_details
 import sim
-import system { FakeDisk }
 import tasks
 import ./families { day, select }
 import ./register { Line, Pair }
+import ./samples { disk_with, two_founders }
 
-const two_founders =
-  `{"last_number":0,"plants":[{"type":"founder","name":"A"},{"type":"founder","name":"B"}]}`
-
-fn disk_with_founders() -> FakeDisk {
-  var disk = FakeDisk.new()
-  disk.files["rice.json"] = copy two_founders.bytes
-  disk
-}
-
-with Fs, Disk, FileInfo, FileControl = disk_with_founders()
+with Fs, Disk, FileInfo, FileControl = disk_with(two_founders)
 
 // Registers a cross of A and B, and returns its name.
 fn Store.cross(edit self, seed: Id) -> Text {

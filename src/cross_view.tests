@@ -1,6 +1,7 @@
 import io
-import ./desk { Desk, clear, down, escape, right }
+import ./desk { Desk }
 import ./samples { collection, disk_with }
+import ./typing { clear, down, escape }
 
 with Fs, Disk, FileInfo, FileControl = disk_with(collection)
 
@@ -32,9 +33,9 @@ test "a repeat, a reversal and a backcross are pointed out before they're saved"
   var desk = Desk.new()
   expect desk.press("IR8\rJaya\r").contains("Repeat: same parents as #1.")
   expect desk.press("n\t\t{clear}Jaya\r{clear}IR8").contains("Reversed pairing of #1.")
-  expect desk.press("\ry").contains("Cross #3 F1")
+  expect desk.press(typing.confirm).contains("Cross #3 F1")
   expect desk.press("n#3\rIR8").contains("Backcross 1 to IR8.")
-  screen = desk.press("\ry")
+  screen = desk.press(typing.confirm)
   expect screen.contains("Cross #4 BC1F1") and screen.contains("Jaya/2*IR8")
 }
 
@@ -55,45 +56,46 @@ test "a missing parent can be added halfway through" {
 test "a cross that someone else has just saved shows as a repeat, before a number is issued" {
   var ann = Desk.new(), bo = Desk.new()
   _ = bo.press("IR8\rIR5\r")
-  _ = ann.press("IR8\rIR5\ry")
+  _ = ann.cross("IR8", "IR5")
   screen = bo.press("y")
   expect screen.contains("Not saved") and screen.contains("Repeat: same parents as #3.")
-  expect bo.press("\ry").contains("Cross #4")
+  expect bo.press(typing.confirm).contains("Cross #4")
 }
 
 test "if the disk is full, no number is shown, and the form can be saved later" {
   var desk = Desk.new()
   Fs.free_bytes = 0
-  screen = desk.press("IR8\rIR5\ry")
+  screen = desk.cross("IR8", "IR5")
   expect screen.contains("Couldn't save") and not screen.contains("#3")
   Fs.free_bytes = 1_000_000
-  expect desk.press("\ry").contains("Cross #3")
+  expect desk.press(typing.confirm).contains("Cross #3")
 }
 
 test "a corrected cross keeps its number, and its offspring's pedigrees follow" {
   var desk = Desk.new()
-  _ = desk.press("#2\rIR8\ry{escape}")
-  expect not desk.press("{down}c").contains("Repeat")
+  _ = desk.cross("#2", "IR8")
+  expect not desk.in_collection("{down}c").contains("Repeat")
   expect desk.press("{clear}Peta\r\r").contains("Change #2 to this?")
   expect desk.press("y").contains("Cross #2 F1 2026-09-15")
-  _ = desk.press(escape)
-  expect desk.press("/#3\r\r").contains("Peta/Taichung Native 1//IR8")
+  expect desk.record("#3").contains("Peta/Taichung Native 1//IR8")
   expect desk.press("n").contains("today, 2027-01-07") and desk.app.cross_form().seed.is_empty()
 }
 
 test "a cross can't be corrected into its own ancestor" {
   var desk = Desk.new()
-  _ = desk.press("#2\rIR8\ry{escape}")
+  _ = desk.cross("#2", "IR8")
   before = copy Fs.files["rice.json"]
-  expect desk.press("{down}c{clear}#3\r\r").count("its own ancestor: #2 ← #3 ← #2.") == 2
+  desk.go_to("#2")
+  expect desk.press("c{clear}#3\r\r").count("its own ancestor: #2 ← #3 ← #2.") == 2
   _ = desk.press("y")
   expect Fs.files["rice.json"] == before
 }
 
 test "a correction that would make a loop is neither described nor offered" {
   var desk = Desk.new()
-  _ = desk.press("#1\rIR5\ry{escape}")
-  expect desk.press("/#1\rc").contains("Correct #1")
+  _ = desk.cross("#1", "IR5")
+  desk.go_to("#1")
+  expect desk.press("c").contains("Correct #1")
   (typed, chain) = each(
     ("{clear}#3\r", "#1 ← #3 ← #1"),
     ("\r{clear}#3", "#1 ← #3 ← #1"),
@@ -110,33 +112,29 @@ test "a new cross isn't offered when there's no number left for it" {
   var desk = Desk.new()
   screen = desk.press("IR8\rIR5\r")
   expect screen.contains("no cross numbers left") and not screen.contains("Register this cross?")
-  _ = desk.press(escape)
-  expect desk.press("c{clear}Peta\r\ry").contains("Cross #2")
+  expect desk.in_collection(typing.correct_seed("Peta")).contains("Cross #2")
 }
 
 test "a withdrawn cross isn't offered as a parent, and its number isn't issued again" {
   var desk = Desk.new()
-  _ = desk.press(escape)
-  expect desk.press("w").contains("#2 (withdrawn)")
+  expect desk.in_collection(typing.withdraw).contains("#2 (withdrawn)")
   expect not desk.press("n#").contains("#2")
   expect desk.press("2\rIR8\r").contains("#2 has been withdrawn")
-  expect desk.press("\t\t{clear}IR5\r{clear}TN1\ry").contains("Cross #3")
-  _ = desk.press(escape)
-  expect desk.press("{down}\rw").contains("Cross #2")
+  expect desk.press("\t\t" + typing.cross("IR5", "TN1")).contains("Cross #3")
+  expect desk.in_collection("{down}\rw").contains("Cross #2")
 }
 
 test "after a reload, the same plant is still selected" {
   var ann = Desk.new(), bo = Desk.new()
   _ = bo.press(escape)
-  _ = ann.press("IR8\rIR5\ry")
+  _ = ann.cross("IR8", "IR5")
   expect bo.press("{down}w").contains("Not saved")
   expect bo.press("w").contains("#1 (withdrawn)")
 }
 
 test "trying again after a row was put in by hand withdraws the same plant" {
   var desk = Desk.new()
-  _ = desk.press(escape)
-  expect desk.press("{down}{down}{down}\r").contains("Also known as Miracle Rice")
+  expect desk.in_collection("{down}{down}{down}\r").contains("Also known as Miracle Rice")
   Fs.files["rice.json"] = collection.replace("[\n", `[{"type":"founder","name":"Bala"},`)
   expect desk.press("w").contains("Not saved")
   expect desk.press("w").contains("IR8 (withdrawn)")
@@ -159,7 +157,7 @@ test "whatever a reload finds, the plant that was selected still is" (
   Fs.files["rice.json"] = file_of(rows)
   var desk = Desk.new()
   _ = desk.press(escape)
-  if is_searched { _ = desk.press("/tall\r") }
+  if is_searched { _ = desk.press(typing.find("tall")) }
   _ = desk.press(down.repeat(choice % 4))
 
   match upheaval {
@@ -221,14 +219,14 @@ test "a cross is described just when it's offered, and saved whenever it's confi
   visits: List<Visit>,
 ) {
   var desk = Desk.new()
-  _ = desk.press("#1\rIR5\ry")
+  _ = desk.cross("#1", "IR5")
   for visit in visits.first_items(6) {
     _ = desk.press(escape)
     (typed, seed, pollen) = match visit {
       :new_cross(seed, pollen) => ("n", seed, pollen)
-      :correct(cross, seed, pollen) => ("/{clear}#{cross % 3 + 1}\rc", seed, pollen)
+      :correct(cross, seed, pollen) => (typing.find("#{cross % 3 + 1}") + "c", seed, pollen)
       :withdraw(plant) => {
-        _ = desk.press("/{clear}{parents[plant % parents.size]}\rw")
+        _ = desk.withdraw(parents[plant % parents.size])
         continue
       }
     }
@@ -247,9 +245,9 @@ test "a cross is described just when it's offered, and saved whenever it's confi
 
 test "a typed date stays for the next new cross, even if one is corrected in between" {
   var desk = Desk.new()
-  _ = desk.press("IR8\rIR5\t2026-12-30\ry")
-  expect desk.press("c{clear}Peta\r\ry").contains("Cross #3 BC1F1 2026-12-30")
-  expect desk.press("nIR8\rTN1\ry").contains("Cross #4 F1 2026-12-30")
+  _ = desk.press(typing.cross("IR8", "IR5", "2026-12-30"))
+  expect desk.press(typing.correct_seed("Peta")).contains("Cross #3 BC1F1 2026-12-30")
+  expect desk.cross("IR8", "TN1").contains("Cross #4 F1 2026-12-30")
 }
 
 type Outcome = saved | canceled | overtaken
@@ -274,12 +272,11 @@ fn run_errand(edit desk: Desk, errand: Errand, name: Str) {
   _ = desk.press(typed)
   if outcome is :overtaken {
     var other = Desk.new()
-    _ = other.press(escape)
-    _ = other.press("aOther {name}\r")
+    _ = other.add_line("Other {name}")
   }
 
   if outcome is not :canceled {
-    screen = desk.press(if errand is :correct_cross(_, _) { "\ry" } else { "\r" })
+    screen = desk.press(if errand is :correct_cross(_, _) { typing.confirm } else { "\r" })
     expect screen.contains("Not saved") == (outcome is :overtaken)
   }
 
@@ -301,41 +298,42 @@ test "after any errands, a new cross is as it was typed, and is described by the
 
 test "after an old backup is put back, numbering goes on above all that were issued" {
   var first = Desk.new()
-  expect first.press("IR8\rTN1\rynIR5\rJaya\ry").contains("Cross #4")
+  _ = first.cross("IR8", "TN1")
+  expect first.cross("IR5", "Jaya").contains("Cross #4")
   Fs.files["rice.json"] = copy collection
 
   var desk = Desk.new()
   opening = desk.press("")
-  expect desk.press("Peta\rJaya\ry").contains("Cross #5")
+  expect desk.cross("Peta", "Jaya").contains("Cross #5")
   expect opening.contains("Numbers up to #4 were issued, but this file stops at #2.")
   expect opening.contains("It may be an old backup")
 
   desk = Desk.new()
   expect not desk.press("").contains("backup")
-  expect desk.press("Cina\rJaya\ry").contains("Cross #6")
+  expect desk.cross("Cina", "Jaya").contains("Cross #6")
 }
 
 test "a backup that's put back while the program is open is refused, and uses up no number" {
   var desk = Desk.new()
-  _ = desk.press("IR8\rTN1\ry")
+  _ = desk.cross("IR8", "TN1")
   Fs.files["rice.json"] = copy collection
-  expect desk.press("nIR5\rJaya\ry").contains("the file has lost records")
+  expect desk.cross("IR5", "Jaya").contains("the file has lost records")
 
   desk = Desk.new()
-  expect desk.press("IR5\rJaya\ry").contains("Cross #4")
+  expect desk.cross("IR5", "Jaya").contains("Cross #4")
 }
 
 test "the warning of a backup comes at each start until a cross is saved, even with no file" {
   var desk = Desk.new()
-  _ = desk.press("IR8\rTN1\ry")
+  _ = desk.cross("IR8", "TN1")
   io.remove("rice.json")
   for name in ["A", "B"] {
     desk = Desk.new()
     expect desk.press("").contains("Numbers up to #3 were issued, but this file stops at #0.")
-    expect not desk.press("a{name}\r").contains("backup")
+    expect not desk.press(typing.add_line(name)).contains("backup")
   }
 
-  expect desk.press("nA\rB\ry").contains("Cross #4")
+  expect desk.cross("A", "B").contains("Cross #4")
 }
 
 test "looking at the collection writes nothing" {
@@ -348,7 +346,7 @@ test "looking at the collection writes nothing" {
 
 test "with a tally that's damaged or can't be read, everything works but saving a new cross" {
   var desk = Desk.new()
-  _ = desk.press("IR8\rTN1\ry")
+  _ = desk.cross("IR8", "TN1")
   whole = io.read_text("rice.json.issued")
   if each<Text?>("oops", "", whole[..whole.size - 1], whole.replace("3", "-3"), none)
       is some(text) {
@@ -365,28 +363,25 @@ test "with a tally that's damaged or can't be read, everything works but saving 
   }
 
   before = copy Fs.files
-  expect desk.press("IR5\rJaya\ry").contains("Couldn't save: \"rice.json.issued\"")
+  expect desk.press(typing.cross("IR5", "Jaya")).contains("Couldn't save: \"rice.json.issued\"")
   expect Fs.files == before
 
-  _ = desk.press(escape)
-  expect desk.press("c{clear}IR5\r\ry").contains("Cross #3")
-  _ = desk.press(escape)
-  expect desk.press("aBala\r").contains("Bala parents unknown")
+  expect desk.in_collection(typing.correct_seed("IR5")).contains("Cross #3")
+  expect desk.add_line("Bala").contains("Bala parents unknown")
 }
 
 test "a pairing that gave a named line is a repeat of it, or a reversal" {
   var desk = Desk.new()
   expect desk.press("DGWG\rPeta").contains("Reversed pairing of IR8.")
   expect desk.press("\t\t{clear}Peta\r{clear}DGWG").contains("Repeat: same parents as IR8.")
-  expect desk.press("\ry").contains("Cross #3 F1")
-  expect desk.press("nPeta\rDGWG").contains("Repeat: same parents as IR8, #3.")
+  expect desk.press(typing.confirm).contains("Cross #3 F1")
+  expect desk.compare("Peta", "DGWG").contains("Repeat: same parents as IR8, #3.")
   expect desk.press("\r").contains("Repeat: same parents as IR8, #3.")
 }
 
 test "a date before that of an ancestor is pointed out, and can still be saved" {
   var desk = Desk.new()
-  _ = desk.press(escape)
-  expect desk.press("aS1\t\t{right}\t#1\r").contains("S1 selected from #1")
+  expect desk.release("S1", "#1").contains("S1 selected from #1")
   expect not desk.press("nS1\rIR5\t2026-09-14\r").contains("This date")
   expect desk.press("n{clear}2026-09-13\r")
     .contains("This date is before its ancestor #1 of 2026-09-14.")
@@ -404,41 +399,37 @@ test "a date after today is pointed out, and can still be saved" {
   expect desk.press("y").contains("Cross #3 F1 2099-01-07")
 
   desk = Desk.new()
-  _ = desk.press(escape)
-  screen = desk.press("/#2\rc\t\t{clear}2099-01-07\r")
+  desk.go_to("#2")
+  screen = desk.press("c\t\t{clear}2099-01-07\r")
   expect screen.contains("Change #2 to this?") and screen.contains("This date is after today")
   expect desk.press("y").contains("Cross #2 F1 2099-01-07")
 }
 
 test "a line with one plant as both parents is crossed back as a selection from it would be" {
   var desk = Desk.new()
-  _ = desk.press(escape)
-  expect desk.press("aP2\t\t\tPeta\tPeta\r").contains("P2 Peta × Peta")
-  screen = desk.press("nP2\rPeta")
+  expect desk.in_collection("aP2\t\t\tPeta\tPeta\r").contains("P2 Peta × Peta")
+  screen = desk.compare("P2", "Peta")
   expect not screen.contains("Backcross") and screen.contains("Shared ancestry 100.0% (1)")
-  expect desk.press("\ry").contains("Cross #3 F1")
+  expect desk.press(typing.confirm).contains("Cross #3 F1")
 
-  _ = desk.press(escape)
-  expect desk.press("aF2A\t\t\t#1\t#1\r").contains("F2A #1 × #1")
-  expect desk.press("nF2A\rIR8\ry").contains("Cross #4 BC1F1")
+  expect desk.in_collection("aF2A\t\t\t#1\t#1\r").contains("F2A #1 × #1")
+  expect desk.cross("F2A", "IR8").contains("Cross #4 BC1F1")
 }
 
 test "long names that differ only at the end can be told apart, in the collection and the matches" {
   var desk = Desk.new()
   names = [1, 2, 3].map(last => "IR 64446-7-10-5-B-B-1-{last}")
-  _ = desk.press(escape)
-  for name in names { _ = desk.press("a{name}\r") }
+  for name in names { _ = desk.add_line(name) }
   listed = desk.press("")
   offered = desk.press("nIR 64446")
   expect names.all(name => listed.contains("│ {name} ") and offered.contains("│ {name} "))
-  _ = desk.press(escape)
-  expect desk.press("w").contains("│ IR 64446-7-10-5-B-B-1-3 (withdrawn) ")
+  expect desk.in_collection(typing.withdraw).contains("│ IR 64446-7-10-5-B-B-1-3 (withdrawn) ")
 }
 
 test "a name that's too long for the list keeps its end, and the mark of a withdrawal" {
   var desk = Desk.new()
-  _ = desk.press(escape)
-  screen = desk.press("a{"x".repeat(89)}A\ra{"x".repeat(89)}B\r")
+  _ = desk.add_line("{"x".repeat(89)}A")
+  screen = desk.add_line("{"x".repeat(89)}B")
   expect screen.contains("xA ") and screen.contains("xB ") and screen.count("x…x") == 2
   withdrawn = desk.press("w{down}w")
   expect withdrawn.contains("xA (withdrawn) ") and withdrawn.contains("xB (withdrawn) ")

@@ -3,12 +3,13 @@ import sockets { FakeSignals }
 import system { FakeDisk, FakeEnv, FakeLog, FakeStdin, FakeStdout }
 import tasks
 import unix { FakeTerminal }
-import ./desk { Desk, clear, down, escape }
+import ./desk { Desk }
 import ./families { crossed }
 import ./register { Line }
 import ./register_file
 import ./samples { collection, two_founders }
 import ./tag
+import ./typing { down, escape, start_cross, withdraw }
 
 with Env = FakeEnv { vars: Map(), arguments: ["rice.json"] },
   Fs, Disk, FileInfo, FileControl = FakeDisk.new(),
@@ -53,9 +54,9 @@ test "a file that isn't a register is left alone" {
 test "the tags of the crosses that were saved are printed at the end, even after Ctrl-C" {
   run_as_written()
   Fs.files["rice.json"] = copy two_founders.bytes
-  Stdin.after(1s, "A\rB\t2026-12-30\ry")
-  Stdin.after(2s, "nB\rA\ryw")  // This one is withdrawn.
-  Stdin.after(3s, "n#1\rB\ry")
+  Stdin.after(1s, typing.cross("A", "B", "2026-12-30"))
+  Stdin.after(2s, start_cross + typing.cross("B", "A") + withdraw)
+  Stdin.after(3s, start_cross + typing.cross("#1", "B"))
   Stdin.after(4s, each("q", "\x03"))
   _ = main()
   expect Stdout.out.ends_with("""
@@ -76,7 +77,7 @@ test "the tags of the crosses that were saved are printed at the end, even after
 // Registers #1 = A × B and #2 = #1 × B, and quits once `meanwhile` has run. Returns the exit code.
 fn run_beside(meanwhile: concurrent fn()) -> u8 {
   Fs.files["rice.json"] = copy two_founders.bytes
-  Stdin.after(1s, "A\rB\t2027-01-07\ryn#1\rB\ry")
+  Stdin.after(1s, typing.cross("A", "B", "2027-01-07") + start_cross + typing.cross("#1", "B"))
   Stdin.after(3s, "q")
   (code, _) = tasks.all(
     () => main(),
@@ -92,13 +93,12 @@ fn run_beside(meanwhile: concurrent fn()) -> u8 {
 // Types at the collection in a second copy of the program.
 fn in_other_copy(keys: Str) {
   var other = Desk.new() catch trouble { panic("{trouble.message}") }
-  _ = other.press(escape)
-  _ = other.press(keys)
+  _ = other.in_collection(keys)
 }
 
 test "no tag is printed for a cross that another copy has withdrawn" {
   run_as_written()
-  expect run_beside(() => in_other_copy("w")) == 0
+  expect run_beside(() => in_other_copy(withdraw)) == 0
   expect Stdout.out.ends_with("Pollen: B\nA/B\n\n")
 }
 
@@ -116,16 +116,16 @@ const tags_as_saved = """
 
   """
 
-// Each starts with #2 selected, above #1, B and A.
+// Each starts with #2 highlighted.
 const other_changes: List<Text> = [
   "",
-  "aC\r",
-  "nB\rA\ry",
-  "{down}w",
-  "c{clear}A\r\ry",
-  "c\t\t{clear}2026-12-30\ry",
-  "{down}c{clear}B\r{clear}A\ry",
-  "{down}{down}c{clear}Bala\r",
+  typing.add_line("C"),
+  start_cross + typing.cross("B", "A"),
+  typing.find("#1") + withdraw,
+  typing.correct_seed("A"),
+  typing.correct_date("2026-12-30"),
+  typing.find("#1") + typing.correct_parents("B", "A"),
+  typing.find("B") + typing.rename("Bala"),
 ]
 
 // What's printed from the first tag on, once the terminal has left the full screen.
@@ -169,9 +169,9 @@ test "the tags of selections are printed among those of crosses, in the order sa
   run_as_written()
   Fs.files["rice.json"] = copy collection
   Stdin.after(1s, escape)
-  Stdin.after(2s, "{down}s3\ry{down}s2\ry")
-  Stdin.after(3s, "nIR5\rJaya\t2027-01-07\ry{escape}")
-  Stdin.after(4s, "{down.repeat(7)}s1\ry")
+  Stdin.after(2s, down + typing.select("3") + down + typing.select("2"))
+  Stdin.after(3s, start_cross + typing.cross("IR5", "Jaya", "2027-01-07") + escape)
+  Stdin.after(4s, down.repeat(7) + typing.select("1"))
   Stdin.after(5s, "q")
   expect main() == 0
   expect Stdout.out.ends_with("""
@@ -212,9 +212,10 @@ test "the tags that are printed follow a correction behind a withdrawn selection
   run_as_written()
   Fs.files["rice.json"] = copy collection
   Stdin.after(1s, escape)
-  Stdin.after(2s, "{down}s1\ryn#1-1\rIR5\t2027-01-07\rys1\ry")
-  Stdin.after(3s, "/#1\rc\t{clear}T141\ry{escape}")
-  Stdin.after(4s, "/#1-1\rwq")
+  Stdin.after(2s, typing.find("#1") + typing.select("1"))
+  Stdin.after(3s, start_cross + typing.cross("#1-1", "IR5", "2027-01-07") + typing.select("1"))
+  Stdin.after(4s, typing.find("#1") + typing.correct_pollen("T141") + escape)
+  Stdin.after(5s, typing.find("#1-1") + withdraw + "q")
   expect main() == 0
   expect printed_tags() == """
     Cross #3  F1  2027-01-07
@@ -242,13 +243,13 @@ fn has_warned() -> Bool {
 test "the warning of a changed tag still comes if the file was reloaded in between" {
   run_as_written()
   (keys, pollen, is_changed) = each<(Text, Text?, Bool)>(
-    ("c\t{clear}IR5\ry", "IR5", true),
-    ("w", none, true),
-    ("aBala\r", "Taichung Native 1", false),
+    (typing.correct_pollen("IR5"), "IR5", true),
+    (withdraw, none, true),
+    (typing.add_line("Bala"), "Taichung Native 1", false),
   )
   Fs.files["rice.json"] = copy collection
-  Stdin.after(1s, "IR8\rTN1\t2027-01-07\ry{escape}")
-  Stdin.after(3s, "aSwarna\r\rq")
+  Stdin.after(1s, typing.cross("IR8", "TN1", "2027-01-07") + escape)
+  Stdin.after(3s, typing.add_line("Swarna") + "\rq")  // The first try only reloads the file.
   (code, _) = tasks.all(
     () => main(),
     () => {
@@ -288,17 +289,17 @@ fn Desk.carry_out(edit self, deed: Deed, turn: Int) {
 
   name = register.name(chosen)
   is_cross = register.plants[chosen].kind is :cross(_)
-  for _ in 0..2 { _ = @press(escape) }
-  _ = @press(
-    "/{name}\r" + match deed {
-      :add_line => "aNew {turn}\r"
-      :rename_line => "c{clear}Renamed {turn}\r"
-      :cross(_) => "n{clear}{name}\r{clear}B\ry"
-      :select(_) => "s1\ry"
-      :correct(_) => if is_cross { "c\t{clear}P{turn}\ry" } else { "c{clear}Tall {turn}\r" }
-      :withdraw(_) => "w"
-    }
-  )
+  _ = @press(escape)
+  @go_to(name)
+  _ = @press(match deed {
+    :add_line => typing.add_line("New {turn}")
+    :rename_line => typing.rename("Renamed {turn}")
+    :cross(_) => start_cross + typing.cross(name, "B")
+    :select(_) => typing.select("1")
+    :correct(_) if is_cross => typing.correct_pollen("P{turn}")
+    :correct(_) => typing.rename("Tall {turn}")
+    :withdraw(_) => withdraw
+  })
 }
 
 fn tags_of(names: [Text]) -> List<Text?> {
@@ -315,7 +316,7 @@ test "the warning comes just when another copy has changed a tag, whatever I've 
   start.correct_line(start.resolve("A"), Line { name: "A", nicknames: ["Old"] }, :founder)
   io.save("rice.json", register_file.encode(start))
   var desk = Desk.new(), is_changed = false
-  _ = desk.press("#1\rB\ry")
+  _ = desk.cross("#1", "B")
   for at, turn in turns.first_items(8) {
     match turn {
       :mine(deed, is_tried_again) => {
@@ -340,11 +341,12 @@ test "a change to a cross that I've withdrawn only brings the warning if I bring
   run_as_written()
   Fs.files["rice.json"] = copy collection
   var desk = Desk.new()
-  _ = desk.press("IR8\rTN1\ryw")
-  in_other_copy("c\t{clear}IR5\ry")
+  _ = desk.cross("IR8", "TN1")
+  _ = desk.press(withdraw)
+  in_other_copy(typing.correct_pollen("IR5"))
   is_brought_back = each(true, false)
-  expect desk.press("w").contains("Not saved")
-  if is_brought_back { _ = desk.press("w") }
+  expect desk.press(withdraw).contains("Not saved")
+  if is_brought_back { _ = desk.press(withdraw) }
   expect print_tags(desk.app) and has_warned() == is_brought_back
 }
 
@@ -352,9 +354,9 @@ test "if the file is lost after someone else has changed a tag, both warnings co
   run_as_written()
   Fs.files["rice.json"] = copy collection
   var desk = Desk.new()
-  _ = desk.press("IR8\rTN1\ry")
-  in_other_copy("c\t{clear}IR5\ry")
-  expect desk.press("w").contains("Not saved")
+  _ = desk.cross("IR8", "TN1")
+  in_other_copy(typing.correct_pollen("IR5"))
+  expect desk.press(withdraw).contains("Not saved")
   replace_file(none)
   expect not print_tags(desk.app) and has_warned()
 }

@@ -1,41 +1,9 @@
 import io
-import ./desk { Desk, clear, escape, right }
+import ./desk { Desk, has_rows }
 import ./samples { collection, disk_with }
+import ./typing { clear, escape, page_down }
 
 with Fs, Disk, FileInfo, FileControl = disk_with(collection)
-
-const page_down = "\x1b[6~"
-
-// Goes to a plant's row in the collection, from any screen that has no dialog.
-fn Desk.go_to(edit self, name: Str) {
-  _ = @press(escape)
-  _ = @press("/{clear}{name}\r")
-}
-
-fn Desk.record(edit self, name: Str) -> Text {
-  @go_to(name)
-  @press("\r")
-}
-
-// Selects from a source, and returns the confirmation that was shown.
-fn Desk.select(edit self, source: Str, amount: Str) -> Text {
-  @go_to(source)
-  asked = @press("s{amount}\r")
-  expect asked.contains("y yes")
-  _ = @press("y")
-  expect @app.warning.is_empty()
-  asked
-}
-
-// Types two parents into the cross form.
-fn Desk.compare(edit self, seed: Str, pollen: Str) -> Text {
-  _ = @press(escape)
-  @press("n{clear}{seed}\r{clear}{pollen}")
-}
-
-fn Desk.shares(edit self, seed: Str, pollen: Str, figure: Str) -> Bool {
-  @compare(seed, pollen).contains("({figure}) coefficient of parentage")
-}
 
 fn with_f3_sisters() -> Desk {
   var desk = Desk.new()
@@ -66,15 +34,15 @@ test "plants are numbered under their source, and each has a record that outlast
   listed = desk.press(page_down.repeat(3))
   expect ["#1-1", "#1-2", "#1-3", "#1-4"].all(name => listed.contains("│ {name} "))
   expect not listed.contains("#1-2-1")
-  expect desk.press("nIR8\rTN1\ry").contains("Cross #3")
+  expect desk.press(typing.start_cross + typing.cross("IR8", "TN1")).contains("Cross #3")
 }
 
 test "a numbered plant is partly inbred, and a line that's released from it fully" {
   var desk = with_f3_sisters()
   expect desk.shares("#1-1", "#1-2", "9/16") and desk.shares("#1-2-1", "#1-2-2", "25/32")
   expect desk.shares("#1-2-1", "#1-1", "9/16")
-  _ = desk.press(escape)
-  _ = desk.press("aAsha\t\t{right}\t#1-2\raA1\t\t{right}\tAsha\r")
+  _ = desk.release("Asha", "#1-2")
+  _ = desk.release("A1", "Asha")
   expect desk.shares("Asha", "#1-2-1", "25/32") and desk.shares("Asha", "A1", "1")
   desk.go_to("Asha")
   expect desk.press(each("s", "\rs")).contains("Asha is a named line")
@@ -102,13 +70,11 @@ test "backcrosses, dates and loops look through selections, and generations foll
   screen = desk.press("n{clear}\ry")
   expect screen.contains("Cross #3 BC1F1") and screen.contains("│ IR8/Jaya//IR8 ")
   expect desk.select("#3", "1").contains("#3-1, generation BC1F2")
-  _ = desk.compare("#3-1", "IR8")
-  expect desk.press("\ry").contains("Cross #4 BC2F1")
+  expect desk.cross("#3-1", "IR8").contains("Cross #4 BC2F1")
 
   desk.go_to("#1")
   expect desk.press("c{clear}#3-1\r\r").contains("its own ancestor: #1 ← #3-1 ← #3 ← #1-2 ← #1.")
-  desk.go_to("#3")
-  expect desk.press("c\t{clear}IR5\ry").contains("Cross #3 F1")
+  expect desk.correct_pollen("#3", "IR5").contains("Cross #3 F1")
   expect desk.app.new_tags().has("Selection #3-1  F2\nFrom:   #3\nIR8/Jaya//IR5")
 }
 
@@ -151,8 +117,7 @@ test "a withdrawn plant has no tag and keeps its number, and its selections can 
   expect desk.app.new_tags().size == 3
   expect desk.press("s").contains("#1-3 has been withdrawn, so it can't be a source.")
   expect desk.compare("#1-3", "IR5").contains("#1-3 has been withdrawn, so it can't be a parent.")
-  _ = desk.compare("#1-3-1", "IR5")
-  expect desk.press("\ry").contains("Cross #3")
+  expect desk.cross("#1-3-1", "IR5").contains("Cross #3")
   expect desk.select("#1-3-1", "1").contains("#1-3-1-1")
   expect desk.select("#1", "1").contains("#1-4")
   desk.go_to("#1-3")
@@ -209,7 +174,7 @@ test "a search for a whole name starts on that plant, and not on the last of its
   var desk = Desk.new()
   _ = desk.select("#2", "500")
   name = each("#2", "#2-1")
-  screen = desk.press("/{name}\r")
+  screen = desk.press(typing.find(name))
   expect screen.contains("{name} crossed") or screen.contains("{name} selected")
   expect desk.press("s").contains("Select from {name} ")
 }
@@ -254,22 +219,6 @@ test "a batch that would pass the last number is refused" {
   desk.go_to("#1")
   expect desk.press("s2\r").contains("There aren't enough numbers left under #1.")
   expect desk.select("#1", "1").contains("#1-9223372036854775807")
-}
-
-// Whether each of these is a whole row of the screen's panel, apart from the scroll bar.
-fn has_rows(screen: Str, rows: [Text]) -> Bool {
-  rows.all(row => screen.replace(" ┃", "").contains("│ {row} │"))
-}
-
-// Whether the cross form shows just this pedigree for two parents.
-fn Desk.writes(edit self, seed: Str, pollen: Str, pedigree: Str) -> Bool {
-  has_rows(@compare(seed, pollen), ["Pedigree {pedigree}"])
-}
-
-// Saves a cross, and returns its record.
-fn Desk.cross(edit self, seed: Str, pollen: Str) -> Text {
-  _ = @compare(seed, pollen)
-  @press("\ry")
 }
 
 test "a selected parent is written as its cross, but the rest of the record names the very plant" {
@@ -334,7 +283,7 @@ test "a selection whose cross has a long pedigree goes by its own name" {
 test "a line that was released from a selection is written by its name" {
   var desk = Desk.new()
   _ = desk.select("#1", "2")
-  _ = desk.press("aAsha\t\t{right}\t#1-2\r")
+  _ = desk.release("Asha", "#1-2")
   expect desk.writes("Asha", "IR5", "Asha/IR5")
 }
 
@@ -353,10 +302,8 @@ test "a pedigree follows a correction behind a selection, even a withdrawn one" 
   _ = desk.select("#1", "1")
   _ = desk.cross("#1-1", "IR5")
   _ = desk.select("#3", "1")
-  desk.go_to("#1")
-  _ = desk.press("c\t{clear}T141\ry")
-  desk.go_to("#1-1")
-  expect desk.press("w").contains("#1-1 (withdrawn)")
+  _ = desk.correct_pollen("#1", "T141")
+  expect desk.withdraw("#1-1").contains("#1-1 (withdrawn)")
   expect has_rows(desk.record("#3"), ["Seed: #1-1", "IR8/T141//IR5", "Pedigree IR8/T141//IR5"])
   expect has_rows(desk.record("#3-1"), ["From: #3", "IR8/T141//IR5"])
 }
@@ -392,7 +339,10 @@ test "a parent that's written alike adds a dose, but doesn't make a backcross" {
   _ = desk.cross_and_select("#2-1", "T141")
   (seed, pollen) = each(("#2-2", "#3-1"), ("#2", "#3"))
   expect not desk.compare(seed, pollen).contains("Backcross")
-  expect has_rows(desk.press("\ry"), ["Cross #4 F1 2027-01-07", "IR5/Taichung Native 1*2//T141"])
+  expect has_rows(desk.press(typing.confirm), [
+    "Cross #4 F1 2027-01-07",
+    "IR5/Taichung Native 1*2//T141",
+  ])
 }
 
 test "the doses of a selection that's the pollen parent come before it" {
@@ -421,11 +371,9 @@ test "a dose is added to a pedigree of any length, which is still too long to be
 
 test "a search for a whole name, nickname or number starts on that plant, and not on a longer one" {
   var desk = Desk.new()
-  _ = desk.press(escape)
-  _ = desk.press("aIR50\raTN10\r")
+  for name in ["IR50", "TN10"] { _ = desk.add_line(name) }
   for _ in 3..=12 { _ = desk.cross("IR8", "Peta") }
-  desk.go_to("IR5")
-  screen = desk.press("w")
+  screen = desk.withdraw("IR5")
   expect screen.contains("IR5 (withdrawn)") and not screen.contains("IR50 (withdrawn)")
   expect desk.record("tn 1").contains("Also known as TN1")
   desk.go_to("#1")

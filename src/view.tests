@@ -1,5 +1,6 @@
 import system { FakeDisk }
-import ./desk { Desk, clear, down, escape, right }
+import ./desk { Desk }
+import ./typing { clear, down, escape, right }
 
 with Fs, Disk, FileInfo, FileControl = FakeDisk.new()
 

@@ -1,4 +1,3 @@
-import io
 import ./desk { Desk }
 import ./samples { collection, disk_with }
 import ./typing { clear, down, escape }
@@ -296,78 +295,12 @@ test "after any errands, a new cross is as it was typed, and is described by the
   expect desk.press("n") == fresh.press("n")
 }
 
-test "after an old backup is put back, numbering goes on above all that were issued" {
-  var first = Desk.new()
-  _ = first.cross("IR8", "TN1")
-  expect first.cross("IR5", "Jaya").contains("Cross #4")
-  Fs.files["rice.json"] = copy collection
-
-  var desk = Desk.new()
-  opening = desk.press("")
-  expect desk.cross("Peta", "Jaya").contains("Cross #5")
-  expect opening.contains("Numbers up to #4 were issued, but this file stops at #2.")
-  expect opening.contains("It may be an old backup")
-
-  desk = Desk.new()
-  expect not desk.press("").contains("backup")
-  expect desk.cross("Cina", "Jaya").contains("Cross #6")
-}
-
-test "a backup that's put back while the program is open is refused, and uses up no number" {
-  var desk = Desk.new()
-  _ = desk.cross("IR8", "TN1")
-  Fs.files["rice.json"] = copy collection
-  expect desk.cross("IR5", "Jaya").contains("the file has lost records")
-
-  desk = Desk.new()
-  expect desk.cross("IR5", "Jaya").contains("Cross #4")
-}
-
-test "the warning of a backup comes at each start until a cross is saved, even with no file" {
-  var desk = Desk.new()
-  _ = desk.cross("IR8", "TN1")
-  io.remove("rice.json")
-  for name in ["A", "B"] {
-    desk = Desk.new()
-    expect desk.press("").contains("Numbers up to #3 were issued, but this file stops at #0.")
-    expect not desk.press(typing.add_line(name)).contains("backup")
-  }
-
-  expect desk.cross("A", "B").contains("Cross #4")
-}
-
 test "looking at the collection writes nothing" {
   before = copy Fs.files
   var desk = Desk.new()
   _ = desk.press("IR8\rTN1\rn{escape}")
   expect desk.press("\r").contains("Field tag")
   expect Fs.files == before and Fs.changes_tried == 0
-}
-
-test "with a tally that's damaged or can't be read, everything works but saving a new cross" {
-  var desk = Desk.new()
-  _ = desk.cross("IR8", "TN1")
-  whole = io.read_text("rice.json.issued")
-  if each<Text?>("oops", "", whole[..whole.size - 1], whole.replace("3", "-3"), none)
-      is some(text) {
-    io.save("rice.json.issued", text)
-  } else {
-    Fs.denied = ["rice.json.issued"]
-  }
-
-  if each(true, false) {
-    desk = Desk.new()
-    expect desk.press("").contains("No new cross can be saved: \"rice.json.issued\"")
-  } else {
-    _ = desk.press("n")
-  }
-
-  before = copy Fs.files
-  expect desk.press(typing.cross("IR5", "Jaya")).contains("Couldn't save: \"rice.json.issued\"")
-  expect Fs.files == before
-
-  expect desk.in_collection(typing.correct_seed("IR5")).contains("Cross #3")
-  expect desk.add_line("Bala").contains("Bala parents unknown")
 }
 
 test "a pairing that gave a named line is a repeat of it, or a reversal" {

@@ -1,3 +1,4 @@
+// The cross form, for a new cross or a correction. screen_tests/ has what spans several screens.
 import ./desk { Desk }
 import ./samples { collection, disk_with }
 import ./typing { clear, down, escape }
@@ -50,15 +51,6 @@ test "a missing parent can be added halfway through" {
   var desk = Desk.new()
   _ = desk.press("IR8\rTKM6{escape}")
   expect desk.press("aTKM6\rn").contains("Pedigree IR8/TKM6")
-}
-
-test "a cross that someone else has just saved shows as a repeat, before a number is issued" {
-  var ann = Desk.new(), bo = Desk.new()
-  _ = bo.press("IR8\rIR5\r")
-  _ = ann.cross("IR8", "IR5")
-  screen = bo.press("y")
-  expect screen.contains("Not saved") and screen.contains("Repeat: same parents as #3.")
-  expect bo.press(typing.confirm).contains("Cross #4")
 }
 
 test "if the disk is full, no number is shown, and the form can be saved later" {
@@ -121,92 +113,6 @@ test "a withdrawn cross isn't offered as a parent, and its number isn't issued a
   expect desk.press("2\rIR8\r").contains("#2 has been withdrawn")
   expect desk.press("\t\t" + typing.cross("IR5", "TN1")).contains("Cross #3")
   expect desk.in_collection("{down}\rw").contains("Cross #2")
-}
-
-test "after a reload, the same plant is still selected" {
-  var ann = Desk.new(), bo = Desk.new()
-  _ = bo.press(escape)
-  _ = ann.cross("IR8", "IR5")
-  expect bo.press("{down}w").contains("Not saved")
-  expect bo.press("w").contains("#1 (withdrawn)")
-}
-
-test "trying again after a row was put in by hand withdraws the same plant" {
-  var desk = Desk.new()
-  expect desk.in_collection("{down}{down}{down}\r").contains("Also known as Miracle Rice")
-  Fs.files["rice.json"] = collection.replace("[\n", `[{"type":"founder","name":"Bala"},`)
-  expect desk.press("w").contains("Not saved")
-  expect desk.press("w").contains("IR8 (withdrawn)")
-}
-
-// What someone else might do to the file, short of losing a record.
-type Upheaval = insert(u8) | move(u8, u8) | rename(u8) | drop_nickname(u8)
-
-fn file_of(rows: [Text]) -> List<u8> {
-  copy "\{\"last_number\":0,\"plants\":[{rows.join(",")}]}".bytes
-}
-
-test "whatever a reload finds, the plant that was selected still is" (
-  upheaval: Upheaval,
-  choice: u8,
-  is_searched: Bool,
-) {
-  var rows =
-    List.filled_by(4, n => "\{\"type\":\"founder\",\"name\":\"L{n}\",\"nicknames\":[\"tall {n}\"]}")
-  Fs.files["rice.json"] = file_of(rows)
-  var desk = Desk.new()
-  _ = desk.press(escape)
-  if is_searched { _ = desk.press(typing.find("tall")) }
-  _ = desk.press(down.repeat(choice % 4))
-
-  match upheaval {
-    :insert(at) => rows.insert(at % 5, `{"type":"founder","name":"Tall Bala"}`)
-    :move(from, to) => {
-      moved = rows.remove(from % 4)
-      rows.insert(to % 4, moved)
-    }
-    :rename(at) => rows[at % 4] = rows[at % 4].replace(`"L`, `"New L`)
-    :drop_nickname(at) => rows[at % 4] = rows[at % 4].replace("\"tall {at % 4}\"", "")
-  }
-
-  Fs.files["rice.json"] = file_of(rows) + [' ']
-  expect desk.press("w").contains("Not saved")
-  screen = desk.press("w")
-  expect screen.contains("L{3 - choice % 4} (withdrawn)") and screen.count("(withdrawn)") == 1
-}
-
-const keys: List<Text> = [
-  "\r",
-  "\t",
-  escape,
-  down,
-  clear,
-  "IR8\r",
-  "#1",
-  "#3",
-  "TN1",
-  "y",
-  "n",
-  "a",
-  "c",
-  "w",
-  "/",
-  "s",
-  "2\r",
-  "b\r",
-]
-
-test "whatever is typed, on a screen of any size, the file holds what's shown" (
-  choices: List<u8>,
-  columns: u8,
-  rows: u8,
-) {
-  var desk = Desk.new()
-  desk.session.resize((Int(columns) % 100, Int(rows) % 30))
-  for choice in choices.first_items(40) { _ = desk.press(keys[choice % keys.size]) }
-  shown = desk.app.store.register
-  saved = Desk.new().app.store.register
-  expect saved.plants == shown.plants and saved.lineage.origins == shown.lineage.origins
 }
 
 // Plants of the sample, and the crosses that the test may add to it.
@@ -295,14 +201,6 @@ test "after any errands, a new cross is as it was typed, and is described by the
   expect desk.press("n") == fresh.press("n")
 }
 
-test "looking at the collection writes nothing" {
-  before = copy Fs.files
-  var desk = Desk.new()
-  _ = desk.press("IR8\rTN1\rn{escape}")
-  expect desk.press("\r").contains("Field tag")
-  expect Fs.files == before and Fs.changes_tried == 0
-}
-
 test "a pairing that gave a named line is a repeat of it, or a reversal" {
   var desk = Desk.new()
   expect desk.press("DGWG\rPeta").contains("Reversed pairing of IR8.")
@@ -347,23 +245,4 @@ test "a line with one plant as both parents is crossed back as a selection from 
 
   expect desk.in_collection("aF2A\t\t\t#1\t#1\r").contains("F2A #1 × #1")
   expect desk.cross("F2A", "IR8").contains("Cross #4 BC1F1")
-}
-
-test "long names that differ only at the end can be told apart, in the collection and the matches" {
-  var desk = Desk.new()
-  names = [1, 2, 3].map(last => "IR 64446-7-10-5-B-B-1-{last}")
-  for name in names { _ = desk.add_line(name) }
-  listed = desk.press("")
-  offered = desk.press("nIR 64446")
-  expect names.all(name => listed.contains("│ {name} ") and offered.contains("│ {name} "))
-  expect desk.in_collection(typing.withdraw).contains("│ IR 64446-7-10-5-B-B-1-3 (withdrawn) ")
-}
-
-test "a name that's too long for the list keeps its end, and the mark of a withdrawal" {
-  var desk = Desk.new()
-  _ = desk.add_line("{"x".repeat(89)}A")
-  screen = desk.add_line("{"x".repeat(89)}B")
-  expect screen.contains("xA ") and screen.contains("xB ") and screen.count("x…x") == 2
-  withdrawn = desk.press("w{down}w")
-  expect withdrawn.contains("xA (withdrawn) ") and withdrawn.contains("xB (withdrawn) ")
 }

@@ -1,3 +1,4 @@
+// Selecting and correcting plants and bulks, and what their records say.
 import io
 import ./desk { Desk, has_rows }
 import ./samples { collection, disk_with }
@@ -110,17 +111,6 @@ test "a correction gives a selection nicknames, which follow the rules for a lin
   expect desk.app.new_tags() == ["Selection #1-2  F2\nFrom:   #1\nIR8/Jaya"]
 }
 
-test "a correction of a selection is dropped if someone else has saved since" {
-  var ann = Desk.new()
-  _ = ann.select("#1", "B")
-  var bo = Desk.new()
-  bo.go_to("#1-B")
-  _ = bo.press("cBo's")
-  _ = ann.press("cAnn's\r")
-  screen = bo.press("\r")
-  expect screen.contains("Not saved") and screen.contains("#1-B Ann's bulk from #1")
-}
-
 test "a wrong amount or a cancelled batch uses no number, and 500 plants can be told apart" {
   var desk = Desk.new()
   desk.go_to("#2")
@@ -139,65 +129,10 @@ test "a wrong amount or a cancelled batch uses no number, and 500 plants can be 
   expect Desk.new().app.store.register.plants.size == 513
 }
 
-test "a search for a whole name starts on that plant, and not on the last of its selections" {
-  var desk = Desk.new()
-  _ = desk.select("#2", "500")
-  name = each("#2", "#2-1")
-  screen = desk.press(typing.find(name))
-  expect screen.contains("{name} crossed") or screen.contains("{name} selected")
-  expect desk.press("s").contains("Select from {name} ")
-}
-
-test "a second copy only reloads the file, and then offers the next numbers" {
-  var ann = Desk.new(), bo = Desk.new()
-  _ = ann.select("#1", "2")
-  before = copy Fs.files
-  bo.go_to("#1")
-  expect not bo.press("s2\r").contains("skipped")
-  expect bo.press("y").contains("It's been reloaded") and Fs.files == before
-  asked = bo.press("\r")
-  expect asked.contains("#1-3 and #1-4") and not asked.contains("skipped")
-  expect bo.press("y").contains("#1-4 selected from #1")
-  expect bo.app.tagged == ["#1-3", "#1-4"]
-}
-
-test "a source that another copy has withdrawn or moved is checked again" {
-  var desk = Desk.new()
-  desk.go_to("#1")
-  _ = desk.press("s2\r")
-  is_withdrawn = each(false, true)
-  Fs.files["rice.json"] = collection
-    .replace("[\n", `[{"type":"founder","name":"Bala"},`)
-    .replace(`"number":1,`, "\"number\":1,\"withdrawn\":{is_withdrawn},")
-  expect desk.press("y").contains("It's been reloaded")
-  expect desk.press("\r").contains(if is_withdrawn { "can't be a source" } else { "#1-1 and #1-2" })
-}
-
-test "if a number is taken after it's shown, nothing is saved under another name" {
-  var desk = Desk.new()
-  desk.go_to("#1")
-  _ = desk.press("s2\r")
-  io.save("rice.json.issued", `{"highest_issued":2,"selections":{"#1":1}}`)
-  expect desk.press("y").contains("try again") and Fs.files["rice.json"] == collection
-  expect desk.press("\r").contains("#1-2 and #1-3")
-}
-
 test "a batch that would pass the last number is refused" {
   io.save("rice.json.issued", `{"highest_issued":2,"selections":{"#1":9223372036854775806}}`)
   var desk = Desk.new()
   desk.go_to("#1")
   expect desk.press("s2\r").contains("There aren't enough numbers left under #1.")
   expect desk.select("#1", "1").contains("#1-9223372036854775807")
-}
-
-test "a search for a whole name, nickname or number starts on that plant, and not on a longer one" {
-  var desk = Desk.new()
-  for name in ["IR50", "TN10"] { _ = desk.add_line(name) }
-  for _ in 3..=12 { _ = desk.cross("IR8", "Peta") }
-  screen = desk.withdraw("IR5")
-  expect screen.contains("IR5 (withdrawn)") and not screen.contains("IR50 (withdrawn)")
-  expect desk.record("tn 1").contains("Also known as TN1")
-  desk.go_to("#1")
-  expect desk.press("s").contains("Select from #1 ")
-  expect desk.record("IR").contains("╭ IR50 ─")
 }

@@ -1,3 +1,4 @@
+// The collection, the line form and a line's record, starting from an empty register.
 import system { FakeDisk }
 import ./desk { Desk }
 import ./typing { clear, down, escape, right }
@@ -18,14 +19,6 @@ test "a name that's taken stays in the form, to be changed" {
   expect desk.press("\r").contains("ir 84") and desk.app.store.register.plants.size == 2
 }
 
-test "the collection is searched by nickname" {
-  var desk = Desk.new()
-  found = desk.press("aIR8\tMiracle Rice\raPeta\r/mir")
-  expect found.contains("IR8") and not found.contains("Peta")
-  expect desk.press("\r").contains("Matching \"mir\"")
-  expect desk.press(escape).contains("Peta")
-}
-
 test "a line is a founder, is bred from two parents or is selected from one" {
   var desk = Desk.new()
   expect desk.press("aPeta\t\t{right}{right}\r").contains("Peta founder")
@@ -41,20 +34,6 @@ test "a correction can rename a line, but can't make it its own ancestor" {
   _ = desk.press("aPeta\raIR8\t\t\tPeta\r")
   expect desk.press("{down}c 1\t\t\tIR8\r").contains("its own ancestor: Peta ← IR8 ← Peta.")
   expect desk.press("{clear}\r").contains("IR8 Peta 1 × ?")
-}
-
-test "a correction is dropped if someone else has saved since, and a new line is kept" {
-  var ann = Desk.new()
-  _ = ann.press("aPeta\r")
-  var bo = Desk.new()
-  _ = bo.press("c\tBo's")
-  _ = ann.press("c\tAnn's\r")
-  screen = bo.press("\r")
-  expect screen.contains("Not saved") and screen.contains("Peta Ann's")
-
-  _ = bo.press("aTN1\r")
-  expect ann.press("aIR8\t\t\tPeta\r").contains("Not saved")
-  expect ann.press("\r").contains("IR8 Peta × ?") and ann.app.store.register.plants.size == 3
 }
 
 test "Enter opens a line's record" {

@@ -3,13 +3,13 @@ import sockets { FakeSignals }
 import system { FakeDisk, FakeEnv, FakeLog, FakeStdin, FakeStdout }
 import tasks
 import unix { FakeTerminal }
-import ./desk { Desk }
+import ./desk { Desk, has_rows }
 import ./families { crossed }
 import ./register { Line }
 import ./register_file
 import ./samples { collection, two_founders }
 import ./tag
-import ./typing { down, escape, start_cross, withdraw }
+import ./typing { clear, down, escape, start_cross, withdraw }
 
 with Env = FakeEnv { vars: Map(), arguments: ["rice.json"] },
   Fs, Disk, FileInfo, FileControl = FakeDisk.new(),
@@ -236,6 +236,19 @@ test "the tags that are printed follow a correction behind a withdrawn selection
     """
 }
 
+test "a correction prints only its own tag, though a descendant's record follows it" {
+  run_as_written()
+  Fs.files["rice.json"] = copy collection
+  var desk = Desk.new()
+  _ = desk.select("#1", "1")
+  _ = desk.cross("#1-1", "IR5")
+  desk = Desk.new()
+  _ = desk.correct_pollen("#1", "T141")
+  expect has_rows(desk.record("#3"), ["IR8/T141//IR5"])
+  expect print_tags(desk.app)
+  expect Stdout.out == "Cross #1  F1  2026-09-14\nSeed:   IR8\nPollen: T141\nIR8/T141\n\n"
+}
+
 fn has_warned() -> Bool {
   Log.lines.any(line => line.contains("someone else has changed"))
 }
@@ -267,6 +280,47 @@ test "the warning of a changed tag still comes if the file was reloaded in betwe
     }
 
   expect has_warned() == is_changed
+}
+
+test "a change that another copy has undone only brings the warning if a reload saw it" {
+  run_as_written()
+  Fs.files["rice.json"] = copy collection
+  var desk = Desk.new()
+  _ = desk.cross("IR8", "TN1")
+  in_other_copy(typing.correct_pollen("IR5"))
+  is_reloaded = each(true, false)
+  if is_reloaded {
+    expect desk.add_line("Swarna").contains("Not saved")
+    _ = desk.press(escape)
+  }
+
+  in_other_copy(typing.correct_pollen("TN1"))
+  expect print_tags(desk.app) and has_warned() == is_reloaded
+  expect Stdout.out
+    == "Cross #3  F1  2027-01-07\nSeed:   IR8\nPollen: Taichung Native 1\nIR8/Taichung Native 1\n\n"
+}
+
+test "my own correction of a line changes my tags with no warning" {
+  run_as_written()
+  Fs.files["rice.json"] = copy collection
+  var desk = Desk.new()
+  _ = desk.cross("IR8", "TN1")
+  _ = desk.select("#3", "B")
+  desk.go_to("TN1")
+  _ = desk.press("c{clear}TN-1\t{clear}\r")
+  expect print_tags(desk.app) and not has_warned()
+  expect Stdout.out == """
+    Cross #3  F1  2027-01-07
+    Seed:   IR8
+    Pollen: TN-1
+    IR8/TN-1
+
+    Bulk #3-B  F2
+    From:   #3
+    IR8/TN-1
+
+
+    """
 }
 
 // Each number chooses a cross or a selection. Nobody undoes what anyone has done.

@@ -49,6 +49,19 @@ test "a numbered plant is partly inbred, and a line that's released from it full
   expect desk.press(each("s", "\rs")).contains("Asha is a named line")
 }
 
+test "two sisters' shared ancestry is split among the three main ancestors and the rest" {
+  var desk = Desk.new()
+  _ = desk.cross("#1", "#2")
+  _ = desk.select("#3", "2")
+  expect has_rows(desk.compare("#3-1", "#3-2"), [
+    "Shared ancestry 62.5% (5/8) coefficient of parentage",
+    "50.0% (1/2) through #3",
+    "6.3% (1/16) through Taichung Native 1",
+    "3.1% (1/32) through Dee-geo-woo-gen",
+    "the rest through 1 other ancestor",
+  ])
+}
+
 test "a source has one bulk, and each use of it takes a different plant" {
   var desk = Desk.new()
   expect desk.select("#1", each("b", " B", "Bulk")).contains("Bulk #1-B, generation F2")
@@ -94,6 +107,16 @@ test "a withdrawn plant has no tag and keeps its number, and its selections can 
   expect desk.press("\rw").contains("Selection #1-3 F2")
 }
 
+test "a withdrawn plant isn't a source of numbered selections, but a line can be released from it" {
+  var desk = Desk.new()
+  _ = desk.select("#1", "1")
+  _ = desk.withdraw("#1-1")
+  expect desk.press("s").contains("#1-1 has been withdrawn, so it can't be a source.")
+  expect desk.release("Asha", "#1-1").contains("Asha selected from #1-1")
+  expect desk.writes("Asha", "IR5", "Asha/IR5") and desk.press("").contains("12.5% (1/8) coeff")
+  expect desk.app.new_tags().is_empty()
+}
+
 test "a correction gives a selection nicknames, which follow the rules for a line's" {
   var desk = Desk.new()
   _ = desk.select("#1", "3")
@@ -109,6 +132,17 @@ test "a correction gives a selection nicknames, which follow the rules for a lin
   _ = desk.press("{clear}\r")
   expect desk.app.store.register.find("Tall One") is none
   expect desk.app.new_tags() == ["Selection #1-2  F2\nFrom:   #1\nIR8/Jaya"]
+}
+
+test "a correction starts from the nicknames that were saved, and adds no second tag" {
+  var desk = Desk.new()
+  _ = desk.select("#1", "2")
+  desk.go_to("#1-1")
+  _ = desk.press("cTall One")
+  expect has_rows(desk.in_collection("c"), ["Nicknames separated by commas"])
+  _ = desk.press("Short One\r")
+  expect has_rows(desk.press("c"), ["Nicknames Short One"])
+  expect desk.app.new_tags() == [1, 2].map(n => "Selection #1-{n}  F2\nFrom:   #1\nIR8/Jaya")
 }
 
 test "a wrong amount or a cancelled batch uses no number, and 500 plants can be told apart" {

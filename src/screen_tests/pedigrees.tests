@@ -81,6 +81,18 @@ test "a cross of two sisters shows their varieties, and its reversal has its own
   expect desk.writes("#3-1", "IR5", "IR8/Jaya//IR8/Jaya/3/IR5")
 }
 
+test "a backcross to either of two sisters has both written out" {
+  var desk = Desk.new()
+  _ = desk.select("#1", "2")
+  expect has_rows(desk.cross("#1-1", "#1-2"), ["IR8/Jaya//#1-2"])
+  expect has_rows(desk.cross("#1-1", "#3"), ["Cross #4 BC1F1 2027-01-07", "IR8/Jaya*2//IR8/Jaya"])
+  expect has_rows(desk.compare("#3", "#1-2"), [
+    "Backcross 1 to #1-2.",
+    "Pedigree IR8/Jaya//2*IR8/Jaya",
+    "Shared ancestry 67.2% (43/64) coefficient of parentage",
+  ])
+}
+
 test "a pedigree follows a correction behind a selection, even a withdrawn one" {
   var desk = Desk.new()
   _ = desk.select("#1", "1")

@@ -8,7 +8,6 @@ import ./register { Refusal, Register, cross_name }
 import ./report { Row }
 import ./selection_form { Batch, SelectionForm }
 import ./store { Store }
-import ./tag
 
 pub type Screen =
   | cross_form
@@ -35,12 +34,6 @@ pub data App {
   nicknames: Text = "",
   // What the screen says about its plant. It's worked out once, and not for each frame.
   report: Frozen<List<Row>> = Frozen.of([]),
-  // The names of the crosses and selections that were made or corrected in this run.
-  tagged: List<Text> = [],
-  // Whether any reload has changed one of their tags.
-  is_any_tag_changed: Bool = false,
-  // Those that a reload changed while they had no tag. That only matters if they're brought back.
-  changed_while_withdrawn: Set<Text> = Set(),
   // Why the last key did nothing, or what was amiss at the start. The next key clears it.
   warning: Text = "",
 }
@@ -112,47 +105,9 @@ pub fn App.ask_to_save_cross(edit self, today: Date) {
 pub fn App.save_cross(edit self, entry: Entry) {
   id = @save((edit register) => entry.apply(edit register)) else return
   if entry.correcting is none { @new_cross = CrossForm { date: @new_cross.date } }
-  @tagged.push_unique(@store.register.name(id))
+  @store.add_tags([@store.register.name(id)])
   @select(id)
   @open(id)
-}
-
-// Returns the field tags of this run's crosses and selections, after any corrections.
-pub fn App.new_tags(self) -> List<Text> {
-  plants = tagged_in(@store.register, @tagged)
-  tag.texts(@store.register, plants.filter(id => not @store.register.plants[id].is_withdrawn))
-}
-
-// They're kept by name, since a reload may move their rows.
-fn tagged_in(register: Register, tagged: [Text]) -> List<Id> {
-  tagged.map(name => register.find(name) else panic("a reload keeps every cross and selection"))
-}
-
-// Whether someone else has changed any of this run's tags, as far as the last reload.
-pub fn App.has_changed_tags(self) -> Bool {
-  @is_any_tag_changed
-    or tagged_in(@store.register, @changed_while_withdrawn.keys())
-      .any(id => not @store.register.plants[id].is_withdrawn)
-}
-
-// Takes in whatever has changed in the file, or else fails and leaves everything as it was.
-pub fn App.refresh(edit self) {
-  before = copy @store.register
-  @store.refresh()
-  @notice_changed_tags(before)
-}
-
-// Call this after every reload, since only then can others' changes be told from this run's own.
-fn App.notice_changed_tags(edit self, before: Register) {
-  now = copy @store.register
-  (old_ids, new_ids) = (tagged_in(before, @tagged), tagged_in(now, @tagged))
-  (old_texts, new_texts) = (tag.texts(before, old_ids), tag.texts(now, new_ids))
-  for at, name in @tagged {
-    is_withdrawn = now.plants[new_ids[at]].is_withdrawn
-    if is_withdrawn != before.plants[old_ids[at]].is_withdrawn { @is_any_tag_changed = true }
-    if new_texts[at] == old_texts[at] { continue }
-    if is_withdrawn { @changed_while_withdrawn.add(name) } else { @is_any_tag_changed = true }
-  }
 }
 
 pub fn App.start_selection(edit self, source: Id) {
@@ -177,7 +132,7 @@ pub fn App.ask_to_select(edit self) {
 
 pub fn App.save_batch(edit self, batch: Batch) {
   id = @save((edit register) => batch.apply(edit register)) else return
-  @tagged.append(batch.names(@store.register))
+  @store.add_tags(batch.names(@store.register))
   @select(id)
   @screen = :collection
 }
@@ -228,7 +183,7 @@ pub fn App.save_nicknames(edit self, id: Id) {
     id
   }) else return
 
-  @tagged.push_unique(@store.register.name(id))
+  @store.add_tags([@store.register.name(id)])
   @select(id)
   @screen = :collection
 }
@@ -253,7 +208,6 @@ fn App.save(edit self, apply: pure fn(edit Register) -> Id fails Refusal) -> Id?
 // A new entry stays as it was typed. A correction is dropped, since it began from the old record.
 fn App.start_over(edit self, before: Register) {
   @warning = "Not saved, because the file had changed. It's been reloaded, so check and try again."
-  @notice_changed_tags(before)
   was_selected = copy @listed.get(@selected)
   @run_search()
   if was_selected is some(old_id) {

@@ -20,6 +20,12 @@ pub fn Desk.press(edit self, keys: Str) -> Text {
   frame.text().lines().map(line => line.words().list().join(" ")).join("\n")
 }
 
+// The names of the plants that this run has made or corrected.
+pub fn Desk.tagged(self) -> List<Text> { @app.store.tags.names.keys() }
+
+// The tags that would be printed now.
+pub fn Desk.tags(self) -> List<Text> { @app.store.tags.texts(@app.store.register) }
+
 // Whether each of these is a whole row of the screen's panel, apart from the scroll bar.
 pub fn has_rows(screen: Str, rows: [Text]) -> Bool {
   rows.all(row => screen.replace(" ┃", "").contains("│ {row} │"))

@@ -44,20 +44,20 @@ fn run_on_screen(edit app: App, local: Zone) -> ui.Ending {
 
 // Prints this run's tags as the file has them now, since another copy may have
 // changed them. Returns false if they had to be printed as they were last seen.
-fn print_tags(take app: App) -> Bool {
-  if app.tagged.is_empty() { return true }
+fn print_tags(take store: Store) -> Bool {
+  if store.tags.names.is_empty() { return true }
   var is_checked = true
-  app.refresh() catch trouble {
+  store.refresh() catch trouble {
     reason = system.unquoted_line(trouble.message)
     Log.line("ricecross: these tags couldn't be checked against the file: {reason}")
     is_checked = false
   }
 
-  if app.has_changed_tags() {
+  if store.tags.is_changed_by_others(store.register) {
     Log.line("ricecross: someone else has changed these crosses or selections, or their tags")
   }
 
-  for text in app.new_tags() { Console.print("{text}\n") }
+  for text in store.tags.texts(store.register) { Console.print("{text}\n") }
   is_checked
 }
 
@@ -78,7 +78,7 @@ fn main() -> u8 {
 
   // A signal that comes now waits for the last of the tags.
   (is_checked, received) = sockets.until_signal([:term, :int, :hup, :quit], time_to_stop, () => {
-    tasks.uncanceled(forever, () => print_tags(app))
+    tasks.uncanceled(forever, () => print_tags(app.store))
   })
 
   if received is some(signal) { Signals.exit_with_signal(signal) }

@@ -245,7 +245,7 @@ test "a correction prints only its own tag, though a descendant's record follows
   desk = Desk.new()
   _ = desk.correct_pollen("#1", "T141")
   expect has_rows(desk.record("#3"), ["IR8/T141//IR5"])
-  expect print_tags(desk.app)
+  expect print_tags(desk.app.store)
   expect Stdout.out == "Cross #1  F1  2026-09-14\nSeed:   IR8\nPollen: T141\nIR8/T141\n\n"
 }
 
@@ -295,7 +295,7 @@ test "a change that another copy has undone only brings the warning if a reload 
   }
 
   in_other_copy(typing.correct_pollen("TN1"))
-  expect print_tags(desk.app) and has_warned() == is_reloaded
+  expect print_tags(desk.app.store) and has_warned() == is_reloaded
   expect Stdout.out
     == "Cross #3  F1  2027-01-07\nSeed:   IR8\nPollen: Taichung Native 1\nIR8/Taichung Native 1\n\n"
 }
@@ -308,7 +308,7 @@ test "my own correction of a line changes my tags with no warning" {
   _ = desk.select("#3", "B")
   desk.go_to("TN1")
   _ = desk.press("c{clear}TN-1\t{clear}\r")
-  expect print_tags(desk.app) and not has_warned()
+  expect print_tags(desk.app.store) and not has_warned()
   expect Stdout.out == """
     Cross #3  F1  2027-01-07
     Seed:   IR8
@@ -378,17 +378,17 @@ test "the warning comes just when another copy has changed a tag, whatever I've 
         if is_tried_again and desk.app.warning.starts_with("Not saved") { desk.carry_out(deed, at) }
       }
       :theirs(deed) => {
-        before = tags_of(desk.app.tagged)
+        before = tags_of(desk.tagged())
         var other = Desk.new()
         other.carry_out(deed, at)
         expect other.app.warning.is_empty()
-        if tags_of(desk.app.tagged) != before { is_changed = true }
+        if tags_of(desk.tagged()) != before { is_changed = true }
       }
     }
   }
 
-  expect print_tags(desk.app) and has_warned() == is_changed
-  expect Stdout.out == tags_of(desk.app.tagged).filter_map(text => "{try text}\n\n").join("")
+  expect print_tags(desk.app.store) and has_warned() == is_changed
+  expect Stdout.out == tags_of(desk.tagged()).filter_map(text => "{try text}\n\n").join("")
 }
 
 test "a change to a cross that I've withdrawn only brings the warning if I bring the cross back" {
@@ -401,7 +401,7 @@ test "a change to a cross that I've withdrawn only brings the warning if I bring
   is_brought_back = each(true, false)
   expect desk.press(withdraw).contains("Not saved")
   if is_brought_back { _ = desk.press(withdraw) }
-  expect print_tags(desk.app) and has_warned() == is_brought_back
+  expect print_tags(desk.app.store) and has_warned() == is_brought_back
 }
 
 test "if the file is lost after someone else has changed a tag, both warnings come" {
@@ -412,5 +412,5 @@ test "if the file is lost after someone else has changed a tag, both warnings co
   in_other_copy(typing.correct_pollen("IR5"))
   expect desk.press(withdraw).contains("Not saved")
   replace_file(none)
-  expect not print_tags(desk.app) and has_warned()
+  expect not print_tags(desk.app.store) and has_warned()
 }

@@ -89,7 +89,7 @@ test "backcrosses, dates and loops look through selections, and generations foll
   desk.go_to("#1")
   expect desk.press("c{clear}#3-1\r\r").contains("its own ancestor: #1 ← #3-1 ← #3 ← #1-2 ← #1.")
   expect desk.correct_pollen("#3", "IR5").contains("Cross #3 F1")
-  expect desk.app.new_tags().has("Selection #3-1  F2\nFrom:   #3\nIR8/Jaya//IR5")
+  expect desk.tags().has("Selection #3-1  F2\nFrom:   #3\nIR8/Jaya//IR5")
 }
 
 test "a withdrawn plant has no tag and keeps its number, and its selections can still be used" {
@@ -97,7 +97,7 @@ test "a withdrawn plant has no tag and keeps its number, and its selections can 
   _ = desk.select("#1", "3")
   _ = desk.select("#1-3", "1")
   expect desk.record("#1-3").contains("Field tag") and not desk.press("w").contains("Field tag")
-  expect desk.app.new_tags().size == 3
+  expect desk.tags().size == 3
   expect desk.press("s").contains("#1-3 has been withdrawn, so it can't be a source.")
   expect desk.compare("#1-3", "IR5").contains("#1-3 has been withdrawn, so it can't be a parent.")
   expect desk.cross("#1-3-1", "IR5").contains("Cross #3")
@@ -114,7 +114,7 @@ test "a withdrawn plant isn't a source of numbered selections, but a line can be
   expect desk.press("s").contains("#1-1 has been withdrawn, so it can't be a source.")
   expect desk.release("Asha", "#1-1").contains("Asha selected from #1-1")
   expect desk.writes("Asha", "IR5", "Asha/IR5") and desk.press("").contains("12.5% (1/8) coeff")
-  expect desk.app.new_tags().is_empty()
+  expect desk.tags().is_empty()
 }
 
 test "a correction gives a selection nicknames, which follow the rules for a line's" {
@@ -131,7 +131,7 @@ test "a correction gives a selection nicknames, which follow the rules for a lin
 
   _ = desk.press("{clear}\r")
   expect desk.app.store.register.find("Tall One") is none
-  expect desk.app.new_tags() == ["Selection #1-2  F2\nFrom:   #1\nIR8/Jaya"]
+  expect desk.tags() == ["Selection #1-2  F2\nFrom:   #1\nIR8/Jaya"]
 }
 
 test "a correction starts from the nicknames that were saved, and adds no second tag" {
@@ -142,7 +142,7 @@ test "a correction starts from the nicknames that were saved, and adds no second
   expect has_rows(desk.in_collection("c"), ["Nicknames separated by commas"])
   _ = desk.press("Short One\r")
   expect has_rows(desk.press("c"), ["Nicknames Short One"])
-  expect desk.app.new_tags() == [1, 2].map(n => "Selection #1-{n}  F2\nFrom:   #1\nIR8/Jaya")
+  expect desk.tags() == [1, 2].map(n => "Selection #1-{n}  F2\nFrom:   #1\nIR8/Jaya")
 }
 
 test "a wrong amount or a cancelled batch uses no number, and 500 plants can be told apart" {

@@ -4,6 +4,7 @@ import io
 import ./names { Id }
 import ./register { Refusal, Register, Serial }
 import ./register_file
+import ./run_tags { RunTags }
 import ./tally { Tally }
 
 pub type Store {
@@ -12,6 +13,8 @@ pub type Store {
   // What the file held when it was last read or written, or none if there was no file.
   contents: Frozen<List<u8>?>,
   pub readonly tally_at_start: TallyReading,
+  // They're kept here so that no reload can go unnoticed, whatever caused it.
+  pub readonly tags: Frozen<RunTags> = Frozen.of(RunTags.new()),
 }
   // **No cross or selection is lost while the program is open,** whatever it finds in the file.
   claim every method { keeps_numbers(old @register.value, @register.value) }
@@ -55,6 +58,11 @@ pub fn Store.open(path: Path) -> Store {
 pub fn Store.refresh(edit self) {
   contents = contents_of(@path)
   if contents != @contents.value { @reload(contents) }
+}
+
+// Has these crosses' and selections' tags printed at the end, once each.
+pub fn Store.add_tags(edit self, plant_names: [Text]) {
+  @tags.edit_value(tags => tags.add(plant_names))
 }
 
 fn contents_of(path: Path) -> List<u8>? {
@@ -208,6 +216,7 @@ fn Store.reload(edit self, take contents: List<u8>?) {
     fail Trouble { message: "the file has lost records since it was opened" }
   }
 
+  @tags.edit_value(tags => tags.notice_reload(@register, found))
   @register = Frozen.of(found)
   @contents = Frozen.of(contents)
 }

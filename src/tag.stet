@@ -4,16 +4,22 @@ import ./pairing
 import ./pedigree
 import ./register { Register }
 
-// Returns none for a line, and for a plant that has been withdrawn.
-pub fn text(register: Register, id: Id) -> Text? {
+// A line has none, and nor does a plant while it's withdrawn.
+pub fn has_tag(register: Register, id: Id) -> Bool {
   plant = register.plants[id]
-  if plant.kind is :line(_) or plant.is_withdrawn { return none }
-  texts(register, [id])[0]
+  plant.kind is not :line(_) and not plant.is_withdrawn
 }
 
-// Returns the text for each of these crosses and selections, even one that's withdrawn. It's far
-// quicker than asking for one at a time.
+pub fn text(register: Register, id: Id) -> Text? { texts(register, [id]).first() }
+
+// Returns the tags of those plants that have one. It's far quicker than asking for one at a time.
 pub fn texts(register: Register, plants: [Id]) -> List<Text> {
+  wordings(register, plants.filter(id => has_tag(register, id)))
+}
+
+// Returns what each of these crosses and selections has on its tag, or would if it were brought
+// back.
+pub fn wordings(register: Register, plants: [Id]) -> List<Text> {
   pedigrees = pedigree.write_all(register, plants.map(id => register.cross_behind(id).0))
   List.filled_by(plants.size, at => "{heading(register, plants[at])}\n{pedigrees[at]}")
 }

@@ -16,7 +16,7 @@ test "a selected parent is written as its cross, but the rest of the record name
   expect desk.writes("IR5", "#1-2", "IR5//IR8/Jaya")
   screen = desk.cross("#1-2-1", "IR5")
   expect has_rows(screen, ["Seed: #1-2-1", "Pollen: IR5", "IR8/Jaya//IR5"])
-  expect desk.app.new_tags().last()
+  expect desk.tags().last()
     == "Cross #3  F1  2027-01-07\nSeed:   #1-2-1\nPollen: IR5\nIR8/Jaya//IR5"
 
   // A cross that was saved earlier is written in the same way, and looking at it saves nothing.
@@ -35,7 +35,7 @@ test "doses are counted through the plants that were chosen between backcrosses"
   _ = desk.select("#4", "2")
   expect has_rows(desk.cross("IR8", "#4-2"), ["Cross #5 BC3F1 2027-01-07", "IR8*4/Jaya"])
   _ = desk.select("#5", "1")
-  expect desk.app.new_tags().last() == "Selection #5-1  BC3F2\nFrom:   #5\nIR8*4/Jaya"
+  expect desk.tags().last() == "Selection #5-1  BC3F2\nFrom:   #5\nIR8*4/Jaya"
   expect desk.writes("#1-2", "IR8", "IR8/Jaya//IR8")
 }
 
@@ -77,7 +77,7 @@ test "a cross of two sisters shows their varieties, and its reversal has its own
   expect has_rows(desk.cross("#1-1", "#1-2"), ["IR8/Jaya//#1-2"])
   expect has_rows(desk.cross("#1-2", "#1-1"), ["IR8/Jaya//#1-1"])
   _ = desk.select("#3", "1")
-  expect desk.app.new_tags().last() == "Selection #3-1  F2\nFrom:   #3\nIR8/Jaya//#1-2"
+  expect desk.tags().last() == "Selection #3-1  F2\nFrom:   #3\nIR8/Jaya//#1-2"
   expect desk.writes("#3-1", "IR5", "IR8/Jaya//IR8/Jaya/3/IR5")
 }
 
@@ -122,8 +122,7 @@ test "backcrossing to a selection counts its doses, and keeps the donor" {
     ])
   }
 
-  expect desk.app.new_tags().last()
-    == "Selection #6-1  BC3F2\nFrom:   #6\nIR5/Taichung Native 1*4//T141"
+  expect desk.tags().last() == "Selection #6-1  BC3F2\nFrom:   #6\nIR5/Taichung Native 1*4//T141"
   expect desk.writes("#6-1", "Peta", "IR5/Taichung Native 1*4//T141/3/Peta")
   expect desk.writes("#3-1", "#2-1", "IR5/Taichung Native 1//T141/3/IR5/Taichung Native 1")
   expect desk.writes("#2-1", "#2-2", "IR5/Taichung Native 1//#2-2")

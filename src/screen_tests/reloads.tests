@@ -52,7 +52,7 @@ test "a second copy only reloads the file, and then offers the next numbers" {
   asked = bo.press("\r")
   expect asked.contains("#1-3 and #1-4") and not asked.contains("skipped")
   expect bo.press("y").contains("#1-4 selected from #1")
-  expect bo.app.tagged == ["#1-3", "#1-4"]
+  expect bo.tagged() == ["#1-3", "#1-4"]
 }
 
 test "a source that another copy has withdrawn or moved is checked again" {

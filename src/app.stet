@@ -2,8 +2,10 @@
 // whatever grows with the register is Frozen.
 import time { Date }
 import ./cross_form { CrossForm, Entry }
+import ./forms { NotReady }
 import ./line_form { LineForm }
 import ./names { Id }
+import ./nickname_form { NicknameForm }
 import ./register { Refusal, Register, cross_name }
 import ./report { Row }
 import ./selection_form { Batch, SelectionForm }
@@ -30,8 +32,7 @@ pub data App {
   selected: Size = 0,
   line_form: LineForm = LineForm {},
   selection_form: SelectionForm = SelectionForm {},
-  // What's typed to correct a selection.
-  nicknames: Text = "",
+  nickname_form: NicknameForm = NicknameForm {},
   // What the screen says about its plant. It's worked out once, and not for each frame.
   report: Frozen<List<Row>> = Frozen.of([]),
   // Why the last key did nothing, or what was amiss at the start. The next key clears it.
@@ -124,7 +125,7 @@ pub fn App.ask_to_select(edit self) {
   @selection_form.ask(@store) catch problem {
     @warning = match problem {
       Refusal(refusal) => refusal.message()
-      cross_form.NotReady(not_ready) => not_ready.reason
+      NotReady(not_ready) => not_ready.reason
       store.Trouble(trouble) => "No plants can be selected: {trouble.message}"
     }
   }
@@ -153,7 +154,7 @@ pub fn App.start_correction(edit self, id: Id) {
       @screen = :cross_form
     }
     :selection(selection) => {
-      @nicknames = selection.nicknames.join(", ")
+      @nickname_form = NicknameForm.to_correct(selection)
       @screen = :nickname_form(id)
     }
   }
@@ -177,12 +178,8 @@ pub fn App.save_line(edit self) {
 }
 
 pub fn App.save_nicknames(edit self, id: Id) {
-  nicknames = line_form.nicknames_in(@nicknames)
-  _ = @save((edit register) => {
-    register.correct_selection(id, nicknames)
-    id
-  }) else return
-
+  form = copy @nickname_form
+  _ = @save((edit register) => form.apply(edit register, id)) else return
   @store.add_tags([@store.register.name(id)])
   @select(id)
   @screen = :collection

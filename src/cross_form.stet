@@ -1,5 +1,6 @@
 // What has been typed into the form for a cross, and what the form shows in answer.
 import time { Date }
+import ./forms { NotReady }
 import ./lineage { Origin }
 import ./names { Id }
 import ./register { Pair, Register }
@@ -110,8 +111,6 @@ pub fn CrossForm.choose_match(edit self, register: Register, role: Role) -> Bool
   @typed(role) = register.name(id)
   true
 }
-
-pub data NotReady { reason: Text }
 
 // Asks the user to confirm the cross, since a number that's issued can't be taken back.
 pub fn CrossForm.ask(edit self, register: Register, today: Date) {

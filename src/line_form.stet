@@ -1,5 +1,6 @@
 // What has been typed into the form that adds or corrects a line.
 import unicode
+import ./forms { nicknames_in, tidy }
 import ./lineage { Origin }
 import ./names { Id }
 import ./register { Line, Refusal, Register }
@@ -58,9 +59,3 @@ fn LineForm.origin(self, register: Register) -> Origin {
 fn parent(register: Register, typed: Str) -> Id? {
   if unicode.trim(typed).is_empty() { none } else { register.resolve(typed) }
 }
-
-pub fn nicknames_in(typed: Str) -> List<Text> {
-  typed.split(',').map(tidy).filter(nickname => not nickname.is_empty())
-}
-
-fn tidy(typed: Str) -> Text { unicode.words(typed).join(" ") }

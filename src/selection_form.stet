@@ -1,5 +1,5 @@
 // What has been typed into the form that selects plants, or a bulk, from a source.
-import ./cross_form { NotReady }
+import ./forms { NotReady }
 import ./lineage { Origin }
 import ./names { Id }
 import ./pairing

@@ -36,7 +36,7 @@ fn confirmation_dialog(edit app: App, asked: Confirmation) {
 pub fn show_correction(edit app: App, id: Id) {
   var is_entered = false
   ui.panel("Correct {app.store.register.name(id)}", height: :fill, padding: (1, 1), () => {
-    is_entered = field("Nicknames", edit app.nicknames, "separated by commas")
+    is_entered = field("Nicknames", edit app.nickname_form.nicknames, "separated by commas")
     ui.label("")
     ui.text("A selection's name and source can't be changed.", style: muted)
   })

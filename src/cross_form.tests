@@ -1,30 +1,9 @@
+import ./breeding { Work, carry_out, near_today }
 import ./families { crossed, day, pick }
-import ./register { Line }
 
-// A few days on either side of today, so that there are many ties.
-fn near_today(choice: u8) -> Date {
-  day.plus_days(Int(choice) % 5 - 3) else panic("it's in range")
-}
-
-type Step = cross(u8, u8, u8) | line(u8, u8?) | selection(u8) | withdraw(u8)
-
-fn after_steps(steps: [Step]) -> Register {
+fn with_dated_crosses(work: [Work]) -> Register {
   var register = crossed("A B")
-  for step in steps.first_items(10) {
-    count = register.plants.size
-    line = Line { name: "L{count}" }
-    match step {
-      :cross(seed, pollen, date) => {
-        pair = Pair { seed: pick(seed, count), pollen: pick(pollen, count) }
-        _ = register.add_cross(pair, near_today(date)) catch _ { continue }
-      }
-      :line(seed, pollen) =>
-        _ = register.add_line(line, :bred(pick(seed, count), pollen.map(n => pick(n, count))))
-      :selection(source) => _ = register.add_line(line, :selected(pick(source, count)))
-      :withdraw(plant) => register.set_withdrawn(pick(plant, count), true)
-    }
-  }
-
+  carry_out(edit register, work.first_items(10), [:cross, :line, :release, :withdraw])
   register
 }
 
@@ -36,12 +15,12 @@ fn crosses_behind(register: Register, id: Id) -> List<(Date, Int)> {
 }
 
 test "a new or corrected cross has a warning just if its date is after today or before an ancestor's" (
-  steps: List<Step>,
+  work: List<Work>,
   seed: u8,
   pollen: u8,
   corrected: u8?,
 ) {
-  register = after_steps(steps)
+  register = with_dated_crosses(work)
   parents = [seed, pollen].map(choice => pick(choice, register.plants.size))
   latest = parents.flat_map(parent => crosses_behind(register, parent)).max()
   for choice in 0..5 {

@@ -1,3 +1,4 @@
+import ./breeding { Kind, Work, carry_out }
 import ./families { crossed, day, pair_in, pick, select }
 import ./register { Line, Number }
 
@@ -190,33 +191,15 @@ test "crosses that differ only in their selections can be told apart as parents"
   expect write(register, pair_in(register, "#1", "#1-1")) == "A/B//#1-1"
 }
 
-type Work = cross(u8, u8) | plant(u8) | bulk(u8) | release(u8) | correct(u8, u8, u8) | withdraw(u8)
-
 // The line with the long name soon takes a pedigree over the limit. There are at most eight
 // crosses, so one more never needs a mark above /9/.
 fn after_work(work: [Work]) -> Register {
   var register = crossed("A B")
   _ = register.add_line(Line { name: "Long".repeat(7) }, :founder)
+  others: List<Kind> = [:plant, :bulk, :release, :correct_cross, :withdraw]
   for step in work.first_items(20) {
-    count = register.plants.size
-    match step {
-      :cross(seed, pollen) => if register.last_number < 8 {
-        pair = Pair { seed: pick(seed, count), pollen: pick(pollen, count) }
-        _ = register.add_cross(pair, day) catch _ { continue }
-      }
-      :plant(source) => _ = register.add_selection(pick(source, count), Number(count)) catch _ {
-        continue
-      }
-      :bulk(source) => _ = register.add_selection(pick(source, count), none) catch _ { continue }
-      :release(source) =>
-        _ = register.add_line(Line { name: "L{count}" }, :selected(pick(source, count)))
-      :correct(cross, seed, pollen) => {
-        id = register.resolve("#{1 + Int(cross) % register.last_number}")
-        pair = Pair { seed: pick(seed, count), pollen: pick(pollen, count) }
-        register.correct_cross(id, pair, day) catch _ {}
-      }
-      :withdraw(plant) => register.set_withdrawn(pick(plant, count), true)
-    }
+    kinds = if register.last_number < 8 { [Kind.cross] + others } else { others }
+    carry_out(edit register, [step], kinds)
   }
 
   register

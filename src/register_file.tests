@@ -1,5 +1,5 @@
-import ./families { day, pick }
-import ./lineage { Origin }
+import ./breeding { Work, carry_out }
+import ./families { day }
 import ./register { Pair }
 
 const example = """
@@ -84,51 +84,19 @@ test "a damaged file is read or refused, with no panic" (position: u16, new_byte
   _ = decode(contents) catch _ { return }
 }
 
-type Edit =
-  | add_line(Text, u8?, u8?)
-  | add_selection(u8)
-  | add_numbered(u8, u8?)
-  | correct(u8, Text, u8, u8)
-  | cross(u8, u8)
-  | withdraw(u8)
-
-fn apply(edit register: Register, change: Edit) {
-  count = register.plants.size
-  match change {
-    :add_line(nickname, seed, pollen) => {
-      origin = Origin.bred(seed.map(n => pick(n, count)), pollen.map(n => pick(n, count)))
-      _ = register.add_line(Line { name: "L{count}", nicknames: [nickname] }, origin)
-    }
-    :add_selection(source) => {
-      _ = register.add_line(Line { name: "S{count}" }, :selected(pick(source, count)))
-    }
-    :add_numbered(source, number) => {
-      _ = register.add_selection(pick(source, count), number.map(n => Number(Int(n) + 1)))
-    }
-    :correct(plant, name, seed, pollen) => {
-      id = pick(plant, count)
-      pair = Pair { seed: pick(seed, count), pollen: pick(pollen, count) }
-      match register.plants[id].kind {
-        :line(_) => register.correct_line(id, Line { name }, pair.origin())
-        :cross(_) => register.correct_cross(id, pair, day)
-        :selection(_) => register.correct_selection(id, [name])
-      }
-    }
-    :cross(seed, pollen) => {
-      _ = register.add_cross(Pair { seed: pick(seed, count), pollen: pick(pollen, count) }, day)
-    }
-    :withdraw(plant) => register.set_withdrawn(pick(plant, count), true)
-  }
-}
-
 test "after any edits, the register reads back, and each name finds its own line" (
-  edits: List<Edit>,
+  work: List<Work>,
 ) {
   var edited = decode(example)
-  for change in edits {
-    apply(edit edited, change) catch _ {}
-  }
-
+  carry_out(edit edited, work, [
+    :cross,
+    :nicknamed_line,
+    :release,
+    :plant_of_any_number,
+    :bulk,
+    :correct_any,
+    :withdraw,
+  ])
   loaded = decode(encode(edited))
   expect loaded.plants == edited.plants and loaded.lineage.origins == edited.lineage.origins
   expect loaded.last_number == edited.last_number

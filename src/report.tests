@@ -1,6 +1,6 @@
+import ./breeding { Work, carry_out }
 import ./families { crossed, day, pair_in, pick, select }
-import ./lineage { Origin }
-import ./register { Line, Number }
+import ./register { Line }
 
 fn as_text(rows: [Row]) -> Text {
   rows.map(row => copy row.map(run => run.text).join("").trim_end()).join("\n")
@@ -128,28 +128,9 @@ test "a long list has the first lines and the latest crosses, and counts the res
 
 // The claims stop before the figures are put into words. So this reads them back from the rows,
 // and compares them with what's found by trying every way in which a gene could be passed down.
-type Addition = cross(u8, u8) | line(u8?, u8?) | selection(u8)
-
-fn with_additions(additions: [Addition]) -> Register {
+fn with_crosses_and_lines(work: [Work]) -> Register {
   var register = crossed("")
-  for addition in additions.first_items(5) {
-    count = register.plants.size
-    line = Line { name: "L{count}" }
-    _ = match addition {
-      :cross(seed, pollen) => register.add_cross(
-        Pair { seed: pick(seed, count), pollen: pick(pollen, count) },
-        day,
-      ) catch _ {
-        continue
-      }
-      :line(seed, pollen) => register.add_line(
-        line,
-        Origin.bred(seed.map(n => pick(n, count)), pollen.map(n => pick(n, count))),
-      )
-      :selection(source) => register.add_line(line, :selected(pick(source, count)))
-    }
-  }
-
+  carry_out(edit register, work.first_items(5), [:cross, :line, :release])
   register
 }
 
@@ -190,11 +171,11 @@ fn in_lowest_terms(count: Int, out_of: Int) -> Text {
 }
 
 test "the figures that are shown are those of every way to pass a gene down" (
-  additions: List<Addition>,
+  work: List<Work>,
   a: u8,
   b: u8,
 ) {
-  register = with_additions(additions)
+  register = with_crosses_and_lines(work)
   pair = Pair { seed: pick(a, register.plants.size), pollen: pick(b, register.plants.size) }
   ways = Int(4).pow(register.plants.size - 4)
   var matches = 0, sources = Map<Text, Int>()
@@ -230,26 +211,9 @@ test "the figures that are shown are those of every way to pass a gene down" (
 
 // A bulk isn't one plant, so this grows a field in which each of them is: every use of a bulk sows
 // a new plant of it. The textbook's table for single plants then says what should be shown.
-type Sowing = cross(u8, u8) | line(u8, u8?) | released(u8) | plant(u8) | bulk(u8)
-
-fn with_sowings(sowings: [Sowing]) -> Register {
+fn with_plants_and_bulks(work: [Work]) -> Register {
   var register = crossed("A B")
-  for sowing in sowings.first_items(12) {
-    count = register.plants.size
-    line = Line { name: "L{count}" }
-    _ = match sowing {
-      :cross(seed, pollen) =>
-        register.add_cross(Pair { seed: pick(seed, count), pollen: pick(pollen, count) }, day)
-      :line(seed, pollen) =>
-        register.add_line(line, :bred(pick(seed, count), pollen.map(n => pick(n, count))))
-      :released(source) => register.add_line(line, :selected(pick(source, count)))
-      :plant(source) => register.add_selection(pick(source, count), Number(count))
-      :bulk(source) => register.add_selection(pick(source, count), none)
-    } catch _ {
-      continue
-    }
-  }
-
+  carry_out(edit register, work.first_items(12), [:cross, :line, :release, :plant, :bulk])
   register
 }
 
@@ -292,9 +256,9 @@ fn shows(rows: [Row], label: Str, figure: F64) -> Bool {
 }
 
 test "the figures for selections and bulks are those of a field of single plants" (
-  sowings: List<Sowing>,
+  work: List<Work>,
 ) {
-  register = with_sowings(sowings)
+  register = with_plants_and_bulks(work)
   var field = Field {}
   for seed in 4..register.plants.size {
     first = field.sow(register, seed)

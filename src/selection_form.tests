@@ -2,6 +2,7 @@ import io
 import sim
 import tasks
 import ./families { day }
+import ./notebook { Note, Notebook, Paper, expect_all_kept }
 import ./register { Pair }
 import ./samples { collection, disk_with }
 
@@ -82,31 +83,21 @@ test "whatever is done to the file, a source's next number is the next above all
   }
 }
 
-// Where a breeder writes down each name that's issued. It outlasts a crash.
-port Notebook {
-  write(name: Str)
-}
-
-shared type Paper { names: List<Text> = [] }
-
-Paper is Notebook {
-  fn write(edit self, name: Str) { @names.push(name) }
-}
-
 // Makes two tries at a batch of three, each of which may be stopped by a fault or another copy.
 fn select_some(source: Str) {
   var store = Store.open("rice.json") catch _ { return }
   for _ in 0..2 {
     names = confirm(edit store, offer(store, source, "3")) catch _ { continue }
-    for name in names { Notebook.write(name) }
+    id = store.register.find(source) else panic("the sample has it")
+    for name in names { Notebook.write(Note { name, origin: :selected(id) }) }
   }
 }
 
 // Cuts the power, checks what's left, and then puts the first backup back.
-fn expect_all_kept(issued: [Text]) {
+fn expect_whole_batches(issued: [Note]) {
   Disk.restart(Sim.below(9))
   saved = Store.open("rice.json").register
-  expect Set.of(issued).size == issued.size and issued.all(name => saved.find(name) is not none)
+  expect_all_kept(issued, saved)
   expect saved.plants.count(plant => plant.kind is :selection(_)) % 3 == 0
 
   io.update("rice.json", _ => copy collection)
@@ -123,11 +114,11 @@ test "copies that select at the same time lose no plant and share no number"
     with Notebook = Paper {} {
   other = each("#1", "#2")
   _ = simulate(() => tasks.map(["#1", other], 2, source => select_some(source)))
-  expect_all_kept(Notebook.names)
+  expect_whole_batches(Notebook.notes)
 }
 
 test "a batch is whole or absent after crashes and a power cut, and its numbers aren't reissued"
     with Notebook = Paper {} {
   simulate(() => sim.with_crashes(() => select_some("#1")))
-  expect_all_kept(Notebook.names)
+  expect_whole_batches(Notebook.notes)
 }

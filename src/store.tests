@@ -2,6 +2,7 @@ import file_details
 import sim
 import tasks
 import ./families { day, select }
+import ./notebook { Note, Notebook, Paper, expect_all_kept }
 import ./register { Line, Pair }
 import ./samples { disk_with, two_founders }
 
@@ -291,45 +292,27 @@ test "whatever is done to the file, each number that's issued is the next above 
   }
 }
 
-// Where a breeder writes down each number that's issued. It outlasts a crash.
-port Notebook {
-  write(name: Str, seed: Id)
-}
-
-shared type Paper { notes: List<(Text, Id)> = [] }
-
-Paper is Notebook {
-  fn write(edit self, name: Str, seed: Id) { @notes.push((name, seed)) }
-}
-
 // Makes three tries at registering a cross, each of which may be stopped by a fault or another
 // copy.
 fn register_some(seed: Id) {
   var store = Store.open("rice.json") catch _ { return }
   for _ in 0..3 {
     name = store.cross(seed) catch _ { continue }
-    Notebook.write(name, seed)
-  }
-}
-
-fn expect_all_kept(issued: [(Text, Id)]) {
-  Disk.restart(Sim.below(9))
-  saved = Store.open("rice.json").register
-  for (name, seed) in issued {
-    expect issued.count(((other, _)) => other == name) == 1
-    expect saved.origin(saved.resolve(name)) == :bred(seed, 1 - seed)
+    Notebook.write(Note { name, origin: :bred(seed, 1 - seed) })
   }
 }
 
 test "copies that save at the same time lose no cross and share no number"
     with Notebook = Paper {} {
   _ = simulate(() => tasks.map([0, 1], 2, seed => register_some(Id(seed))))
-  expect_all_kept(Notebook.notes)
+  Disk.restart(Sim.below(9))
+  expect_all_kept(Notebook.notes, Store.open("rice.json").register)
 }
 
 test "a number that was issued outlasts crashes and a power cut" with Notebook = Paper {} {
   simulate(() => sim.with_crashes(() => register_some(0)))
-  expect_all_kept(Notebook.notes)
+  Disk.restart(Sim.below(9))
+  expect_all_kept(Notebook.notes, Store.open("rice.json").register)
 }
 
 test "after crashes, a power cut and an old backup, no number that could be seen is issued again"
@@ -343,5 +326,5 @@ test "after crashes, a power cut and an old backup, no number that could be seen
   var store = Store.open("rice.json")
   name = store.cross(0)
   expect store.register.last_number > highest_seen
-  expect Notebook.notes.all(((issued, _)) => issued != name)
+  expect Notebook.notes.all(note => note.name != name)
 }

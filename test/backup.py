@@ -4,15 +4,10 @@
 Unlike the tests on a fake disk, this is bound by the limits in package.stet. So neither the
 register nor the links to it are in the working folder.
 """
-import fcntl
 import os
-import pty
-import re
-import select
-import struct
-import subprocess
-import termios
 from pathlib import Path
+
+from terminal import Terminal
 
 BACKUP = (Path(__file__).parent.parent / "examples/collection.json").read_bytes()
 
@@ -26,21 +21,11 @@ os.symlink("link.json", "desk/link to link.json")
 
 def run(path, *steps):
     """For each step, types its keys and waits for its text. Then it quits."""
-    keyboard, terminal = pty.openpty()
-    fcntl.ioctl(terminal, termios.TIOCSWINSZ, struct.pack("4H", 24, 80, 0, 0))
-    command = [os.environ["PROGRAM"], f"../{path}"]
-    program = subprocess.Popen(command, cwd="elsewhere", stdin=terminal, stdout=terminal)
-    try:
-        for keys, expected in [*steps, ("q", "")]:
-            os.write(keyboard, keys.encode())
-            output, text = b"", ""
-            while expected.replace(" ", "") not in text:
-                assert select.select([keyboard], [], [], 30)[0], f"no {expected} in {text}"
-                output += os.read(keyboard, 65536)
-                text = re.sub(r"\x1b\[[0-9;?]*[a-zA-Z]|\s", "", output.decode(errors="replace"))
-        assert program.wait(30) == 0
-    finally:
-        program.kill()
+    with Terminal(f"../{path}", folder="elsewhere") as terminal:
+        for keys, expected in steps:
+            terminal.press(keys, expected)
+        terminal.press("q")
+        terminal.expect_exit()
 
 
 started = ("", "Seed parent")

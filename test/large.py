@@ -4,18 +4,12 @@
 The shared ancestry and the founders' shares on the screen are compared with the textbook's tabular
 method, in Python's own exact arithmetic.
 """
-import fcntl
 import json
-import os
-import pty
 import random
 import re
-import select
-import struct
-import subprocess
-import termios
-import time
 from fractions import Fraction
+
+from terminal import Terminal
 
 GENERATIONS = 40
 WIDTH = 30
@@ -67,37 +61,16 @@ for _ in range(OTHER_CROSSES):
 with open("rice.json", "w") as file:
     json.dump({"last_number": last_number, "plants": plants}, file)
 
-keyboard, terminal = pty.openpty()
-fcntl.ioctl(terminal, termios.TIOCSWINSZ, struct.pack("4H", 60, 160, 0, 0))
-program = subprocess.Popen([os.environ["PROGRAM"], "rice.json"], stdin=terminal, stdout=terminal)
-os.close(terminal)
-
-
-def press(keys, expected):
-    """Types the keys, and returns what's drawn up to the expected text, with no escapes or spaces."""
-    started, output = time.monotonic(), b""
-    os.write(keyboard, keys.encode())
-    while True:
-        text = re.sub(r"\x1b\[[0-9;?]*[a-zA-Z]|\s", "", output.decode(errors="replace"))
-        if expected.replace(" ", "") in text:
-            print(f"{time.monotonic() - started:.2f} s for {keys!r}")
-            return text
-        assert select.select([keyboard], [], [], 60)[0], f"no {expected} in {text}"
-        output += os.read(keyboard, 65536)
-
-
-try:
-    press("", "Seed parent")
-    screen = press(f"{names[0]}\r{names[1]}", "family tree")
+with Terminal(columns=160, rows=60, patience=60) as terminal:
+    terminal.timed_press("", "Seed parent")
+    screen = terminal.timed_press(f"{names[0]}\r{names[1]}", "family tree")
     assert f"({kinship[0][1]})coefficient" in screen, (kinship[0][1], screen)
     for name, share in mean(shares[0], shares[1]).items():
         assert re.search(rf"{name.replace(' ', '')}[<0-9.]+%█*{share}\D", screen), (name, share, screen)
 
-    press("\ry", f"Cross #{last_number + 1}")
-    press("q", f"{names[0]}/{names[1]}")
-    assert program.wait(60) == 0
-finally:
-    program.kill()
+    terminal.timed_press("\ry", f"Cross #{last_number + 1}")
+    terminal.timed_press("q", f"{names[0]}/{names[1]}")
+    terminal.expect_exit()
 
 with open("rice.json") as file:
     saved = json.load(file)

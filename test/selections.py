@@ -5,21 +5,13 @@ The collection is written as README.md tells a script to. Each of its cycles is 
 plant from that and two from that plant. The inbreeding on the screen is worked out here by the
 rules in NOTES.md, in Python's own exact arithmetic, and so is the pedigree on the tags.
 """
-import fcntl
 import json
-import os
-import pty
-import re
-import select
-import struct
-import subprocess
-import termios
-import time
 from fractions import Fraction
+
+from terminal import ESCAPE, REDRAW, Terminal
 
 CYCLES = 200
 OTHER_PLANTS = 100_000
-ESCAPE = "\x1b[27u"  # This form of it can't be read as Alt with the next key.
 
 plants = [{"type": "founder", "name": name} for name in "AB"]
 parents, shared = ("A", "B"), Fraction(0)
@@ -52,22 +44,11 @@ def run(*steps):
     """Starts on the backup. For each step, it types the keys and waits for the text."""
     with open("rice.json", "w") as file:
         file.write(backup)
-    keyboard, terminal = pty.openpty()
-    fcntl.ioctl(terminal, termios.TIOCSWINSZ, struct.pack("4H", 40, 420, 0, 0))
-    program = subprocess.Popen([os.environ["PROGRAM"], "rice.json"], stdin=terminal, stdout=terminal)
-    try:
-        for keys, expected in [("", "Seed parent"), (ESCAPE, "Nicknames or date"), *steps]:
-            started, output, text = time.monotonic(), b"", ""
-            # Only the cells that change are sent, which may split a word. Ctrl-L redraws them all.
-            os.write(keyboard, keys.encode() + (b"\x0c" if keys and not keys.endswith("q") else b""))
-            while re.sub(r"\s", "", expected) not in text:
-                assert select.select([keyboard], [], [], 30)[0], f"no {expected} in {text}"
-                output += os.read(keyboard, 65536)
-                text = re.sub(r"\x1b\[[0-9;?]*[a-zA-Z]|\s", "", output.decode(errors="replace"))
-            print(f"{time.monotonic() - started:.2f} s for {keys!r}")
-        assert program.wait(60) == 0
-    finally:
-        program.kill()
+    with Terminal(columns=420, rows=40) as terminal:
+        terminal.timed_press("", "Seed parent")
+        for keys, expected in [(ESCAPE, "Nicknames or date"), *steps]:
+            terminal.timed_press(keys if keys.endswith("q") else keys + REDRAW, expected)
+        terminal.expect_exit()
 
 
 def last_tag(number):

@@ -19,8 +19,7 @@ with Season(crosses=20, plants=500) as season:
 for is_printing, stop in [(False, signal.SIGTERM), (True, signal.SIGTERM), (True, signal.SIGINT)]:
     with Season(crosses=4, plants=500) as season:
         if is_printing:
-            season.press("q")
-            season.wait_for("Selection #")
+            season.press("q", "Selection #")
         season.program.send_signal(stop)
         time.sleep(0.5 if is_printing else 12)
         season.expect_tags(-stop)

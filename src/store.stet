@@ -56,8 +56,18 @@ pub fn Store.open(path: Path) -> Store {
 
 // Takes in whatever something else has changed, or else fails and leaves the register as it was.
 pub fn Store.refresh(edit self) {
+  if @staleness() is some(stale) { @reload(stale.contents) }
+}
+
+// The file isn't as it was last read or written, and now holds this.
+data Stale { contents: List<u8>? }
+
+fn Store.has_seen(self, contents: [u8]?) -> Bool { contents == @contents.value }
+
+// Reads the file, and returns none if nothing else has changed it.
+fn Store.staleness(self) -> Stale? {
   contents = contents_of(@path)
-  if contents != @contents.value { @reload(contents) }
+  if @has_seen(contents) { none } else { Stale { contents } }
 }
 
 // Has these crosses' and selections' tags printed at the end, once each.
@@ -122,8 +132,6 @@ fn tally_trouble(path: Path, problem: tally.Problem) -> Trouble {
 // The screen is frozen while this program waits for another copy to finish saving.
 const time_to_wait = 10s
 
-data Stale { contents: List<u8>? }
-
 // Applies a change and saves it, or else fails and leaves the register as it was. If the file has
 // changed meanwhile, this only reloads it, so that the user can see a repeat that someone else has
 // just registered, and can't undo their correction without knowing.
@@ -140,36 +148,57 @@ pub fn Store.change(edit self, apply: pure fn(edit Register) -> Id fails Refusal
       or any advance_tally(path, numbers, _) returned _ { path == store.path and numbers == fresh }
   }
 
-  var changed = copy @register.value
-  var id = apply(edit changed)
-  if not changed.serials_since(@register).is_empty() {
-    // A save that's going to be refused mustn't use up a number.
-    found = contents_of(@path)
-    if found != @contents.value {
-      @reload(found)
-      fail Reloaded {}
-    }
-
-    // A cross takes whichever number is next. Plants were confirmed by name, so they can't move up.
-    issued = @issued()
-    if changed.last_number > @register.last_number
-        and issued.highest_issued > @register.last_number {
-      changed = copy @register.value
-      changed.skip_numbers(issued.highest_issued)
-      id = apply(edit changed)
-    }
-
-    advance_tally(@path, changed.serials_since(@register), issued)
+  var draft = @draft(apply, after: @register.last_number)
+  if draft.register.serials_since(@register).is_empty() {
+    @write(take draft.register)
+    return draft.id
   }
 
-  @write(changed)
-  id
+  // The order of these steps is what protects the numbers. First, a save that's going to be refused
+  // mustn't use one up.
+  @stop_if_stale()
+
+  // Second, a cross moves up above the tally. Plants were confirmed by name, so they can't.
+  issued = @issued()
+  if @is_cross_too_low(draft, issued) { draft = @draft(apply, after: issued.highest_issued) }
+
+  // Third, the numbers are set aside, which fails if any is taken. Only then are they written.
+  advance_tally(@path, draft.register.serials_since(@register), issued)
+  @write(take draft.register)
+  draft.id
+}
+
+// A change that isn't saved yet, and the plant that it's about.
+data Draft { register: Register, id: Id }
+
+// Applies a change to a copy of the register, in which a new cross is numbered after this.
+fn Store.draft(self, apply: pure fn(edit Register) -> Id fails Refusal, after: Int) -> Draft {
+  claim if succeeds { keeps_numbers(@register.value, result.register) }
+
+  var register = copy @register.value
+  register.skip_numbers(after)
+  id = apply(edit register)
+  Draft { register, id }
+}
+
+// Whether the draft has a new cross whose number was issued before, as after an old backup.
+fn Store.is_cross_too_low(self, draft: Draft, issued: Tally) -> Bool {
+  draft.register.last_number > @register.last_number
+    and issued.highest_issued > @register.last_number
+}
+
+fn Store.stop_if_stale(edit self) {
+  claim if succeeds or fails Trouble(_) { identical(self, old self) }
+
+  stale = @staleness() else return
+  @reload(stale.contents)
+  fail Reloaded {}
 }
 
 // Returns the highest number that has been set aside under a source. If the file has changed, the
 // next save only reloads it, and the tally would make another copy's plants look lost. So it's 0.
 pub fn Store.highest_under(self, source: Str) -> Int {
-  if contents_of(@path) != @contents.value { 0 } else { @issued().highest(source) }
+  if @staleness() is none { @issued().highest(source) } else { 0 }
 }
 
 // What the tally had at the start still counts if it has since been removed.
@@ -190,7 +219,7 @@ fn Store.write(edit self, take changed: Register) {
 
   contents = register_file.encode(changed).into_bytes()
   io.update(@path, wait: time_to_wait, found => {
-    if found != @contents.value { fail Stale { contents: found.map(bytes => copy bytes) } }
+    if not @has_seen(found) { fail Stale { contents: found.map(bytes => copy bytes) } }
     contents
   }) catch e {
     match e {

@@ -27,9 +27,9 @@ pub data App {
   cross_correction: CrossForm? = none,
   search: Text = "",
   is_searching: Bool = false,
-  // The plants that match the search, and which row of them is selected.
+  // The plants that match the search, and which row of them is highlighted.
   listed: Frozen<List<Id>>,
-  selected: Size = 0,
+  highlighted: Size = 0,
   line_form: LineForm = LineForm {},
   selection_form: SelectionForm = SelectionForm {},
   nickname_form: NicknameForm = NicknameForm {},
@@ -64,15 +64,15 @@ pub fn App.run_search(edit self) {
   // **A search for a plant's whole name starts on that plant,** so the next key can't act on
   // another.
   claim if @store.register.find(@search) is some(named) {
-    @listed.get(@selected) == named
+    @listed.get(@highlighted) == named
   } else {
-    @selected == 0
+    @highlighted == 0
   }
 
   @listed = Frozen.of(@store.register.search(@search))
-  @selected = 0
+  @highlighted = 0
   named = @store.register.find(@search) else return
-  @selected = @listed.find(named) else panic("a search lists the plant that has that name")
+  @highlighted = @listed.find(named) else panic("a search lists the plant that has that name")
 }
 
 pub fn App.clear_search(edit self) {
@@ -107,7 +107,7 @@ pub fn App.save_cross(edit self, entry: Entry) {
   id = @save((edit register) => entry.apply(edit register)) else return
   if entry.correcting is none { @new_cross = CrossForm { date: @new_cross.date } }
   @store.add_tags([@store.register.name(id)])
-  @select(id)
+  @highlight(id)
   @open(id)
 }
 
@@ -134,7 +134,7 @@ pub fn App.ask_to_select(edit self) {
 pub fn App.save_batch(edit self, batch: Batch) {
   id = @save((edit register) => batch.apply(edit register)) else return
   @store.add_tags(batch.names(@store.register))
-  @select(id)
+  @highlight(id)
   @screen = :collection
 }
 
@@ -173,7 +173,7 @@ pub fn App.toggle_withdrawn(edit self, id: Id) {
 pub fn App.save_line(edit self) {
   form = copy @line_form
   id = @save((edit register) => form.apply(edit register)) else return
-  @select(id)
+  @highlight(id)
   @screen = :collection
 }
 
@@ -181,7 +181,7 @@ pub fn App.save_nicknames(edit self, id: Id) {
   form = copy @nickname_form
   _ = @save((edit register) => form.apply(edit register, id)) else return
   @store.add_tags([@store.register.name(id)])
-  @select(id)
+  @highlight(id)
   @screen = :collection
 }
 
@@ -205,12 +205,12 @@ fn App.save(edit self, apply: pure fn(edit Register) -> Id fails Refusal) -> Id?
 // A new entry stays as it was typed. A correction is dropped, since it began from the old record.
 fn App.start_over(edit self, before: Register) {
   @warning = "Not saved, because the file had changed. It's been reloaded, so check and try again."
-  was_selected = copy @listed.get(@selected)
+  was_highlighted = copy @listed.get(@highlighted)
   @run_search()
-  if was_selected is some(old_id) {
+  if was_highlighted is some(old_id) {
     // Its row may have moved. If its name is gone, it has been renamed in place.
     id = @store.register.find(before.name(old_id)) else old_id
-    if @listed.find(id) is some(row) { @selected = row } else { @select(id) }
+    if @listed.find(id) is some(row) { @highlighted = row } else { @highlight(id) }
   }
 
   is_new_entry = match @screen {
@@ -223,7 +223,7 @@ fn App.start_over(edit self, before: Register) {
   if not is_new_entry { @screen = :collection }
 }
 
-fn App.select(edit self, id: Id) {
+fn App.highlight(edit self, id: Id) {
   @clear_search()
-  @selected = @listed.find(id) else panic("an empty search lists every plant")
+  @highlighted = @listed.find(id) else panic("an empty search lists every plant")
 }

@@ -29,7 +29,7 @@ test "a search starts on the plant that's named, however it's spelled, or else o
       for spelling in [name, name.lower_ascii(), " {name[..1]}_{name[1..]}."] {
         app.search = spelling
         app.run_search()
-        expect app.listed[app.selected] == id and app.listed.reversed().is_sorted()
+        expect app.listed[app.highlighted] == id and app.listed.reversed().is_sorted()
       }
     }
   }
@@ -37,6 +37,6 @@ test "a search starts on the plant that's named, however it's spelled, or else o
   for part in ["", "R", "5", "#"] {
     app.search = part
     app.run_search()
-    expect app.selected == 0 and app.listed.reversed().is_sorted()
+    expect app.highlighted == 0 and app.listed.reversed().is_sorted()
   }
 }

@@ -52,13 +52,14 @@ pub spec fn share_of(tree: Lineage, plant: Id?, source: Id?, depth: Int) -> Int 
 }
 
 // For each plant, how many lines of descent have reached it. The key none is an unknown parent.
-type Tally = Map<Id?, Nat>
+type LineCounts = Map<Id?, Nat>
 
-spec fn total(tally: Tally) -> Int { tally.values().sum(lines => lines.value()) }
+spec fn total(counts: LineCounts) -> Int { counts.values().sum(lines => lines.value()) }
 
-// The source's share of all the plants in the tally, each counted once for each of its lines.
-spec fn weigh(tree: Lineage, tally: Tally, source: Id?, depth: Int) -> Int {
-  tally.entry_list().sum(entry => entry.value.value() * share_of(tree, entry.key, source, depth))
+// The source's share of all the plants that have been reached, each counted once for each of its
+// lines.
+spec fn weigh(tree: Lineage, counts: LineCounts, source: Id?, depth: Int) -> Int {
+  counts.entry_list().sum(entry => entry.value.value() * share_of(tree, entry.key, source, depth))
 }
 
 // Returns the contributions to a plant that has these parents.
@@ -79,29 +80,29 @@ pub fn Contributions.of(tree: Lineage, seed: Id?, pollen: Id?) -> Contributions 
   // No founder's share is split between two rows.
   claim every id: Id { result.founders.count(share => share.founder == id) <= 1 }
 
-  var tally = Tally(), generations: Size = 1
-  count_in(edit tally, seed, Nat.from_u64(1))
-  count_in(edit tally, pollen, Nat.from_u64(1))
-  while not tally.all((plant, _) => is_end(tree, plant)) {
-    invariant total(tally) == power(2, generations)
+  var counts = LineCounts(), generations: Size = 1
+  count_in(edit counts, seed, Nat.from_u64(1))
+  count_in(edit counts, pollen, Nat.from_u64(1))
+  while not counts.all((plant, _) => is_end(tree, plant)) {
+    invariant total(counts) == power(2, generations)
     invariant generations >= 1
 
-    // Going back a generation doesn't change any source's share of the tally.
+    // Going back a generation doesn't change any source's share of the whole.
     invariant every source: Id? {
       every depth: Size {
         if depth >= generations {
-          weigh(tree, tally, source, depth - generations)
+          weigh(tree, counts, source, depth - generations)
             == share_of(tree, seed, source, depth - 1) + share_of(tree, pollen, source, depth - 1)
         }
       }
     }
 
-    tally = generation_before(tree, tally)
+    counts = generation_before(tree, counts)
     generations += 1
   }
 
   var founders = List<Share>(), unknown_lines = Nat.zero()
-  ends = tally.entry_list()
+  ends = counts.entry_list()
   for at, end in ends {
     invariant founders.sum(share => share.lines.value()) + unknown_lines.value()
       == ends[..at].sum(entry => entry.value.value())
@@ -134,18 +135,18 @@ fn is_end(tree: Lineage, plant: Id?) -> Bool {
   id < tree.origins.size and tree.origins[id] is :founder
 }
 
-fn generation_before(tree: Lineage, tally: Tally) -> Tally {
-  claim total(result) == 2 * total(tally)
+fn generation_before(tree: Lineage, counts: LineCounts) -> LineCounts {
+  claim total(result) == 2 * total(counts)
   claim every source: Id? {
     every depth: Size {
-      weigh(tree, result, source, depth) == weigh(tree, tally, source, depth + 1)
+      weigh(tree, result, source, depth) == weigh(tree, counts, source, depth + 1)
     }
   }
 
-  var earlier = Tally()
-  spec entries = tally.entry_list()
+  var earlier = LineCounts()
+  spec entries = counts.entry_list()
   spec var done = 0
-  for plant, lines in tally {
+  for plant, lines in counts {
     invariant 0 <= done <= entries.size and done == entries.size - _rest.size()
     invariant every source: Id? {
       every depth: Size {
@@ -180,17 +181,17 @@ fn both_sides(tree: Lineage, plant: Id?) -> (Id?, Id?) {
   }
 }
 
-fn count_in(edit tally: Tally, plant: Id?, lines: Nat) {
-  claim total(tally) == total(old tally) + lines.value()
+fn count_in(edit counts: LineCounts, plant: Id?, lines: Nat) {
+  claim total(counts) == total(old counts) + lines.value()
   claim every tree: Lineage {
     every source: Id? {
       every depth: Size {
-        weigh(tree, tally, source, depth)
-          == weigh(tree, old tally, source, depth)
+        weigh(tree, counts, source, depth)
+          == weigh(tree, old counts, source, depth)
             + lines.value() * share_of(tree, plant, source, depth)
       }
     }
   }
 
-  tally[plant] = if tally.get(plant) is some(had) { had.add(lines) } else { lines }
+  counts[plant] = if counts.get(plant) is some(had) { had.add(lines) } else { lines }
 }

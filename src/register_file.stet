@@ -12,17 +12,18 @@ Saved is Json { is_saved = true }
 
 type Issued = Int where it >= 0
 
-// A `selection` is a named line. The numbered ones are `single` and `bulk`.
+// The first three are named lines, and the last two are numbered selections.
 type Row =
   | founder(FounderRow)
   | line(LineRow)
-  | selection(SelectionRow)
+  | selected_line(SelectedLineRow)
   | cross(CrossRow)
-  | single(SingleRow)
-  | bulk(BulkRow)
+  | single(SingleSelectionRow)
+  | bulk(BulkSelectionRow)
 
 Row is Json {
   tag = :member("type")
+  selected_line as "selection"
   single as "plant"
 }
 
@@ -36,10 +37,17 @@ data LineRow {
   withdrawn: Bool = false,
 }
 
-data SelectionRow { name: Text, nicknames: List<Text> = [], from: Text, withdrawn: Bool = false }
+data SelectedLineRow { name: Text, nicknames: List<Text> = [], from: Text, withdrawn: Bool = false }
 data CrossRow { number: Number, date: Date, seed: Text, pollen: Text, withdrawn: Bool = false }
-data SingleRow { from: Text, number: Number, nicknames: List<Text> = [], withdrawn: Bool = false }
-data BulkRow { from: Text, nicknames: List<Text> = [], withdrawn: Bool = false }
+
+data SingleSelectionRow {
+  from: Text,
+  number: Number,
+  nicknames: List<Text> = [],
+  withdrawn: Bool = false,
+}
+
+data BulkSelectionRow { from: Text, nicknames: List<Text> = [], withdrawn: Bool = false }
 
 pub fn encode(register: Register) -> Text {
   rows = List.filled_by(register.plants.size, id => json.encode(row_of(register, id)))
@@ -54,7 +62,7 @@ fn row_of(register: Register, id: Id) -> Row {
     (:line(Line { name, nicknames }), :founder) =>
       :founder(FounderRow { name, nicknames, withdrawn })
     (:line(Line { name, nicknames }), :selected(source)) => {
-      :selection(SelectionRow { name, nicknames, from: register.name(source), withdrawn })
+      :selected_line(SelectedLineRow { name, nicknames, from: register.name(source), withdrawn })
     }
     (:line(Line { name, nicknames }), :bred(seed, pollen)) => :line(LineRow {
       name,
@@ -73,9 +81,9 @@ fn row_of(register: Register, id: Id) -> Row {
     (:cross(_), _) => panic("a cross always has both of its parents")
     (:selection(Selection { name, nicknames }), :selected(source)) => if name.number
         is some(number) {
-      :single(SingleRow { from: register.name(source), number, nicknames, withdrawn })
+      :single(SingleSelectionRow { from: register.name(source), number, nicknames, withdrawn })
     } else {
-      :bulk(BulkRow { from: register.name(source), nicknames, withdrawn })
+      :bulk(BulkSelectionRow { from: register.name(source), nicknames, withdrawn })
     }
     (:selection(_), _) => panic("a selection always has its source")
   }
@@ -111,7 +119,7 @@ spec fn Row.describes(self, register: Register, id: Id) -> Bool {
       row.withdrawn,
       :bred(row.seed, row.pollen),
     )
-    :selection(row) =>
+    :selected_line(row) =>
       (:line(Line { name: row.name, nicknames: row.nicknames }), row.withdrawn, :selected(row.from))
     :cross(row) => (
       :cross(Cross { number: row.number, date: row.date }),
@@ -160,17 +168,17 @@ fn Row.plant(self) -> Plant {
   match self {
     :founder(FounderRow { name, nicknames, withdrawn })
         | :line(LineRow { name, nicknames, withdrawn, .. })
-        | :selection(SelectionRow { name, nicknames, withdrawn, .. }) => {
+        | :selected_line(SelectedLineRow { name, nicknames, withdrawn, .. }) => {
       Plant { kind: :line(Line { name, nicknames }), is_withdrawn: withdrawn }
     }
     :cross(CrossRow { number, date, withdrawn, .. }) => {
       Plant { kind: :cross(Cross { number, date }), is_withdrawn: withdrawn }
     }
-    :single(SingleRow { from, number, nicknames, withdrawn }) => {
+    :single(SingleSelectionRow { from, number, nicknames, withdrawn }) => {
       name = SelectionName { source: from, number }
       Plant { kind: :selection(Selection { name, nicknames }), is_withdrawn: withdrawn }
     }
-    :bulk(BulkRow { from, nicknames, withdrawn }) => {
+    :bulk(BulkSelectionRow { from, nicknames, withdrawn }) => {
       name = SelectionName { source: from, number: none }
       Plant { kind: :selection(Selection { name, nicknames }), is_withdrawn: withdrawn }
     }
@@ -181,7 +189,7 @@ fn Row.parents(self) -> NamedOrigin {
   match self {
     :founder(_) => :founder
     :line(row) => :bred(row.seed, row.pollen)
-    :selection(row) => :selected(row.from)
+    :selected_line(row) => :selected(row.from)
     :single(row) => :selected(row.from)
     :bulk(row) => :selected(row.from)
     :cross(row) => :bred(row.seed, row.pollen)

@@ -59,13 +59,13 @@ fn collection(edit app: App) {
       ui.text("There are no lines yet. Press a to add one.")
     }
 
-    app.selected = plant_table(app.store.register, app.listed, app.selected)
+    app.highlighted = plant_table(app.store.register, app.listed, app.highlighted)
   })
 
   if app.is_searching { return }
   if ui.is_pressed(:char('n')) { app.start_cross() }
   if ui.is_pressed(:char('a')) { app.start_line() }
-  if app.listed.get(app.selected) is some(id) {
+  if app.listed.get(app.highlighted) is some(id) {
     if ui.is_pressed(:enter) { app.open(id) }
     plant_keys(edit app, id)
   }

@@ -8,9 +8,9 @@ import ./names { Directory, Id }
 
 pub data Line { name: Text, nicknames: List<Text> = [] }
 
-// Whether its name or one of its nicknames has this key.
-spec fn Line.answers_to(self, key: Str) -> Bool {
-  names.key(@name) == key or any nickname in @nicknames { names.key(nickname) == key }
+// Whether the name or one of the nicknames has this key.
+spec fn has_key(name: Str, nicknames: [Text], key: Str) -> Bool {
+  names.key(name) == key or any nickname in nicknames { names.key(nickname) == key }
 }
 
 spec fn Line.is_well_named(self) -> Bool {
@@ -70,9 +70,9 @@ spec fn Plant.is_well_named(self) -> Bool {
 
 pub spec fn Plant.answers_to(self, key: Str) -> Bool {
   match @kind {
-    :line(line) => line.answers_to(key)
+    :line(line) => has_key(line.name, line.nicknames, key)
     :cross(cross) => cross_name(cross.number) == key
-    :selection(selection) => selection.as_line().answers_to(key)
+    :selection(selection) => has_key(selection.name.text(), selection.nicknames, key)
   }
 }
 
@@ -246,24 +246,23 @@ spec fn is_free(directory: Directory, key: Str, id: Id) -> Bool {
   not names.is_cross_number(key) and (directory.owners.get(key) else id) == id
 }
 
-spec fn are_free(directory: Directory, line: Line, id: Id) -> Bool {
+spec fn are_free(directory: Directory, name: Str, nicknames: [Text], id: Id) -> Bool {
   every key: Text {
-    if line.answers_to(key) { is_free(directory, key, id) }
+    if has_key(name, nicknames, key) { is_free(directory, key, id) }
   }
 }
 
-fn enter_line(edit directory: Directory, line: Line, id: Id) {
-  proved require are_free(directory, line, id)
+fn enter_names(edit directory: Directory, name: Str, nicknames: [Text], id: Id) {
+  proved require are_free(directory, name, nicknames, id)
   claim every key: Text {
     directory.owners.get(key)
-      == if line.answers_to(key) { some(id) } else { (old directory).owners.get(key) }
+      == if has_key(name, nicknames, key) { some(id) } else { (old directory).owners.get(key) }
   }
 
-  directory.add(line.name, id)
-  for at, nickname in line.nicknames {
+  directory.add(name, id)
+  for at, nickname in nicknames {
     invariant every key: Text {
-      is_done = names.key(line.name) == key
-        or any done in line.nicknames[..at] { names.key(done) == key }
+      is_done = has_key(name, nicknames[..at], key)
       directory.owners.get(key) == if is_done { some(id) } else { (old directory).owners.get(key) }
     }
 
@@ -321,7 +320,7 @@ pub fn Register.add_line(edit self, take line: Line, origin: Origin) -> Id {
 
   id = @plants.size
   check_names(@directory, @plants, line, id)
-  enter_line(edit @directory, line, id)
+  enter_names(edit @directory, line.name, line.nicknames, id)
   @lineage.add(origin)
   @plants.push(Plant { kind: :line(line) })
   id
@@ -345,7 +344,7 @@ pub fn Register.correct_line(edit self, id: Id, take line: Line, origin: Origin)
   check_names(@directory, @plants, line, id)
   correct_origin(edit @lineage, @plants, id, origin)
   @directory.forget(id)
-  enter_line(edit @directory, line, id)
+  enter_names(edit @directory, line.name, line.nicknames, id)
   @plants[id].kind = :line(line)
 }
 
@@ -452,7 +451,7 @@ fn loop_refusal(plants: [Plant], found: Loop) -> Refusal {
 
 fn check_names(directory: Directory, plants: [Plant], line: Line, id: Id) {
   claim succeeds == line.has_usable_names(directory, id)
-  claim if succeeds { are_free(directory, line, id) }
+  claim if succeeds { are_free(directory, line.name, line.nicknames, id) }
 
   check_name(directory, plants, line.name, id)
   check_nicknames(directory, plants, line.nicknames, id)

@@ -135,17 +135,16 @@ fn directory_of(plants: [Plant]) -> Directory {
     match plant.kind {
       :line(line) => {
         check_names(directory, plants, line, id)
-        enter_line(edit directory, line, id)
+        enter_names(edit directory, line.name, line.nicknames, id)
       }
       :cross(cross) => directory.add(cross_name(cross.number), id)
       :selection(selection) => {
-        line = selection.as_line()
         prove every was: Register {
           if was.plants == plants { selection.has_usable_names(directory, id) }
         }
 
         check_selection_names(directory, plants, selection, id)
-        enter_line(edit directory, line, id)
+        enter_names(edit directory, selection.name.text(), selection.nicknames, id)
       }
     }
   }

@@ -112,6 +112,6 @@ fn span(source: Str, first: Number, last: Number) -> Text {
 }
 
 fn next_generation(register: Register, source: Id) -> Text {
-  (pair, selfings) = register.cross_behind(source)
-  pairing.generation(register.lineage, pair, selfings + 1)
+  behind = register.cross_behind(source)
+  pairing.generation(register.lineage, behind.parents, behind.selfings + 1)
 }

@@ -10,9 +10,6 @@ pub fn SelectionName.text(self) -> Text {
 
 pub data Selection { name: SelectionName, nicknames: List<Text> = [] }
 
-// Its names go in the directory as a line's do.
-fn Selection.as_line(self) -> Line { Line { name: @name.text(), nicknames: @nicknames } }
-
 spec fn Selection.is_well_named(self) -> Bool {
   not names.is_cross_number(names.key(@name.text()))
     and every nickname in @nicknames { names.check(nickname) succeeds }
@@ -39,16 +36,19 @@ spec fn is_source(plants: [Plant], origin: Origin, name: SelectionName) -> Bool 
     and plants[source].name() == name.source
 }
 
-// Returns the parents of the cross that a plant is or was selected from, and how many steps of
-// selection there have been since.
-pub fn Register.cross_behind(self, plant: Id) -> (Pair, Int) {
-  var id = plant, steps = 0
+// The cross that a plant is or was selected from, and how many steps of selection there have been
+// since.
+pub data CrossBehind { parents: Pair, selfings: Int }
+
+pub fn Register.cross_behind(self, plant: Id) -> CrossBehind {
+  var id = plant, selfings = 0
   while @origin(id) is :selected(source) {
     id = source
-    steps += 1
+    selfings += 1
   }
 
-  (@cross_parents(id) else panic("numbered selections go back to a cross"), steps)
+  parents = @cross_parents(id) else panic("numbered selections go back to a cross")
+  CrossBehind { parents, selfings }
 }
 
 // Returns the numbered selections that come straight from a source, in the order they were entered.
@@ -109,7 +109,7 @@ pub fn Register.add_selection(edit self, source: Id, number: Number?) -> Id {
   id = @plants.size
   selection = Selection { name: SelectionName { source: @name(source), number } }
   check_selection_names(@directory, @plants, selection, id)
-  enter_line(edit @directory, selection.as_line(), id)
+  enter_names(edit @directory, selection.name.text(), selection.nicknames, id)
   @lineage.add(:selected(source))
   @plants.push(Plant { kind: :selection(selection) })
   id
@@ -136,18 +136,24 @@ pub fn Register.correct_selection(edit self, id: Id, take nicknames: List<Text>)
   selection = Selection { name, nicknames }
   check_nicknames(@directory, @plants, selection.nicknames, id)
   @directory.forget(id)
-  enter_line(edit @directory, selection.as_line(), id)
+  enter_names(edit @directory, selection.name.text(), selection.nicknames, id)
   @plants[id].kind = :selection(selection)
 }
 
 fn check_selection_names(directory: Directory, plants: [Plant], selection: Selection, id: Id) {
   claim succeeds == selection.has_usable_names(directory, id)
   claim if succeeds {
-    selection.is_well_named() and are_free(directory, selection.as_line(), id)
+    selection.is_well_named()
+      and are_free(directory, selection.name.text(), selection.nicknames, id)
   }
 
   name = selection.name.text()
+
+  // A file's names are entered before its sources are looked up. If a row's source is just "#", its
+  // plant #-8 is a spelling of the cross number #8. No plant is called "#", so that's what to
+  // report.
   if names.is_cross_number(names.key(name)) { fail Refusal.not_registered(selection.name.source) }
+
   if directory.find(name) is some(owner) and owner != id {
     fail Refusal.selected_twice(selection.name)
   }

@@ -20,21 +20,21 @@ pub fn texts(register: Register, plants: [Id]) -> List<Text> {
 // Returns what each of these crosses and selections has on its tag, or would if it were brought
 // back.
 pub fn wordings(register: Register, plants: [Id]) -> List<Text> {
-  pedigrees = pedigree.write_all(register, plants.map(id => register.cross_behind(id).0))
+  pedigrees = pedigree.write_all(register, plants.map(id => register.cross_behind(id).parents))
   List.filled_by(plants.size, at => "{heading(register, plants[at])}\n{pedigrees[at]}")
 }
 
 // Returns the lines above the pedigree.
 fn heading(register: Register, id: Id) -> Text {
   plant = register.plants[id]
-  (pair, selfings) = register.cross_behind(id)
-  generation = pairing.generation(register.lineage, pair, selfings)
+  behind = register.cross_behind(id)
+  generation = pairing.generation(register.lineage, behind.parents, behind.selfings)
   match plant.kind {
     :line(_) => panic("a line has no tag")
     :cross(cross) => """
       Cross {register.name(id)}  {generation}  {cross.date}
-      Seed:   {register.name(pair.seed)}
-      Pollen: {register.name(pair.pollen)}
+      Seed:   {register.name(behind.parents.seed)}
+      Pollen: {register.name(behind.parents.pollen)}
       """
     :selection(selection) => """
       {if plant.is_bulk() { "Bulk" } else { "Selection" }} {register.name(id)}  {generation}

@@ -4,8 +4,9 @@ import extra/term_ui as ui
 import extra/tui { Style }
 import ./app { App }
 import ./cross_form { Confirmation, CrossForm, Role }
+import ./plant_table
 import ./register { Register }
-import ./widgets { field, muted, plant_field, plant_table, report_rows }
+import ./widgets { field, muted, plant_field, report_rows }
 
 pub fn show(edit app: App, today: Date) {
   var is_entered = false
@@ -55,7 +56,7 @@ fn results(edit form: CrossForm, register: Register) {
       return ui.text("Nothing matches. To add a line, press Esc and then a.", style: muted)
     }
 
-    matches.row = plant_table(register, matches.plants, matches.row)
+    matches.row = plant_table.show(register, matches.plants, matches.row)
   } else if form.preview is some(preview) {
     report_rows("preview {preview.pair.seed} {preview.pair.pollen}", preview.rows)
   } else {

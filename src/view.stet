@@ -6,9 +6,10 @@ import ./app { App }
 import ./cross_view
 import ./line_form { Ancestry, LineForm }
 import ./names { Id }
+import ./plant_table
 import ./register { Register }
 import ./selection_view
-import ./widgets { field, field_title, muted, plant_field, plant_table, report_rows }
+import ./widgets { field, field_title, muted, plant_field, report_rows }
 
 // This runs again after every key, so it changes the state only inside a handler.
 pub fn show(edit app: App, today: Date) {
@@ -59,7 +60,7 @@ fn collection(edit app: App) {
       ui.text("There are no lines yet. Press a to add one.")
     }
 
-    app.highlighted = plant_table(app.store.register, app.listed, app.highlighted)
+    app.highlighted = plant_table.show(app.store.register, app.listed, app.highlighted)
   })
 
   if app.is_searching { return }

@@ -21,13 +21,13 @@ fn register_of(lines: [Listed]) -> Register {
   register
 }
 
-// Returns the table's rows, under its titles, with one plant selected. There's room for four.
+// Returns the table's rows, under its titles, with one plant highlighted. There's room for four.
 // A screen has a border and a margin on each side of the table.
-fn drawn(register: Register, screen_columns: Int, selected: Size = 0) -> List<Text> {
+fn drawn(register: Register, screen_columns: Int, highlighted: Size = 0) -> List<Text> {
   var session = ui.Session.new((screen_columns - 4, 5))
   plants = List.filled_by(register.plants.size, id => Size(id))
   frame = session.render((edit provider) => with ui.View = edit provider {
-    _ = plant_table(register, plants, selected)
+    _ = show(register, plants, highlighted)
   })
 
   frame.text().lines().map(line => Text(line))

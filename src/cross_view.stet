@@ -1,12 +1,12 @@
 // The screen for registering a cross.
 import time { Date }
 import extra/term_ui as ui
-import extra/tui { Style }
 import ./app { App }
 import ./cross_form { Confirmation, CrossForm, Role }
 import ./plant_table
 import ./register { Register }
-import ./widgets { field, muted, plant_field, report_rows }
+import ./styles { muted }
+import ./widgets { confirmation_dialog, field, plant_field, report_rows }
 
 pub fn show(edit app: App, today: Date) {
   var is_entered = false
@@ -31,7 +31,7 @@ pub fn show(edit app: App, today: Date) {
 
   if is_entered { app.ask_to_save_cross(today) }
   if ui.is_pressed(:escape) { app.screen = :collection }
-  if copy app.cross_form().confirmation is some(asked) { confirmation_dialog(edit app, asked) }
+  if copy app.cross_form().confirmation is some(asked) { confirm(edit app, asked) }
 }
 
 // Enter finishes a half-typed name, and moves on from the seed parent. Returns true if it was
@@ -64,7 +64,7 @@ fn results(edit form: CrossForm, register: Register) {
   }
 }
 
-fn confirmation_dialog(edit app: App, asked: Confirmation) {
+fn confirm(edit app: App, asked: Confirmation) {
   register = copy app.store.register
   pair = asked.entry.pair
   title = if asked.entry.correcting is some(id) {
@@ -73,12 +73,9 @@ fn confirmation_dialog(edit app: App, asked: Confirmation) {
     "Register this cross?"
   }
 
-  ui.dialog("confirm", title, width: :percent(80), () => {
-    ui.text("{register.name(pair.seed)} ♀ × {register.name(pair.pollen)} ♂, on {asked.entry.date}")
-    for text in asked.notices { ui.text(text, style: Style { color: :yellow, bold: true }) }
-    ui.label("")
-    ui.label("y yes · n no", style: muted)
-    if ui.is_pressed(:char('y')) { app.save_cross(asked.entry) }
-    if ui.is_pressed(:char('n')) or ui.is_pressed(:escape) { app.cross_form().confirmation = none }
-  })
+  summary = "{register.name(pair.seed)} ♀ × {register.name(pair.pollen)} ♂, on {asked.entry.date}"
+  match confirmation_dialog(title, summary, asked.notices) else return {
+    :yes => app.save_cross(asked.entry)
+    :no => app.cross_form().confirmation = none
+  }
 }

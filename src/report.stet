@@ -10,13 +10,12 @@ import ./names { Id }
 import ./pairing
 import ./pedigree
 import ./register { Pair, Refusal, Register, cross_name }
+import ./styles { muted, notice }
 import ./tag
 
 pub type Row = List<Run>
 
 const strong = Style { bold: true }
-const muted = Style { dim: true }
-const notice = Style { color: :yellow, bold: true }
 const bar_cells = 20
 const max_name_columns = 28
 const max_meetings_shown = 3

@@ -3,7 +3,7 @@ import ./forms { NotReady }
 import ./lineage { Origin }
 import ./names { Id }
 import ./pairing
-import ./register { Number, Plant, Refusal, Register, Selection, SelectionName }
+import ./register { Number, Refusal, Register, SelectionName }
 import ./store { Store }
 
 pub const max_plants = 500

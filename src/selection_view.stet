@@ -1,10 +1,10 @@
 // The screens for selecting plants or a bulk, and for correcting one.
 import extra/term_ui as ui
-import extra/tui { Style }
 import ./app { App }
 import ./names { Id }
 import ./selection_form { Confirmation, max_plants }
-import ./widgets { field, muted }
+import ./styles { muted }
+import ./widgets { confirmation_dialog, field }
 
 pub fn show(edit app: App) {
   var is_entered = false
@@ -17,20 +17,15 @@ pub fn show(edit app: App) {
 
   if is_entered { app.ask_to_select() }
   if ui.is_pressed(:escape) { app.screen = :collection }
-  if copy app.selection_form.confirmation is some(asked) { confirmation_dialog(edit app, asked) }
+  if copy app.selection_form.confirmation is some(asked) { confirm(edit app, asked) }
 }
 
-fn confirmation_dialog(edit app: App, asked: Confirmation) {
-  ui.dialog("confirm", "Make this selection?", width: :percent(80), () => {
-    ui.text(asked.summary)
-    if asked.notice is some(text) { ui.text(text, style: Style { color: :yellow, bold: true }) }
-    ui.label("")
-    ui.label("y yes · n no", style: muted)
-    if ui.is_pressed(:char('y')) { app.save_batch(asked.batch) }
-    if ui.is_pressed(:char('n')) or ui.is_pressed(:escape) {
-      app.selection_form.confirmation = none
-    }
-  })
+fn confirm(edit app: App, asked: Confirmation) {
+  notices: List<Text> = if asked.notice is some(text) { [text] } else { [] }
+  match confirmation_dialog("Make this selection?", asked.summary, notices) else return {
+    :yes => app.save_batch(asked.batch)
+    :no => app.selection_form.confirmation = none
+  }
 }
 
 pub fn show_correction(edit app: App, id: Id) {

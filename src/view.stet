@@ -9,7 +9,8 @@ import ./names { Id }
 import ./plant_table
 import ./register { Register }
 import ./selection_view
-import ./widgets { field, field_title, muted, plant_field, report_rows }
+import ./styles { muted }
+import ./widgets { field, field_title, plant_field, report_rows }
 
 // This runs again after every key, so it changes the state only inside a handler.
 pub fn show(edit app: App, today: Date) {

@@ -3,9 +3,9 @@ import extra/term_ui as ui
 import extra/tui { Style }
 import ./register { Register }
 import ./report { Row, marked_name, parentage }
+import ./styles { muted, notice }
 
 const title_columns = 15
-pub const muted = Style { dim: true }
 
 // A new name starts the rows again from the top.
 pub fn report_rows(name: Str, rows: [Row]) {
@@ -45,4 +45,21 @@ pub fn field(title: Str, edit value: Text, placeholder: Str) -> Bool {
   })
 
   is_entered
+}
+
+pub type Answer = yes | no
+
+// Asks whether to save what the summary describes. Returns none until the user has answered.
+pub fn confirmation_dialog(title: Str, summary: Str, notices: [Text]) -> Answer? {
+  var answer: Answer? = none
+  ui.dialog("confirm", title, width: :percent(80), () => {
+    ui.text(summary)
+    for text in notices { ui.text(text, style: notice) }
+    ui.label("")
+    ui.label("y yes · n no", style: muted)
+    if ui.is_pressed(:char('y')) { answer = :yes }
+    if ui.is_pressed(:char('n')) or ui.is_pressed(:escape) { answer = :no }
+  })
+
+  answer
 }

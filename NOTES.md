@@ -29,6 +29,9 @@ None.
   zero-width space, never does. A file that has two spellings of one name on different rows is refused.
 - A line's name, or any plant's nickname, can't have `/`, `*`, `,` or `?` in it, or begin with `#`.
 - A search lists its matches with the newest first, and starts on the first unless a whole name was typed.
+- At 80 columns or more, the collection and the form's matches show a name of up to 32 characters whole,
+  followed by "(withdrawn)" if it is. The other columns give way while such a name is in view. A name that
+  doesn't fit is shortened in its middle, and keeps its end and that mark. A wider screen shows more of it.
 
 ### Ancestry
 - A line is a founder only if it's marked as one. A line with no known parents is unknown ancestry.

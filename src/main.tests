@@ -51,6 +51,15 @@ test "a file that isn't a register is left alone" {
   expect Log.lines.any(line => line.contains("isn't a valid register"))
 }
 
+test "the example in README.md prints its tag" {
+  run_as_written()
+  Fs.files["rice.json"] = copy collection
+  Stdin.after(1s, "miracle rice\rtn1\t2027-01-07\ryq")
+  expect main() == 0 and Log.lines.is_empty()
+  expect printed_tags()
+    == "Cross #3  F1  2027-01-07\nSeed:   IR8\nPollen: Taichung Native 1\nIR8/Taichung Native 1\n\n"
+}
+
 test "the tags of the crosses that were saved are printed at the end, even after Ctrl-C" {
   run_as_written()
   Fs.files["rice.json"] = copy two_founders.bytes
